@@ -1,0 +1,25 @@
+// Domain names. Each has one spelling here, so that no rule can be dodged by another.
+import smtp
+
+pub type Domain = distinct Text where is_domain(it)
+
+const label_characters = ascii_set("abcdefghijklmnopqrstuvwxyz0123456789-_")
+
+// A bare ending such as "com" isn't accepted, since trusting it would trust half the world.
+fn is_domain(text: Str) -> Bool {
+  text.size <= 253 and text.has('.') and text.split('.').all(is_label)
+}
+
+fn is_label(text: Str) -> Bool {
+  1 <= text.size <= 63 and text.bytes.all(byte => label_characters.has(byte))
+}
+
+// Accepts capitals, a final dot and international names, which become their "xn--" form.
+pub fn parse(text: Str) -> Domain? {
+  name = text.trim_suffix(".")
+  if name.is_ascii() { return Domain.of(name.lower_ascii()) }
+
+  // The library converts a domain only as part of an address.
+  address = (try smtp.Address.parse_international("x@{name}")).with_ascii_domain()
+  Domain.of(address.as_str().trim_prefix("x@").lower_ascii())
+}

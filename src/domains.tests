@@ -1,0 +1,17 @@
+test "every spelling of a domain is read as the same one" {
+  expect parse(each("shop.example", "SHOP.Example", "shop.example.")) == Domain("shop.example")
+  expect parse(each("müller.de", "MÜLLER.de.", "XN--mller-kva.de")) == Domain("xn--mller-kva.de")
+}
+
+test "what isn't a domain is refused" {
+  text =
+    each("", ".", "com", "com.", ".com", "a..com", "a.com..", "a b.com", "a@b.com", "[1.2.3.4]")
+  expect parse(text) is none
+}
+
+test "a label may have 63 bytes, and a domain 253" {
+  label = "a".repeat(63)
+  expect parse("{label}.com") is not none and parse("{label}a.com") is none
+  longest = "{label}.{label}.{label}.{label[2..]}"
+  expect parse(longest) is not none and parse("{longest}a") is none
+}

@@ -1,0 +1,22 @@
+// Tests that find every route by themselves.
+import server/access_test { Customer }
+import server/request_search
+import server/scenarios
+import ./scene { create, join, log_in, with_server }
+
+with scenarios
+
+fn set_up_member(name: Str) -> Customer {
+  (owner, spare) = (join(name), log_in(name))
+  expect owner.post("/aliases", "\{\"shop\":\"{name}.example\"}").status() == 201
+  Customer { people: [owner], leavers: [(spare, spare.new_request("POST", "/logout", ""))] }
+}
+
+test "each route keeps members apart" {
+  set_time_limit(5m)
+  access_test.run(with_server, set_up_member)
+}
+
+test "no sequence of requests breaks a rule" (seed: request_search.Seed) {
+  request_search.run(with_server, seed, set_up_member)
+}
