@@ -9,7 +9,12 @@ with scenarios
 fn set_up_member(name: Str) -> Customer {
   (owner, spare) = (join(name), log_in(name))
   expect owner.post("/aliases", "\{\"shop\":\"{name}.example\"}").status() == 201
-  Customer { people: [owner], leavers: [(spare, spare.new_request("POST", "/logout", ""))] }
+  Customer {
+    people: [owner],
+    staff: [scene.admin()],
+    staff_only: ["/members/*"],
+    leavers: [(spare, spare.new_request("POST", "/logout", ""))],
+  }
 }
 
 test "each route keeps members apart" {

@@ -4,11 +4,15 @@ import server/scenarios { Reply, TestClient, anonymous, as_user }
 import ./main
 
 pub fn with_server(scene: fn()) {
-  scenarios.run(main.main, settings: ["ALIAS_DOMAIN=alias.example"], scene)
+  settings = ["ALIAS_DOMAIN=alias.example", "ADMIN_NAME=admin", "ADMIN_PASSWORD=admin password"]
+  scenarios.run(main.main, settings: settings, scene)
 }
 
+pub fn admin() -> TestClient { log_in("admin") }
+
 pub fn join(name: Str) -> TestClient {
-  _ = anonymous().post("/join", "name={name}&password={name}+password", :form)
+  account = json.object().put("name", name).put("password", "{name} password").finish()
+  expect admin().post("/members", account).status() == 201
   log_in(name)
 }
 
