@@ -6,12 +6,13 @@ import server/account
 import server/http { Anyone, Created, NoLimit, Request, Response, SignedIn, Staff }
 import server/members
 import server/verbs { Verbs }
-import ./state { database }
+import ./state { database, State }
 
 pub const admin_role = 1
 
 pub fn add_routes(edit router: http.Router<Text>) {
   router.write("POST /logout", log_out)
+  router.write("DELETE /members/:name", remove_member)
 
   // These hash a password, so they get a longer time limit.
   router.with(members.slow, group => {
@@ -20,6 +21,8 @@ pub fn add_routes(edit router: http.Router<Text>) {
     group.write("POST /members", add_member)
     group.write("PUT /members/:name/password", reset_password)
   })
+
+  members.on_removed(edit router, database, State.remove_member)
 }
 
 // server/members limits the rate of logins itself.
@@ -60,6 +63,14 @@ fn reset_password(admin: Staff<Text>, request: Request, name: Str, new: NewPassw
   database.write(request, admin, (_, tx) => {
     member = error.found(tx.members.any_by_name(name))
     members.set_password(edit tx, member.id, hash, members.as_staff(admin), database)
+    http.empty(204)
+  })
+}
+
+fn remove_member(admin: Staff<Text>, request: Request, name: Str) -> Response {
+  database.write(request, admin, (_, tx) => {
+    member = error.found(tx.members.any_by_name(name))
+    members.remove_account(edit tx, member.id, members.as_staff(admin), database)
     http.empty(204)
   })
 }

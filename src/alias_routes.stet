@@ -3,18 +3,52 @@ import error
 import json { Json }
 import server/http { Created, Request, Response, SignedIn }
 import server/verbs { Verbs }
-import ./alias { Alias }
+import ./access
+import ./alias { Alias, Status }
 import ./domains
 import ./names { Name }
 import ./site
 import ./state { database, State }
+import ./views { AliasView }
 
 // Retired aliases count too, since they're kept for ever.
 const max_aliases_per_member = 10_000
 
-pub fn add_routes(edit router: http.Router<Text>) { router.write("POST /aliases", create) }
+pub fn add_routes(edit router: http.Router<Text>) {
+  router.read("GET /aliases", list)
+  router.write("POST /aliases", create)
+  router.read("GET /aliases/:name", show)
+  router.write("POST /aliases/:name/retire", retire)
+}
 
-data AliasView is Json { name: Text, address: Text, shop: Text }
+type PageSize = Int where 1 <= it <= 200
+data Wanted is http.Query { status: Status?, from: Text = "", limit: PageSize = 50 }
+
+data AliasPage { aliases: List<AliasView>, next: Text? }
+AliasPage is Json { writes_null = true }
+
+fn list(caller: SignedIn<Text>, request: Request, wanted: Wanted) -> AliasPage {
+  here = site.current()
+  database.read(request, state => {
+    rows = if wanted.status is some(status) {
+      state.aliases.all_with_key(it => it.owner_and_status, (caller.id, status.name))
+    } else {
+      state.aliases.all_with_key(it => it.owner, caller.id)
+    }
+
+    page = rows.page(
+      wanted.from,
+      wanted.limit,
+      (name, _) => views.of_alias(state, here, caller.id, name),
+    )
+    AliasPage { aliases: page.items, next: page.next }
+  })
+}
+
+fn show(caller: SignedIn<Text>, request: Request, name: Name) -> AliasView {
+  here = site.current()
+  database.read(request, state => views.of_alias(state, here, caller.id, name))
+}
 
 data NewAlias is Json { shop: Text, name: Text? }
 
@@ -23,9 +57,8 @@ fn create(caller: SignedIn<Text>, request: Request, new: NewAlias) -> Response {
   shop = error.check_field("shop", domains.parse(new.shop), "must be a domain name")
   name = if new.name is some(text) { chosen_name(text) } else { names.random_for(shop) }
   database.write(request, caller, (state, tx) => {
-    add(edit state, name, Alias { owner: tx.user_id, shop })
-    Created(AliasView { name: Text(name), address: here.address_of(name), shop: Text(shop) })
-      .respond()
+    add(edit state, name, Alias(tx.user_id, shop))
+    Created(views.of_alias(state, here, tx.user_id, name)).respond()
   })
 }
 
@@ -43,4 +76,24 @@ fn add(edit state: State, name: Name, take alias: Alias) {
   }
 
   state.aliases.insert(name, alias)
+}
+
+fn retire(caller: SignedIn<Text>, request: Request, name: Name) -> Response {
+  change_alias(caller, request, name, alias => alias.retire())
+}
+
+// Edits one of the caller's aliases, and responds with it.
+inline fn change_alias(
+  caller: SignedIn<Text>,
+  request: Request,
+  name: Name,
+  change: pure fn(edit Alias) fails error.Error,
+) -> Response {
+  here = site.current()
+  database.write(request, caller, (state, tx) => {
+    var alias = access.own_alias(state, tx.user_id, name)
+    change(edit alias)
+    state.aliases.put(name, alias)
+    http.json_of(200, views.of_alias(state, here, tx.user_id, name))
+  })
 }

@@ -1,5 +1,5 @@
 import tasks
-import server/scenarios { anonymous, kill, start }
+import server/scenarios { anonymous, kill, start, wait }
 import ./scene { join, with_server }
 
 with scenarios
@@ -32,5 +32,39 @@ test "when two members ask for one name, only one gets it, even after a crash" {
     kill()
     start([])
     expect scene.create(family[0], "BOOTS").text_at("error") == "name_taken"
+  })
+}
+
+test "a member lists their own aliases, in pages or by status" {
+  with_server(() => {
+    (ann, bo) = (join("ann"), join("bo"))
+    for name in ["boots", "hats", "socks"] { _ = scene.create(ann, name) }
+    expect ann.post("/aliases/hats/retire", "").text_at("status") == "retired"
+
+    first = ann.get("/aliases?limit=2")
+    expect first.int_at("aliases.size") == 2
+    expect ann.get("/aliases?from={first.text_at("next")}").text_at("aliases.0.name") == "socks"
+    retired = ann.get("/aliases?status=retired")
+    expect retired.int_at("aliases.size") == 1 and retired.text_at("aliases.0.name") == "hats"
+
+    expect bo.get("/aliases").int_at("aliases.size") == 0
+    expect bo.get("/aliases/boots").status() == 404
+    expect bo.post("/aliases/boots/retire", "").status() == 404
+  })
+}
+
+test "a retired name isn't given out again, even after its owner has gone" {
+  with_server(() => {
+    (ann, bo) = (join("ann"), join("bo"))
+    for name in ["boots", "hats"] { _ = scene.create(ann, name) }
+    _ = ann.post("/aliases/boots/retire", "")
+    expect [ann, bo].all(member => scene.create(member, "boots").status() == 409)
+
+    expect bo.delete("/members/ann").status() == 403
+    expect scene.admin().delete("/members/ann").status() == 204
+    wait(1m)
+    another_ann = join("ann")
+    expect ["boots", "hats"].all(name => scene.create(another_ann, name).status() == 409)
+    expect another_ann.get("/aliases").int_at("aliases.size") == 0
   })
 }

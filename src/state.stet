@@ -4,10 +4,13 @@ import server/store
 import ./alias { Alias }
 import ./names { Name }
 
-pub data AliasIndexes { owner: store.Index<Text> }
+pub data AliasIndexes { owner: store.Index<Text>, owner_and_status: store.Index<(Text, Text)> }
 
 pub AliasIndexes is store.Indexes<Name, Alias> {
-  fn add_keys(edit self, _name: Name, alias: Alias) { @owner.add(alias.owner) }
+  fn add_keys(edit self, _name: Name, alias: Alias) {
+    @owner.add(alias.owner)
+    @owner_and_status.add((alias.owner, alias.status.name))
+  }
 }
 
 pub type State {
@@ -18,6 +21,14 @@ pub type State {
 pub State is store.Tables
 
 pub const database = saved_state.Database<State>.new()
+
+// Retires a removed member's aliases. The library calls it as that member.
+pub fn State.remove_member(edit self, edit tx: Tx, _member_id: Str) {
+  State { aliases: _ } = self  // A new table won't compile until it's listed here.
+  for name in @aliases.all_with_key(it => it.owner, tx.user_id).keys() {
+    _ = @aliases.update(name, alias => alias.retire())
+  }
+}
 
 pub State is saved_state.Stored {
   keeps_members = true
@@ -30,5 +41,14 @@ pub State is saved_state.Stored {
     })
 
     tx.guard_rule("an alias belongs for ever to the member who made it", keeps_owner)
+
+    stays_retired = aliases.all_changes(before.aliases, (_, was, now) => {
+      was?.status != :retired or now?.status == :retired
+    })
+
+    tx.guard_rule("a retired alias stays retired", stays_retired)
+
+    by_owner = aliases.all_old_rows(before.aliases, alias => alias.owner == tx.user_id)
+    tx.guard_rule("only its owner changes an alias", by_owner)
   }
 }

@@ -3,13 +3,20 @@
 import ./domains { Domain }
 
 const boots = Name("boots")
+const retired = Name("retired")
 
-fn alias_of(owner: Str) -> Alias { Alias { owner, shop: Domain("boots.example") } }
+fn alias_of(owner: Str) -> Alias { Alias(owner, Domain("boots.example")) }
 
-// Returns whether the rules let `user_id` make this edit to a State in which Ann has one alias.
+fn retire(edit state: State, name: Name) {
+  expect state.aliases.update(name, alias => alias.retire())
+}
+
+// Returns whether the rules let `user_id` make this edit to a State in which Ann has two aliases.
 fn is_allowed(user_id: Str, make_edit: fn(edit State)) -> Bool {
   var before = State {}
   before.aliases.insert(boots, alias_of("ann"))
+  before.aliases.insert(retired, alias_of("ann"))
+  retire(edit before, retired)
   var after = copy before, tx = saved_state.fake_tx(user_id, Moment.epoch())
   make_edit(edit after)
   saved_state.run_rules(before, after, edit tx)
@@ -21,4 +28,13 @@ test "an alias belongs for ever to the member who made it" {
   expect not is_allowed("bo", state => state.aliases.insert(Name("hats"), alias_of("ann")))
   expect not is_allowed(each("ann", "bo"), state => state.aliases.put(boots, alias_of("bo")))
   expect not is_allowed("ann", state => state.aliases.remove(boots))
+}
+
+test "a retired alias stays retired" {
+  expect not is_allowed("ann", state => state.aliases.put(retired, alias_of("ann")))
+}
+
+test "only its owner retires an alias" {
+  expect is_allowed("ann", state => retire(edit state, boots))
+  expect not is_allowed(each("bo", ""), state => retire(edit state, boots))
 }

@@ -1,0 +1,19 @@
+// What a member is shown of an alias.
+import json { Json }
+import ./alias { Status }
+import ./access
+import ./names { Name }
+import ./site { Site }
+import ./state { State }
+
+pub data AliasView is Json { name: Text, address: Text, shop: Text, status: Status }
+
+pub fn of_alias(state: State, here: Site, member_id: Str, name: Name) -> AliasView {
+  alias = access.own_alias(state, member_id, name)
+  AliasView {
+    name: Text(name),
+    address: here.address_of(name),
+    shop: Text(alias.shop),
+    status: alias.status,
+  }
+}
