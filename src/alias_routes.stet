@@ -6,8 +6,9 @@ import server/verbs { Verbs }
 import ./access
 import ./alias { Alias, Status }
 import ./domains
+import ./forwarding { Target }
 import ./names { Name }
-import ./site
+import ./site { Site }
 import ./state { database, State }
 import ./views { AliasView }
 
@@ -18,6 +19,7 @@ pub fn add_routes(edit router: http.Router<Text>) {
   router.read("GET /aliases", list)
   router.write("POST /aliases", create)
   router.read("GET /aliases/:name", show)
+  router.write("PUT /aliases/:name/forward", change_forward)
   router.write("POST /aliases/:name/retire", retire)
 }
 
@@ -50,14 +52,16 @@ fn show(caller: SignedIn<Text>, request: Request, name: Name) -> AliasView {
   database.read(request, state => views.of_alias(state, here, caller.id, name))
 }
 
-data NewAlias is Json { shop: Text, name: Text? }
+data NewAlias is Json { shop: Text, forward_to: Text, name: Text? }
 
 fn create(caller: SignedIn<Text>, request: Request, new: NewAlias) -> Response {
   here = site.current()
   shop = error.check_field("shop", domains.parse(new.shop), "must be a domain name")
+  target = chosen_target(here, new.forward_to)
   name = if new.name is some(text) { chosen_name(text) } else { names.random_for(shop) }
   database.write(request, caller, (state, tx) => {
     add(edit state, name, Alias(tx.user_id, shop))
+    forward(edit state, tx.user_id, name, target)
     Created(views.of_alias(state, here, tx.user_id, name)).respond()
   })
 }
@@ -76,6 +80,37 @@ fn add(edit state: State, name: Name, take alias: Alias) {
   }
 
   state.aliases.insert(name, alias)
+}
+
+data NewForward is Json { forward_to: Text }
+
+fn change_forward(
+  caller: SignedIn<Text>,
+  request: Request,
+  name: Name,
+  new: NewForward,
+) -> Response {
+  here = site.current()
+  target = chosen_target(here, new.forward_to)
+  database.write(request, caller, (state, tx) => {
+    _ = access.own_alias(state, tx.user_id, name)
+    forward(edit state, tx.user_id, name, target)
+    http.json_of(200, views.of_alias(state, here, tx.user_id, name))
+  })
+}
+
+fn chosen_target(here: Site, text: Str) -> Target {
+  error.check_field("forward_to", here.parse_target(text), "must be an email address")
+}
+
+fn forward(edit state: State, member_id: Str, name: Name, target: Target) {
+  if target is :alias(next) and state.aliases.get(next)?.owner != member_id {
+    fail error.conflict("you have no such alias to forward to", code: "unknown_target")
+  }
+
+  state.forwards.set(name, target) catch forwarding.WouldLoop(_) {
+    fail error.conflict("mail would go round in a circle", code: "would_loop")
+  }
 }
 
 fn retire(caller: SignedIn<Text>, request: Request, name: Name) -> Response {

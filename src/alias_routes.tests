@@ -1,5 +1,5 @@
 import tasks
-import server/scenarios { anonymous, kill, start, wait }
+import server/scenarios { anonymous, checkpoint, kill, start, wait }
 import ./scene { join, with_server }
 
 with scenarios
@@ -8,8 +8,8 @@ test "an alias gets the name that was chosen, or one that can't be guessed" {
   with_server(() => {
     ann = join("ann")
     expect scene.create(ann, "Boots").text_at("address") == "boots@alias.example"
-    first = ann.post("/aliases", `{"shop":"hats.example"}`).text_at("name")
-    second = ann.post("/aliases", `{"shop":"hats.example"}`).text_at("name")
+    first = scene.create_unnamed(ann, "hats.example").text_at("name")
+    second = scene.create_unnamed(ann, "hats.example").text_at("name")
     expect first.starts_with("hats.") and first != second
   })
 }
@@ -17,8 +17,10 @@ test "an alias gets the name that was chosen, or one that can't be guessed" {
 test "a bad shop or name is refused, and so is a stranger" {
   with_server(() => {
     ann = join("ann")
-    expect ann.post("/aliases", `{"shop":"Boots"}`).text_at("field") == "shop"
-    expect ann.post("/aliases", `{"shop":"a.example","name":"a@b"}`).text_at("field") == "name"
+    expect scene.create_unnamed(ann, "Boots").text_at("field") == "shop"
+    expect scene.create(ann, "boots.").text_at("field") == "shop"
+    bad_name = `{"shop":"a.example","forward_to":"me@home.example","name":"a@b"}`
+    expect ann.post("/aliases", bad_name).text_at("field") == "name"
     expect scene.create(anonymous(), "boots").status() == 401
   })
 }
@@ -66,5 +68,52 @@ test "a retired name isn't given out again, even after its owner has gone" {
     another_ann = join("ann")
     expect ["boots", "hats"].all(name => scene.create(another_ann, name).status() == 409)
     expect another_ann.get("/aliases").int_at("aliases.size") == 0
+  })
+}
+
+test "an alias forwards to a mailbox or to another of its owner's, but never in a circle" {
+  with_server(() => {
+    (ann, bo) = (join("ann"), join("bo"))
+    _ = scene.create(ann, "a")
+    _ = scene.create(ann, "b", "a@alias.example")
+    expect scene.create(ann, "c", "B@Alias.Example").text_at("forward_to") == "b@alias.example"
+    expect scene.create(ann, "d", "d@alias.example").text_at("error") == "would_loop"
+    for to in ["a@alias.example", "c@alias.example", "<C@ALIAS.example.>"] {
+      expect scene.forward(ann, "a", to).text_at("error") == "would_loop"
+    }
+
+    for to in ["c+x@alias.example", "c%alias.example@home.example", "a\r\nb@home.example", "c"] {
+      expect scene.forward(ann, "a", to).text_at("field") == "forward_to"
+    }
+
+    expect scene.forward(ann, "a", "later@alias.example").text_at("error") == "unknown_target"
+    expect scene.create(bo, "e", "a@alias.example").text_at("error") == "unknown_target"
+    expect scene.forward(bo, "a", "bo@home.example").status() == 404
+
+    expect scene.forward(ann, "c", "ann@work.example").status() == 200
+    expect scene.forward(ann, "a", "c@alias.example").status() == 200
+  })
+}
+
+test "two requests at once can't each make half of a loop" {
+  with_server(() => {
+    (ann, pair) = (join("ann"), ["a", "b"])
+    for name in pair { _ = scene.create(ann, name) }
+    statuses = simulate(only: [], () => {
+      tasks.map_index(2, i => scene.forward(ann, pair[i], "{pair[1 - i]}@alias.example").status())
+    })
+
+    expect statuses.sorted() == [200, 409]
+  })
+}
+
+test "the server won't start at a domain where an alias has its mailbox" {
+  with_server(() => {
+    _ = scene.create(join("ann"), "boots")
+    kill()
+    since = checkpoint()
+    start(["ALIAS_DOMAIN=home.example"])
+    expect since.exit_codes() == [2]
+    expect since.was_logged("mail could loop")
   })
 }

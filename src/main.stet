@@ -33,6 +33,13 @@ fn main() {
   // Check the settings first, since opening the data may upgrade it, and that can't be undone.
   http_config.validate(host)
   with saved_state.Store = database.open(), settings.Given = settings.give(here) {
+    if database.state().forwards.has_mailbox_at(here.domain) {
+      fail settings.invalid(
+        "ALIAS_DOMAIN",
+        "an alias forwards to a mailbox there, so mail could loop",
+      )
+    }
+
     members.add_admin_from_env("ADMIN_NAME", "ADMIN_PASSWORD", database, accounts.admin_role)
     cores.each(config.core_count(port), _ => {
       http.serve(

@@ -8,7 +8,9 @@ with scenarios
 
 fn set_up_member(name: Str) -> Customer {
   (owner, spare) = (join(name), log_in(name))
-  expect owner.post("/aliases", "\{\"shop\":\"{name}.example\"}").status() == 201
+  expect scene.create_unnamed(owner, "{name}.example").status() == 201
+  _ = scene.create(owner, name)
+  expect scene.forward(owner, name, "{name}@home.example").status() == 200
   Customer {
     people: [owner],
     staff: [scene.admin()],

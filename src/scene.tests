@@ -22,6 +22,18 @@ pub fn log_in(name: Str) -> TestClient {
 }
 
 // Asks for the alias `name`, for the shop at `name`.example.
-pub fn create(member: TestClient, name: Str) -> Reply {
-  member.post("/aliases", json.object().put("name", name).put("shop", "{name}.example").finish())
+pub fn create(member: TestClient, name: Str, forward_to: Str = "me@home.example") -> Reply {
+  body = json.object().put("name", name).put("shop", "{name}.example").put("forward_to", forward_to)
+  member.post("/aliases", body.finish())
+}
+
+pub fn create_unnamed(member: TestClient, shop: Str) -> Reply {
+  member.post(
+    "/aliases",
+    json.object().put("shop", shop).put("forward_to", "me@home.example").finish(),
+  )
+}
+
+pub fn forward(member: TestClient, name: Str, to: Str) -> Reply {
+  member.put("/aliases/{name}/forward", json.object().put("forward_to", to).finish())
 }

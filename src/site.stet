@@ -1,5 +1,8 @@
 // The mail domain that this service hands out addresses at.
 import settings
+import smtp
+import ./addresses
+import ./forwarding { Target }
 import ./domains { Domain }
 import ./names { Name }
 
@@ -14,3 +17,23 @@ pub fn from_settings() -> Site {
 pub fn current() -> Site { settings.Given<Site>.get() }
 
 pub fn Site.address_of(self, name: Name) -> Text { "{name}@{@domain}" }
+
+// Reads an address to forward to. One at our own domain is always an alias, or mail could loop
+// through the mail server unseen.
+pub fn Site.parse_target(self, text: Str) -> Target? {
+  claim if result is some(:mailbox(mailbox)) { mailbox.domain != @domain }
+
+  address = try addresses.parse(text)
+  if address.domain == @domain { return :alias(try names.parse(address.local)) }
+
+  // This refuses a local part that routes, as "boots%alias.example" would back to us.
+  _ = try smtp.Address.parse(address.spelled())
+  :mailbox(address)
+}
+
+pub fn Site.spell_target(self, target: Target) -> Text {
+  match target {
+    :mailbox(mailbox) => mailbox.spelled()
+    :alias(name) => @address_of(name)
+  }
+}

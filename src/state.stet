@@ -2,6 +2,7 @@
 import server/saved_state { Tx }
 import server/store
 import ./alias { Alias }
+import ./forwarding { Forwards }
 import ./names { Name }
 
 pub data AliasIndexes { owner: store.Index<Text>, owner_and_status: store.Index<(Text, Text)> }
@@ -16,17 +17,20 @@ pub AliasIndexes is store.Indexes<Name, Alias> {
 pub type State {
   // A row is never removed, which is what keeps its name from being given out again.
   pub aliases: store.Table<Name, Alias, store.InMemory, AliasIndexes> = store.Table(),
+  pub forwards: Forwards = Forwards(),
 }
 
 pub State is store.Tables
 
 pub const database = saved_state.Database<State>.new()
 
-// Retires a removed member's aliases. The library calls it as that member.
+// Retires a removed member's aliases, and forgets where they led. The library calls it as that
+// member.
 pub fn State.remove_member(edit self, edit tx: Tx, _member_id: Str) {
-  State { aliases: _ } = self  // A new table won't compile until it's listed here.
+  State { aliases: _, forwards: _ } = self  // A new table won't compile until it's listed here.
   for name in @aliases.all_with_key(it => it.owner, tx.user_id).keys() {
     _ = @aliases.update(name, alias => alias.retire())
+    @forwards.remove(name)
   }
 }
 
@@ -34,7 +38,7 @@ pub State is saved_state.Stored {
   keeps_members = true
 
   fn rules(before: State, after: State, edit tx: Tx) {
-    State { aliases } = after
+    State { aliases, forwards } = after
 
     keeps_owner = aliases.all_changes(before.aliases, (_, was, now) => {
       now?.owner == (was?.owner else tx.user_id)
@@ -50,5 +54,15 @@ pub State is saved_state.Stored {
 
     by_owner = aliases.all_old_rows(before.aliases, alias => alias.owner == tx.user_id)
     tx.guard_rule("only its owner changes an alias", by_owner)
+
+    own_forwards = forwards.targets.all_changes(before.forwards.targets, (name, _, target) => {
+      aliases.get(name)?.owner == tx.user_id
+        and (target is not some(:alias(next)) or aliases.get(next)?.owner == tx.user_id)
+    })
+
+    tx.guard_rule(
+      "a member forwards only their own aliases, and through no one else's",
+      own_forwards,
+    )
   }
 }

@@ -38,3 +38,12 @@ test "only its owner retires an alias" {
   expect is_allowed("ann", state => retire(edit state, boots))
   expect not is_allowed(each("bo", ""), state => retire(edit state, boots))
 }
+
+test "a member forwards only their own aliases, and through no one else's" {
+  expect is_allowed("ann", state => state.forwards.set(boots, :alias(retired)))
+  expect not is_allowed("bo", state => state.forwards.set(boots, :alias(retired)))
+  expect not is_allowed("bo", state => {
+    state.aliases.insert(Name("hats"), alias_of("bo"))
+    state.forwards.set(Name("hats"), :alias(boots))
+  })
+}

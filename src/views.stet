@@ -6,7 +6,13 @@ import ./names { Name }
 import ./site { Site }
 import ./state { State }
 
-pub data AliasView is Json { name: Text, address: Text, shop: Text, status: Status }
+pub data AliasView is Json {
+  name: Text,
+  address: Text,
+  shop: Text,
+  status: Status,
+  forward_to: Text,
+}
 
 pub fn of_alias(state: State, here: Site, member_id: Str, name: Name) -> AliasView {
   alias = access.own_alias(state, member_id, name)
@@ -15,5 +21,6 @@ pub fn of_alias(state: State, here: Site, member_id: Str, name: Name) -> AliasVi
     address: here.address_of(name),
     shop: Text(alias.shop),
     status: alias.status,
+    forward_to: here.spell_target(state.forwards.target_of(name)),
   }
 }

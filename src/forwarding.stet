@@ -1,0 +1,51 @@
+// Where each alias sends its mail. Only this module can change that, and it never makes a loop.
+import server/store
+import ./addresses { Address }
+import ./domains { Domain }
+import ./names { Name }
+
+pub type Target = mailbox(Address) | alias(Name)
+
+pub type Forwards { pub readonly targets: store.Table<Name, Target> = store.Table() }
+pub Forwards is store.Tables
+
+pub fn Forwards.new() -> Forwards { Forwards {} }
+
+pub data WouldLoop {}
+
+pub fn Forwards.set(edit self, name: Name, take target: Target) {
+  if target is :alias(next) and @passes_through(next, name) { fail WouldLoop {} }
+  @targets.put(name, target)
+}
+
+pub fn Forwards.remove(edit self, name: Name) { @targets.remove(name) }
+
+// Returns whether mail for `start` comes to `name`, counting `start` itself.
+fn Forwards.passes_through(self, start: Name, name: Name) -> Bool {
+  var at = start
+  while at != name {
+    some(:alias(next)) = @targets.get(at) else return false
+    at = next
+  }
+
+  true
+}
+
+pub fn Forwards.target_of(self, name: Name) -> Target {
+  @targets.get(name) else panic("an alias has a target until its owner is removed")
+}
+
+// Returns the mailbox at the end of an alias's chain.
+pub fn Forwards.mailbox_of(self, name: Name) -> Address {
+  var at = name
+  loop {
+    match @target_of(at) {
+      :mailbox(mailbox) => return mailbox
+      :alias(next) => at = next
+    }
+  }
+}
+
+pub fn Forwards.has_mailbox_at(self, domain: Domain) -> Bool {
+  @targets.all().any(row => row.value() is :mailbox(mailbox) and mailbox.domain == domain)
+}
