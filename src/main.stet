@@ -10,16 +10,22 @@ import server/members
 import server/saved_state
 import ./accounts
 import ./alias_routes
+import ./mail_routes
 import ./site
 import ./state { database }
 
 fn add_routes(edit router: http.Router<Text>) {
   accounts.add_routes(edit router)
   alias_routes.add_routes(edit router)
+  mail_routes.add_routes(edit router)
   router.health("/healthz", () => true)
 }
 
-fn sign_in(request: http.SignInRequest) -> auth.SignIn<Text> {
+fn sign_in(mail_token: config.Tokens, request: http.SignInRequest) -> auth.SignIn<Text> {
+  if auth.verify_token(request.bearer(), mail_token) is some(proof) {
+    return auth.restrict_to_routes_of_kind("mail_server", auth.by_proof(proof, 0))
+  }
+
   members.identify_caller(request, database.members())
 }
 
@@ -28,6 +34,7 @@ fn main() {
   host = settings.host("HOST") else "127.0.0.1"
   port = settings.port("PORT") else 8080
   here = site.from_settings()
+  mail_token = config.token_from_env("MAIL_TOKEN", state.mail_server_id)
   http_config = http.Config { max_body: 65_536, staff_role: accounts.admin_role }
 
   // Check the settings first, since opening the data may upgrade it, and that can't be undone.
@@ -46,7 +53,7 @@ fn main() {
         host,
         port,
         http_config,
-        sign_in,
+        request => sign_in(mail_token, request),
         http.coded_errors,
         add_routes,
         store: database.upkeep(),

@@ -11,10 +11,11 @@ fn set_up_member(name: Str) -> Customer {
   expect scene.create_unnamed(owner, "{name}.example").status() == 201
   _ = scene.create(owner, name)
   expect scene.forward(owner, name, "{name}@home.example").status() == 200
+  _ = scene.mail("news@{name}.example", name)
   Customer {
     people: [owner],
-    staff: [scene.admin()],
-    staff_only: ["/members/*"],
+    staff: [scene.admin(), scene.mail_server()],
+    staff_only: ["/members/*", "/check"],
     leavers: [(spare, spare.new_request("POST", "/logout", ""))],
   }
 }

@@ -3,8 +3,15 @@ import json
 import server/scenarios { Reply, TestClient, anonymous, as_user }
 import ./main
 
+const mail_token = "the-mail-server-s-long-token"
+
 pub fn with_server(scene: fn()) {
-  settings = ["ALIAS_DOMAIN=alias.example", "ADMIN_NAME=admin", "ADMIN_PASSWORD=admin password"]
+  settings = [
+    "ALIAS_DOMAIN=alias.example",
+    "ADMIN_NAME=admin",
+    "ADMIN_PASSWORD=admin password",
+    "MAIL_TOKEN={mail_token}",
+  ]
   scenarios.run(main.main, settings: settings, scene)
 }
 
@@ -36,4 +43,19 @@ pub fn create_unnamed(member: TestClient, shop: Str) -> Reply {
 
 pub fn forward(member: TestClient, name: Str, to: Str) -> Reply {
   member.put("/aliases/{name}/forward", json.object().put("forward_to", to).finish())
+}
+
+pub fn mail_server() -> TestClient {
+  as_user("mail server").with_header("authorization", "Bearer {mail_token}")
+}
+
+pub fn check(sender: Str, recipient: Str) -> Reply {
+  mail_server()
+    .post("/check", json.object().put("sender", sender).put("recipient", recipient).finish())
+}
+
+// Asks about mail for the alias `name`, and returns the answer in words, as in "accept known".
+pub fn mail(sender: Str, name: Str) -> Text {
+  answer = check(sender, "{name}@alias.example")
+  "{if answer.json_at("accept") == "true" { "accept" } else { "refuse" }} {answer.text_at("reason")}"
 }

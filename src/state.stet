@@ -5,6 +5,9 @@ import ./alias { Alias }
 import ./forwarding { Forwards }
 import ./names { Name }
 
+// Who a change is for when the mail server makes it. No member has this id.
+pub const mail_server_id = "mail:server"
+
 pub data AliasIndexes { owner: store.Index<Text>, owner_and_status: store.Index<(Text, Text)> }
 
 pub AliasIndexes is store.Indexes<Name, Alias> {

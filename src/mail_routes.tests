@@ -1,0 +1,51 @@
+import server/scenarios { anonymous, becomes_true, stored_rows }
+import ./scene { create, join, mail, mail_server, with_server }
+
+with scenarios
+
+test "mail for an alias goes to the mailbox at the end of its chain" {
+  with_server(() => {
+    ann = join("ann")
+    _ = create(ann, "shopping", "Ann@home.example")
+    _ = create(ann, "boots", "shopping@alias.example")
+    answer = scene.check("news@boots.example", "<BOOTS@Alias.Example>")
+    expect answer.json_at("accept") == "true" and answer.text_at("deliver_to") == "Ann@home.example"
+
+    // Retiring an alias shuts its own address, and not the aliases that lead through it.
+    _ = ann.post("/aliases/shopping/retire", "")
+    expect scene.check("a@b.example", "shopping@alias.example").body
+      == `{"accept":false,"reason":"retired"}`
+    _ = scene.forward(ann, "shopping", "ann@work.example")
+    expect scene.check("", "boots@alias.example").text_at("deliver_to") == "ann@work.example"
+  })
+}
+
+test "mail for anything but a live alias is refused" {
+  with_server(() => {
+    _ = create(join("ann"), "boots")
+    for name in ["hats", "boots+x", ""] {
+      expect mail("a@b.example", name) == "refuse no_such_alias"
+    }
+
+    for to in ["boots@notalias.example", "boots@sub.alias.example", "boots", ""] {
+      expect scene.check("a@b.example", to).body == `{"accept":false,"reason":"other_domain"}`
+    }
+
+    expect stored_rows("forwards.targets").size == 1
+    _ = scene.admin().delete("/members/ann")
+    expect becomes_true(10s, () => mail("news@boots.example", "boots") == "refuse retired")
+    expect stored_rows("forwards.targets").is_empty()
+  })
+}
+
+test "only the mail server asks, and it can do nothing else" {
+  with_server(() => {
+    envelope = `{"sender":"a@b.example","recipient":"boots@alias.example"}`
+    for client in [anonymous(), join("ann"), scene.admin()] {
+      expect client.post("/check", envelope).status() == 401
+    }
+
+    expect mail_server().get("/aliases").status() == 401
+    expect create(mail_server(), "boots").status() == 401
+  })
+}

@@ -1,0 +1,11 @@
+// What the mail server is told about a sender and a recipient, and why.
+import json { Json }
+
+pub table Verdict | accepts: Bool {
+  stranger        | true
+  retired         | false
+  no_such_alias   | false
+  other_domain    | false
+}
+
+pub Verdict is Json
