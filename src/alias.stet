@@ -2,20 +2,74 @@
 // the store, and only this module can change an alias.
 import json { Json }
 import server/store
+import ./addresses { Address }
 import ./domains { Domain }
+import ./verdicts { Verdict }
+
+const opening_period = 336h  // 14 days
+
+// No shop needs more. So if an alias leaks while it's new, it soon stops learning.
+const max_known = 10
 
 pub type Status = open | retired
 pub Status is Json
 
+// `expected` is trusted, but hasn't written to this alias.
+pub type Habit = expected | writes_here
+pub Habit is Json
+
+// A known domain covers its subdomains.
+pub data Known { domain: Domain, habit: Habit }
+
 pub type Alias {
   pub readonly owner: Text,
   pub readonly shop: Domain,
+  pub readonly learns_until: Moment,
+  pub readonly known: List<Known>,
   pub readonly status: Status = :open,
 }
 
 pub Alias is store.Row, Equal
 
-pub fn Alias.new(owner: Str, shop: Domain) -> Alias { Alias { owner, shop } }
+pub fn Alias.new(owner: Str, shop: Domain, now: Moment) -> Alias {
+  Alias {
+    owner,
+    shop,
+    learns_until: now + opening_period,
+    known: [Known { domain: shop, habit: :expected }],
+  }
+}
 
-// Revokes the permission for good.
-pub fn Alias.retire(edit self) { @status = :retired }
+// ## Mail
+
+// Judges one mail, and learns from it. `sender` is none if it has no domain, as a bounce doesn't.
+pub fn Alias.receive(edit self, sender: Address?, now: Moment) -> Verdict {
+  if @status == :retired { return :retired }
+  Address { domain, .. } = sender else return :no_domain
+  if @set_habit(domain, :writes_here) { return :known }
+  if now < @learns_until and @known.size < max_known {
+    @known.push(Known { domain, habit: :writes_here })
+    return :learned
+  }
+
+  :stranger
+}
+
+// Returns false if no known domain covers this one. If several do, the first is the narrowest,
+// since a domain is only learned when no earlier one covers it.
+fn Alias.set_habit(edit self, domain: Domain, habit: Habit) -> Bool {
+  at = @known.find_where(known => domain.is_within(known.domain)) else return false
+  @known[at].habit = habit
+  true
+}
+
+// ## What its owner can do
+
+// Stops trusting a domain that was learned by mistake.
+pub fn Alias.forget(edit self, domain: Domain) { @known.retain(known => known.domain != domain) }
+
+// Revokes the permission for good, and drops the record of who wrote.
+pub fn Alias.retire(edit self) {
+  @status = :retired
+  @known = []
+}

@@ -20,6 +20,7 @@ pub fn add_routes(edit router: http.Router<Text>) {
   router.write("POST /aliases", create)
   router.read("GET /aliases/:name", show)
   router.write("PUT /aliases/:name/forward", change_forward)
+  router.write("POST /aliases/:name/forget", forget)
   router.write("POST /aliases/:name/retire", retire)
 }
 
@@ -60,7 +61,7 @@ fn create(caller: SignedIn<Text>, request: Request, new: NewAlias) -> Response {
   target = chosen_target(here, new.forward_to)
   name = if new.name is some(text) { chosen_name(text) } else { names.random_for(shop) }
   database.write(request, caller, (state, tx) => {
-    add(edit state, name, Alias(tx.user_id, shop))
+    add(edit state, name, Alias(tx.user_id, shop, tx.now))
     forward(edit state, tx.user_id, name, target)
     Created(views.of_alias(state, here, tx.user_id, name)).respond()
   })
@@ -111,6 +112,13 @@ fn forward(edit state: State, member_id: Str, name: Name, target: Target) {
   state.forwards.set(name, target) catch forwarding.WouldLoop(_) {
     fail error.conflict("mail would go round in a circle", code: "would_loop")
   }
+}
+
+data KnownDomain is Json { domain: Text }
+
+fn forget(caller: SignedIn<Text>, request: Request, name: Name, known: KnownDomain) -> Response {
+  domain = error.check_field("domain", domains.parse(known.domain), "must be a domain name")
+  change_alias(caller, request, name, alias => alias.forget(domain))
 }
 
 fn retire(caller: SignedIn<Text>, request: Request, name: Name) -> Response {

@@ -23,3 +23,10 @@ pub fn parse(text: Str) -> Domain? {
   address = (try smtp.Address.parse_international("x@{name}")).with_ascii_domain()
   Domain.of(address.as_str().trim_prefix("x@").lower_ascii())
 }
+
+// Returns whether this is `parent` or one of its subdomains. So "mail.shop.com" is within
+// "shop.com", and "myshop.com" isn't.
+pub fn Domain.is_within(self, parent: Domain) -> Bool {
+  rest = Str(self).strip_suffix(Str(parent)) else return false
+  rest.is_empty() or rest.ends_with(".")
+}

@@ -15,3 +15,21 @@ test "a label may have 63 bytes, and a domain 253" {
   longest = "{label}.{label}.{label}.{label[2..]}"
   expect parse(longest) is not none and parse("{longest}a") is none
 }
+
+test "a domain is within another just when it ends with all of the other's labels" {
+  labels = ["a", "b", "ab", "a-b"]
+  var all = List<List<Str>>()
+  for first in labels {
+    for second in labels {
+      all.push([first, second])
+      for third in labels { all.push([first, second, third]) }
+    }
+  }
+
+  for child in all {
+    for parent in all {
+      is_within = Domain(child.join(".")).is_within(Domain(parent.join(".")))
+      expect is_within == (child.last_items(parent.size) == parent)
+    }
+  }
+}

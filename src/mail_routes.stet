@@ -23,15 +23,22 @@ data Answer is Json { accept: Bool, reason: Verdict, deliver_to: Text? = none }
 // server ask again.
 fn check(caller: SignedIn<Text>, request: Request, envelope: Envelope) -> Response {
   here = site.current()
-  database.write(request, caller, (state, _) => http.json_of(200, answer(state, here, envelope)))
+  database.write(
+    request,
+    caller,
+    (state, tx) => http.json_of(200, answer(edit state, here, envelope, tx.now)),
+  )
 }
 
-fn answer(state: State, here: Site, envelope: Envelope) -> Answer {
+fn answer(edit state: State, here: Site, envelope: Envelope, now: Moment) -> Answer {
   recipient = addresses.parse(envelope.recipient) else return refusal(:other_domain)
   if recipient.domain != here.domain { return refusal(:other_domain) }
   name = names.parse(recipient.local) else return refusal(:no_such_alias)
-  alias = state.aliases.get(name) else return refusal(:no_such_alias)
-  verdict: Verdict = if alias.status == :retired { :retired } else { :stranger }
+  var alias = state.aliases.get(name) else return refusal(:no_such_alias)
+  verdict = alias.receive(addresses.parse(envelope.sender), now)
+
+  // Most mail changes nothing.
+  if state.aliases.get(name) != alias { state.aliases.put(name, alias) }
   if not verdict.accepts { return refusal(verdict) }
   Answer { accept: true, reason: verdict, deliver_to: state.forwards.mailbox_of(name).spelled() }
 }

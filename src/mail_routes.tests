@@ -1,4 +1,4 @@
-import server/scenarios { anonymous, becomes_true, stored_rows }
+import server/scenarios { anonymous, becomes_true, day, move_clock, power_loss, start, stored_rows }
 import ./scene { create, join, mail, mail_server, with_server }
 
 with scenarios
@@ -47,5 +47,23 @@ test "only the mail server asks, and it can do nothing else" {
 
     expect mail_server().get("/aliases").status() == 401
     expect create(mail_server(), "boots").status() == 401
+  })
+}
+
+test "what an alias learns outlasts a power cut, and its owner can see and undo it" {
+  with_server(() => {
+    ann = join("ann")
+    _ = create(ann, "boots")
+    expect mail("bounce-7@Mailer.Example.", "boots") == "accept learned"
+    power_loss()
+    start([])
+    move_clock(day * 14)
+    expect mail("bounce-8@eu.mailer.example", "boots") == "accept known"
+    expect ann.get("/aliases/boots").json_at("known")
+      == `[{"domain":"boots.example","habit":"expected"},{"domain":"mailer.example","habit":"writes_here"}]`
+
+    expect ann.post("/aliases/boots/forget", `{"domain":"MAILER.example"}`).int_at("known.size")
+      == 1
+    expect mail("bounce-9@mailer.example", "boots") == "accept stranger"
   })
 }

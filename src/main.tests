@@ -12,6 +12,7 @@ fn set_up_member(name: Str) -> Customer {
   _ = scene.create(owner, name)
   expect scene.forward(owner, name, "{name}@home.example").status() == 200
   _ = scene.mail("news@{name}.example", name)
+  _ = owner.post("/aliases/{name}/forget", `{"domain":"mailer.example"}`)
   Customer {
     people: [owner],
     staff: [scene.admin(), scene.mail_server()],

@@ -55,8 +55,15 @@ pub State is saved_state.Stored {
 
     tx.guard_rule("a retired alias stays retired", stays_retired)
 
-    by_owner = aliases.all_old_rows(before.aliases, alias => alias.owner == tx.user_id)
-    tx.guard_rule("only its owner changes an alias", by_owner)
+    by_owner = aliases.all_changes(before.aliases, (_, was, now) => {
+      if tx.user_id == mail_server_id {
+        (was?.status == :retired) == (now?.status == :retired)
+      } else {
+        now?.owner == tx.user_id
+      }
+    })
+
+    tx.guard_rule("only its owner retires an alias, and no other member changes it", by_owner)
 
     own_forwards = forwards.targets.all_changes(before.forwards.targets, (name, _, target) => {
       aliases.get(name)?.owner == tx.user_id

@@ -5,7 +5,7 @@ import ./domains { Domain }
 const boots = Name("boots")
 const retired = Name("retired")
 
-fn alias_of(owner: Str) -> Alias { Alias(owner, Domain("boots.example")) }
+fn alias_of(owner: Str) -> Alias { Alias(owner, Domain("boots.example"), Moment.epoch()) }
 
 fn retire(edit state: State, name: Name) {
   expect state.aliases.update(name, alias => alias.retire())
@@ -36,7 +36,7 @@ test "a retired alias stays retired" {
 
 test "only its owner retires an alias" {
   expect is_allowed("ann", state => retire(edit state, boots))
-  expect not is_allowed(each("bo", ""), state => retire(edit state, boots))
+  expect not is_allowed(each("bo", "", mail_server_id), state => retire(edit state, boots))
 }
 
 test "a member forwards only their own aliases, and through no one else's" {

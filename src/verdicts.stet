@@ -2,6 +2,9 @@
 import json { Json }
 
 pub table Verdict | accepts: Bool {
+  known           | true
+  learned         | true
+  no_domain       | true
   stranger        | true
   retired         | false
   no_such_alias   | false

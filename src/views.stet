@@ -1,10 +1,12 @@
 // What a member is shown of an alias.
 import json { Json }
-import ./alias { Status }
+import ./alias { Habit, Status }
 import ./access
 import ./names { Name }
 import ./site { Site }
 import ./state { State }
+
+data KnownView is Json { domain: Text, habit: Habit }
 
 pub data AliasView is Json {
   name: Text,
@@ -12,6 +14,8 @@ pub data AliasView is Json {
   shop: Text,
   status: Status,
   forward_to: Text,
+  learns_until: Moment,
+  known: List<KnownView>,
 }
 
 pub fn of_alias(state: State, here: Site, member_id: Str, name: Name) -> AliasView {
@@ -22,5 +26,7 @@ pub fn of_alias(state: State, here: Site, member_id: Str, name: Name) -> AliasVi
     shop: Text(alias.shop),
     status: alias.status,
     forward_to: here.spell_target(state.forwards.target_of(name)),
+    learns_until: alias.learns_until,
+    known: alias.known.map(known => KnownView { domain: Text(known.domain), habit: known.habit }),
   }
 }
