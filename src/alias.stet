@@ -11,7 +11,14 @@ const opening_period = 336h  // 14 days
 // No shop needs more. So if an alias leaks while it's new, it soon stops learning.
 const max_known = 10
 
-pub type Status = open | retired
+// A burst is strangers from this many domains in this time.
+const burst_size = 3
+const burst_window = 24h
+
+// The latest are kept, so that the owner can see who has been writing.
+const max_strangers = 20
+
+pub type Status = open | confined | retired
 pub Status is Json
 
 // `expected` is trusted, but hasn't written to this alias.
@@ -21,11 +28,17 @@ pub Habit is Json
 // A known domain covers its subdomains.
 pub data Known { domain: Domain, habit: Habit }
 
+pub data Stranger { domain: Domain, last_seen: Moment }
+
+// Why an owner can't do what they asked.
+pub type Refusal = | is_retired
+
 pub type Alias {
   pub readonly owner: Text,
   pub readonly shop: Domain,
   pub readonly learns_until: Moment,
   pub readonly known: List<Known>,
+  pub readonly strangers: List<Stranger> = [],  // one for each domain, the latest last
   pub readonly status: Status = :open,
 }
 
@@ -45,14 +58,26 @@ pub fn Alias.new(owner: Str, shop: Domain, now: Moment) -> Alias {
 // Judges one mail, and learns from it. `sender` is none if it has no domain, as a bounce doesn't.
 pub fn Alias.receive(edit self, sender: Address?, now: Moment) -> Verdict {
   if @status == :retired { return :retired }
-  Address { domain, .. } = sender else return :no_domain
+  Address { domain, .. } = sender else return if @status == :open { :no_domain } else { :confined }
   if @set_habit(domain, :writes_here) { return :known }
-  if now < @learns_until and @known.size < max_known {
+  if @status == :open and now < @learns_until and @known.size < max_known {
     @known.push(Known { domain, habit: :writes_here })
     return :learned
   }
 
-  :stranger
+  @note_stranger(domain, now)
+  if @status == :open and @has_burst(now) { @status = :confined }
+  if @status == :open { :stranger } else { :confined }
+}
+
+fn Alias.note_stranger(edit self, domain: Domain, now: Moment) {
+  @strangers.retain(stranger => stranger.domain != domain)
+  if @strangers.size >= max_strangers { _ = @strangers.remove(0) }
+  @strangers.push(Stranger { domain, last_seen: now })
+}
+
+fn Alias.has_burst(self, now: Moment) -> Bool {
+  @strangers.count(stranger => now - stranger.last_seen < burst_window) >= burst_size
 }
 
 // Returns false if no known domain covers this one. If several do, the first is the narrowest,
@@ -68,8 +93,22 @@ fn Alias.set_habit(edit self, domain: Domain, habit: Habit) -> Bool {
 // Stops trusting a domain that was learned by mistake.
 pub fn Alias.forget(edit self, domain: Domain) { @known.retain(known => known.domain != domain) }
 
+// For an owner who hears of a leak before the strangers come.
+pub fn Alias.confine(edit self) {
+  if @status == :retired { fail Refusal.is_retired }
+  @status = :confined
+}
+
+// Undoes a false alarm. The strangers so far are dropped, or the next would set it off again.
+pub fn Alias.reopen(edit self) {
+  if @status == :retired { fail Refusal.is_retired }
+  @status = :open
+  @strangers = []
+}
+
 // Revokes the permission for good, and drops the record of who wrote.
 pub fn Alias.retire(edit self) {
   @status = :retired
   @known = []
+  @strangers = []
 }

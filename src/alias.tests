@@ -42,3 +42,47 @@ test "a bounce teaches nothing" {
   var alias = boots()
   expect alias.mail(each("", "<>", "root@localhost"), 0s) == :no_domain and alias == boots()
 }
+
+// An alias whose third stranger in a day came on day 20.
+fn leaked() -> Alias {
+  var alias = boots()
+  expect alias.mail("a@mailer.example", 0s) == :learned
+  expect alias.mail("a@spam1.example", day * 20) == :stranger
+  expect alias.mail("a@spam2.example", day * 20) == :stranger
+  expect alias.mail("a@spam3.example", day * 20) == :confined
+  alias
+}
+
+test "a burst confines an alias to its known senders" {
+  var alias = leaked()
+  expect alias.mail(each("a@boots.example", "a@mailer.example"), day * 99) == :known
+  expect alias.mail(each("a@spam1.example", "a@myboots.example", ""), day * 99) == :confined
+}
+
+test "a burst is three domains in less than 24 hours" {
+  var alias = boots()
+  for i in 0..30 { expect alias.mail("a{i}@one.example", day * 20) == :stranger }
+  for i in 1..30 {
+    expect alias.mail("a@d{i}.example", day * 20 + 12h * i) == :stranger
+  }
+
+  expect alias.strangers.size == 20
+  expect alias.mail("a@last.example", day * 20 + 12h * 30 - 1ms) == :confined
+}
+
+test "an alias that leaks while it's new is confined too" {
+  var alias = boots()
+  for i in 1..=11 { expect alias.mail("a@d{i}.example", 1h).accepts }
+  expect alias.mail("a@d12.example", 1h) == :confined
+  alias.forget(Domain("d1.example"))
+  expect alias.mail("a@d1.example", 1h) == :confined
+}
+
+test "reopening starts the count again, and can't undo retiring" {
+  var alias = leaked()
+  alias.reopen()
+  expect alias.mail("a@spam1.example", day * 20) == :stranger
+  alias.retire()
+  expect alias.reopen() fails :is_retired
+  expect alias.confine() fails :is_retired
+}

@@ -4,7 +4,7 @@ import json { Json }
 import server/http { Created, Request, Response, SignedIn }
 import server/verbs { Verbs }
 import ./access
-import ./alias { Alias, Status }
+import ./alias { Alias, Status, Refusal }
 import ./domains
 import ./forwarding { Target }
 import ./names { Name }
@@ -21,6 +21,8 @@ pub fn add_routes(edit router: http.Router<Text>) {
   router.read("GET /aliases/:name", show)
   router.write("PUT /aliases/:name/forward", change_forward)
   router.write("POST /aliases/:name/forget", forget)
+  router.write("POST /aliases/:name/confine", confine)
+  router.write("POST /aliases/:name/reopen", reopen)
   router.write("POST /aliases/:name/retire", retire)
 }
 
@@ -121,6 +123,14 @@ fn forget(caller: SignedIn<Text>, request: Request, name: Name, known: KnownDoma
   change_alias(caller, request, name, alias => alias.forget(domain))
 }
 
+fn confine(caller: SignedIn<Text>, request: Request, name: Name) -> Response {
+  change_alias(caller, request, name, alias => alias.confine())
+}
+
+fn reopen(caller: SignedIn<Text>, request: Request, name: Name) -> Response {
+  change_alias(caller, request, name, alias => alias.reopen())
+}
+
 fn retire(caller: SignedIn<Text>, request: Request, name: Name) -> Response {
   change_alias(caller, request, name, alias => alias.retire())
 }
@@ -130,13 +140,19 @@ inline fn change_alias(
   caller: SignedIn<Text>,
   request: Request,
   name: Name,
-  change: pure fn(edit Alias) fails error.Error,
+  change: pure fn(edit Alias) fails Refusal,
 ) -> Response {
   here = site.current()
   database.write(request, caller, (state, tx) => {
     var alias = access.own_alias(state, tx.user_id, name)
-    change(edit alias)
+    change(edit alias) catch refusal { fail error_for(refusal) }
     state.aliases.put(name, alias)
     http.json_of(200, views.of_alias(state, here, tx.user_id, name))
   })
+}
+
+fn error_for(refusal: Refusal) -> error.Error {
+  match refusal {
+    :is_retired => error.conflict("the alias is retired", code: "retired")
+  }
 }

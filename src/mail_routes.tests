@@ -1,3 +1,4 @@
+import tasks
 import server/scenarios { anonymous, becomes_true, day, move_clock, power_loss, start, stored_rows }
 import ./scene { create, join, mail, mail_server, with_server }
 
@@ -65,5 +66,30 @@ test "what an alias learns outlasts a power cut, and its owner can see and undo 
     expect ann.post("/aliases/boots/forget", `{"domain":"MAILER.example"}`).int_at("known.size")
       == 1
     expect mail("bounce-9@mailer.example", "boots") == "accept stranger"
+  })
+}
+
+test "of many strangers at once, just two get through" {
+  with_server(() => {
+    ann = join("ann")
+    _ = create(ann, "boots")
+    move_clock(day * 14)
+    answers = simulate(only: [], () => tasks.map_index(5, i => mail("a@spam{i}.example", "boots")))
+    expect answers.count(answer => answer == "accept stranger") == 2
+    expect answers.count(answer => answer == "refuse confined") == 3
+    expect ann.get("/aliases?status=confined").int_at("aliases.0.strangers.size") == 5
+  })
+}
+
+test "an owner confines and reopens an alias by hand" {
+  with_server(() => {
+    ann = join("ann")
+    _ = create(ann, "boots")
+    expect ann.post("/aliases/boots/confine", "").text_at("status") == "confined"
+    expect mail("a@mailer.example", "boots") == "refuse confined"
+    expect ann.post("/aliases/boots/reopen", "").text_at("status") == "open"
+    expect mail("a@mailer.example", "boots") == "accept learned"
+    _ = ann.post("/aliases/boots/retire", "")
+    expect ann.post("/aliases/boots/reopen", "").text_at("error") == "retired"
   })
 }

@@ -6,6 +6,7 @@ pub table Verdict | accepts: Bool {
   learned         | true
   no_domain       | true
   stranger        | true
+  confined        | false
   retired         | false
   no_such_alias   | false
   other_domain    | false

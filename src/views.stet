@@ -8,6 +8,8 @@ import ./state { State }
 
 data KnownView is Json { domain: Text, habit: Habit }
 
+data StrangerView is Json { domain: Text, last_seen: Moment }
+
 pub data AliasView is Json {
   name: Text,
   address: Text,
@@ -16,6 +18,7 @@ pub data AliasView is Json {
   forward_to: Text,
   learns_until: Moment,
   known: List<KnownView>,
+  strangers: List<StrangerView>,
 }
 
 pub fn of_alias(state: State, here: Site, member_id: Str, name: Name) -> AliasView {
@@ -28,5 +31,8 @@ pub fn of_alias(state: State, here: Site, member_id: Str, name: Name) -> AliasVi
     forward_to: here.spell_target(state.forwards.target_of(name)),
     learns_until: alias.learns_until,
     known: alias.known.map(known => KnownView { domain: Text(known.domain), habit: known.habit }),
+    strangers: alias.strangers.map(stranger => {
+      StrangerView { domain: Text(stranger.domain), last_seen: stranger.last_seen }
+    }),
   }
 }
