@@ -4,6 +4,7 @@ import json { Json }
 import server/store
 import ./addresses { Address }
 import ./domains { Domain }
+import ./pins { Pin }
 import ./verdicts { Verdict }
 
 const opening_period = 336h  // 14 days
@@ -18,6 +19,8 @@ const burst_window = 24h
 // The latest are kept, so that the owner can see who has been writing.
 const max_strangers = 20
 
+const max_pins = 100
+
 pub type Status = open | confined | retired
 pub Status is Json
 
@@ -31,13 +34,14 @@ pub data Known { domain: Domain, habit: Habit }
 pub data Stranger { domain: Domain, last_seen: Moment }
 
 // Why an owner can't do what they asked.
-pub type Refusal = | is_retired
+pub type Refusal = is_retired | too_many_pins
 
 pub type Alias {
   pub readonly owner: Text,
   pub readonly shop: Domain,
   pub readonly learns_until: Moment,
   pub readonly known: List<Known>,
+  pub readonly pins: List<Pin> = [],
   pub readonly strangers: List<Stranger> = [],  // one for each domain, the latest last
   pub readonly status: Status = :open,
 }
@@ -58,8 +62,13 @@ pub fn Alias.new(owner: Str, shop: Domain, now: Moment) -> Alias {
 // Judges one mail, and learns from it. `sender` is none if it has no domain, as a bounce doesn't.
 pub fn Alias.receive(edit self, sender: Address?, now: Moment) -> Verdict {
   if @status == :retired { return :retired }
-  Address { domain, .. } = sender else return if @status == :open { :no_domain } else { :confined }
-  if @set_habit(domain, :writes_here) { return :known }
+  address = sender else return if @status == :open { :no_domain } else { :confined }
+  domain = address.domain
+  is_known = @set_habit(domain, :writes_here)
+
+  // A pinned sender isn't learned, or one friend would vouch for all of their provider's users.
+  if @pins.any(pin => pin.covers(address)) { return :pinned }
+  if is_known { return :known }
   if @status == :open and now < @learns_until and @known.size < max_known {
     @known.push(Known { domain, habit: :writes_here })
     return :learned
@@ -90,6 +99,21 @@ fn Alias.set_habit(edit self, domain: Domain, habit: Habit) -> Bool {
 
 // ## What its owner can do
 
+pub fn Alias.pin(edit self, take pin: Pin) {
+  if @status == :retired { fail Refusal.is_retired }
+  if @pins.has(pin) { return }
+  if @pins.size >= max_pins { fail Refusal.too_many_pins }
+
+  // Its earlier mail no longer counts toward a burst.
+  if pin is :domain(domain) {
+    @strangers.retain(stranger => not stranger.domain.is_within(domain))
+  }
+
+  @pins.push(pin)
+}
+
+pub fn Alias.unpin(edit self, pin: Pin) { @pins.retain(other => other != pin) }
+
 // Stops trusting a domain that was learned by mistake.
 pub fn Alias.forget(edit self, domain: Domain) { @known.retain(known => known.domain != domain) }
 
@@ -110,5 +134,6 @@ pub fn Alias.reopen(edit self) {
 pub fn Alias.retire(edit self) {
   @status = :retired
   @known = []
+  @pins = []
   @strangers = []
 }

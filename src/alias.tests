@@ -86,3 +86,34 @@ test "reopening starts the count again, and can't undo retiring" {
   expect alias.reopen() fails :is_retired
   expect alias.confine() fails :is_retired
 }
+
+fn pin_of(text: Str) -> Pin { pins.parse(text) else panic("a bad pin") }
+
+test "a pinned sender gets through a confined alias, until it's unpinned" {
+  var alias = leaked()
+  alias.pin(pin_of("gran@mail.example"))
+  expect alias.mail("gran@mail.example", day * 21) == :pinned
+  expect alias.mail("eve@mail.example", day * 21) == :confined
+  alias.unpin(pin_of("Gran@mail.example"))
+  expect alias.mail("gran@mail.example", day * 21) == :confined
+}
+
+test "pinned senders teach nothing, and are no part of a burst" {
+  var alias = boots()
+  alias.pin(pin_of("gran@mail.example"))
+  expect alias.mail("gran@mail.example", 0s) == :pinned
+  for host in ["a", "b"] {
+    expect alias.mail("a@{host}.bank.example", day * 20) == :stranger
+  }
+
+  alias.pin(pin_of("bank.example"))
+  expect alias.mail("a@c.bank.example", day * 20) == :pinned
+  expect alias.mail("eve@mail.example", day * 20) == :stranger
+}
+
+test "an alias has up to 100 pins" {
+  var alias = boots()
+  for i in 0..100 { alias.pin(pin_of("d{i}.example")) }
+  alias.pin(pin_of("d0.example"))
+  expect alias.pin(pin_of("more.example")) fails :too_many_pins
+}

@@ -8,6 +8,7 @@ import ./alias { Alias, Status, Refusal }
 import ./domains
 import ./forwarding { Target }
 import ./names { Name }
+import ./pins { Pin }
 import ./site { Site }
 import ./state { database, State }
 import ./views { AliasView }
@@ -20,6 +21,8 @@ pub fn add_routes(edit router: http.Router<Text>) {
   router.write("POST /aliases", create)
   router.read("GET /aliases/:name", show)
   router.write("PUT /aliases/:name/forward", change_forward)
+  router.write("POST /aliases/:name/pin", pin)
+  router.write("POST /aliases/:name/unpin", unpin)
   router.write("POST /aliases/:name/forget", forget)
   router.write("POST /aliases/:name/confine", confine)
   router.write("POST /aliases/:name/reopen", reopen)
@@ -116,6 +119,22 @@ fn forward(edit state: State, member_id: Str, name: Name, target: Target) {
   }
 }
 
+data PinnedSender is Json { sender: Text }
+
+fn PinnedSender.to_pin(self) -> Pin {
+  error.check_field("sender", pins.parse(@sender), "must be a domain name or an email address")
+}
+
+fn pin(caller: SignedIn<Text>, request: Request, name: Name, body: PinnedSender) -> Response {
+  sender = body.to_pin()
+  change_alias(caller, request, name, alias => alias.pin(sender))
+}
+
+fn unpin(caller: SignedIn<Text>, request: Request, name: Name, body: PinnedSender) -> Response {
+  sender = body.to_pin()
+  change_alias(caller, request, name, alias => alias.unpin(sender))
+}
+
 data KnownDomain is Json { domain: Text }
 
 fn forget(caller: SignedIn<Text>, request: Request, name: Name, known: KnownDomain) -> Response {
@@ -154,5 +173,6 @@ inline fn change_alias(
 fn error_for(refusal: Refusal) -> error.Error {
   match refusal {
     :is_retired => error.conflict("the alias is retired", code: "retired")
+    :too_many_pins => error.conflict("the alias has too many pins", code: "too_many_pins")
   }
 }

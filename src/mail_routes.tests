@@ -93,3 +93,22 @@ test "an owner confines and reopens an alias by hand" {
     expect ann.post("/aliases/boots/reopen", "").text_at("error") == "retired"
   })
 }
+
+test "only the owner's own act shuts out a pinned sender" {
+  with_server(() => {
+    ann = join("ann")
+    _ = create(ann, "boots")
+    gran = `{"sender":"Gran@mail.example"}`
+    expect ann.post("/aliases/boots/pin", gran).json_at("pins") == `["gran@mail.example"]`
+    expect ann.post("/aliases/boots/pin", `{"sender":"gran"}`).text_at("field") == "sender"
+    _ = ann.post("/aliases/boots/confine", "")
+    expect mail("gran@mail.example", "boots") == "accept pinned"
+    expect ann.post("/aliases/boots/unpin", gran).json_at("pins") == "[]"
+    expect mail("gran@mail.example", "boots") == "refuse confined"
+
+    _ = ann.post("/aliases/boots/pin", gran)
+    _ = ann.post("/aliases/boots/retire", "")
+    expect mail("gran@mail.example", "boots") == "refuse retired"
+    expect ann.post("/aliases/boots/pin", gran).text_at("error") == "retired"
+  })
+}

@@ -13,6 +13,10 @@ fn set_up_member(name: Str) -> Customer {
   expect scene.forward(owner, name, "{name}@home.example").status() == 200
   _ = scene.mail("news@{name}.example", name)
   _ = owner.post("/aliases/{name}/forget", `{"domain":"mailer.example"}`)
+  for action in ["unpin", "pin"] {
+    _ = owner.post("/aliases/{name}/{action}", `{"sender":"bank.example"}`)
+  }
+
   Customer {
     people: [owner],
     staff: [scene.admin(), scene.mail_server()],

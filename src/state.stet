@@ -57,13 +57,16 @@ pub State is saved_state.Stored {
 
     by_owner = aliases.all_changes(before.aliases, (_, was, now) => {
       if tx.user_id == mail_server_id {
-        (was?.status == :retired) == (now?.status == :retired)
+        (was?.status == :retired) == (now?.status == :retired) and was?.pins == now?.pins
       } else {
         now?.owner == tx.user_id
       }
     })
 
-    tx.guard_rule("only its owner retires an alias, and no other member changes it", by_owner)
+    tx.guard_rule(
+      "only its owner retires an alias or sets its pins, and no other member changes it",
+      by_owner,
+    )
 
     own_forwards = forwards.targets.all_changes(before.forwards.targets, (name, _, target) => {
       aliases.get(name)?.owner == tx.user_id

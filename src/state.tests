@@ -47,3 +47,10 @@ test "a member forwards only their own aliases, and through no one else's" {
     state.forwards.set(Name("hats"), :alias(boots))
   })
 }
+
+test "only its owner sets an alias's pins" {
+  var pinned = alias_of("ann")
+  pinned.pin(:domain(Domain("bank.example")))
+  user_id = each("ann", "bo", mail_server_id)
+  expect is_allowed(user_id, state => state.aliases.put(boots, pinned)) == (user_id == "ann")
+}

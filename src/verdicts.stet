@@ -2,6 +2,7 @@
 import json { Json }
 
 pub table Verdict | accepts: Bool {
+  pinned          | true
   known           | true
   learned         | true
   no_domain       | true

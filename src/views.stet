@@ -18,6 +18,7 @@ pub data AliasView is Json {
   forward_to: Text,
   learns_until: Moment,
   known: List<KnownView>,
+  pins: List<Text>,
   strangers: List<StrangerView>,
 }
 
@@ -31,6 +32,7 @@ pub fn of_alias(state: State, here: Site, member_id: Str, name: Name) -> AliasVi
     forward_to: here.spell_target(state.forwards.target_of(name)),
     learns_until: alias.learns_until,
     known: alias.known.map(known => KnownView { domain: Text(known.domain), habit: known.habit }),
+    pins: alias.pins.map(pin => pin.spelled()),
     strangers: alias.strangers.map(stranger => {
       StrangerView { domain: Text(stranger.domain), last_seen: stranger.last_seen }
     }),

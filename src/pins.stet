@@ -1,0 +1,39 @@
+// A sender that an alias's owner vouches for: a whole domain, or one address at a domain that many
+// people share.
+import ./addresses { Address }
+import ./domains { Domain }
+
+// An address is kept in lower case.
+pub type Pin = domain(Domain) | address(Address)
+
+// SMTP allows 64, but some bulk mailers go over that.
+const max_local_bytes = 256
+
+// Reads "shop.com", "@shop.com" or "ann@shop.com".
+pub fn parse(text: Str) -> Pin? {
+  if not text.has('@') { return :domain(try domains.parse(text)) }
+  Address { local, domain } = try addresses.parse(text)
+  if local.is_empty() { return :domain(domain) }
+
+  // A space or a bracket comes from a bad paste, and the pin would never match.
+  if local.size > max_local_bytes or local.find_in(ascii_set(" \t\r\n<>")) is not none {
+    return none
+  }
+
+  :address(Address { local: local.lower_ascii(), domain })
+}
+
+pub fn Pin.covers(self, sender: Address) -> Bool {
+  match self {
+    :domain(domain) => sender.domain.is_within(domain)
+    :address(address) =>
+      sender.domain == address.domain and sender.local.lower_ascii() == address.local
+  }
+}
+
+pub fn Pin.spelled(self) -> Text {
+  match self {
+    :domain(domain) => Text(domain)
+    :address(address) => address.spelled()
+  }
+}
