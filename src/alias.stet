@@ -60,7 +60,7 @@ pub fn Alias.new(owner: Str, shop: Domain, now: Moment) -> Alias {
 // ## Mail
 
 // Judges one mail, and learns from it. `sender` is none if it has no domain, as a bounce doesn't.
-pub fn Alias.receive(edit self, sender: Address?, now: Moment) -> Verdict {
+pub fn Alias.receive(edit self, sender: Address?, is_firm: Bool, now: Moment) -> Verdict {
   if @status == :retired { return :retired }
   address = sender else return if @status == :open { :no_domain } else { :confined }
   domain = address.domain
@@ -74,6 +74,7 @@ pub fn Alias.receive(edit self, sender: Address?, now: Moment) -> Verdict {
     return :learned
   }
 
+  if @status == :open and is_firm { return :delivery_firm }
   @note_stranger(domain, now)
   if @status == :open and @has_burst(now) { @status = :confined }
   if @status == :open { :stranger } else { :confined }

@@ -5,7 +5,7 @@ fn boots() -> Alias { Alias("ann", Domain("boots.example"), start) }
 
 // Mail from `sender` arrives this long after the alias was made.
 fn Alias.mail(edit self, sender: Str, after: Duration) -> Verdict {
-  @receive(addresses.parse(sender), start + after)
+  @receive(addresses.parse(sender), false, start + after)
 }
 
 test "the shop is known from the start, with its subdomains and no look-alikes" {

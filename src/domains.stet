@@ -30,3 +30,14 @@ pub fn Domain.is_within(self, parent: Domain) -> Bool {
   rest = Str(self).strip_suffix(Str(parent)) else return false
   rest.is_empty() or rest.ends_with(".")
 }
+
+// Returns every domain that this one is within, starting with itself.
+pub fn Domain.with_parents(self) -> List<Domain> {
+  var found = List<Domain>(), rest = Str(self)
+  while Domain.of(rest) is some(domain) {
+    found.push(domain)
+    rest = rest.cut('.').1 else panic("a domain has a dot")
+  }
+
+  found
+}

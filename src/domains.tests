@@ -33,3 +33,7 @@ test "a domain is within another just when it ends with all of the other's label
     }
   }
 }
+
+test "a domain's parents stop short of its last label" {
+  expect Domain("a.b.example").with_parents() == [Domain("a.b.example"), Domain("b.example")]
+}

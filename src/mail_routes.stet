@@ -3,6 +3,7 @@ import json { Json }
 import server/http { Request, Response, SignedIn }
 import server/verbs { Verbs }
 import ./addresses { Address }
+import ./delivery_firms
 import ./names
 import ./site { Site }
 import ./state { database, State }
@@ -35,7 +36,9 @@ fn answer(edit state: State, here: Site, envelope: Envelope, now: Moment) -> Ans
   if recipient.domain != here.domain { return refusal(:other_domain) }
   name = names.parse(recipient.local) else return refusal(:no_such_alias)
   var alias = state.aliases.get(name) else return refusal(:no_such_alias)
-  verdict = alias.receive(addresses.parse(envelope.sender), now)
+  sender = addresses.parse(envelope.sender)
+  is_firm = sender is some(address) and delivery_firms.is_firm(state, address.domain)
+  verdict = alias.receive(sender, is_firm, now)
 
   // Most mail changes nothing.
   if state.aliases.get(name) != alias { state.aliases.put(name, alias) }

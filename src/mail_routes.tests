@@ -112,3 +112,21 @@ test "only the owner's own act shuts out a pinned sender" {
     expect ann.post("/aliases/boots/pin", gran).text_at("error") == "retired"
   })
 }
+
+test "delivery firms set off no alarm, but don't get into an alias that has leaked" {
+  with_server(() => {
+    (ann, bo) = (join("ann"), join("bo"))
+    firms = ["a@parcels.example", "a@mailer.example", "a@payments.example"]
+    _ = create(ann, "boots")
+    for (member, name) in [(ann, "hats"), (bo, "socks"), (bo, "books")] {
+      _ = create(member, name)
+      for firm in firms { expect mail(firm, name) == "accept learned" }
+    }
+
+    move_clock(day * 14)
+    for firm in firms { expect mail(firm, "boots") == "accept delivery_firm" }
+    expect ann.get("/aliases/boots").text_at("status") == "open"
+    _ = ann.post("/aliases/boots/confine", "")
+    expect mail(firms[0], "boots") == "refuse confined"
+  })
+}

@@ -2,18 +2,25 @@
 import server/saved_state { Tx }
 import server/store
 import ./alias { Alias }
+import ./delivery_firms
+import ./domains { Domain }
 import ./forwarding { Forwards }
 import ./names { Name }
 
 // Who a change is for when the mail server makes it. No member has this id.
 pub const mail_server_id = "mail:server"
 
-pub data AliasIndexes { owner: store.Index<Text>, owner_and_status: store.Index<(Text, Text)> }
+pub data AliasIndexes {
+  owner: store.Index<Text>,
+  owner_and_status: store.Index<(Text, Text)>,
+  sender_and_shop: store.Index<(Domain, Domain)>,
+}
 
 pub AliasIndexes is store.Indexes<Name, Alias> {
   fn add_keys(edit self, _name: Name, alias: Alias) {
     @owner.add(alias.owner)
     @owner_and_status.add((alias.owner, alias.status.name))
+    for sender in delivery_firms.witnessed_by(alias) { @sender_and_shop.add((sender, alias.shop)) }
   }
 }
 

@@ -5,6 +5,7 @@ pub table Verdict | accepts: Bool {
   pinned          | true
   known           | true
   learned         | true
+  delivery_firm   | true
   no_domain       | true
   stranger        | true
   confined        | false
