@@ -4,6 +4,7 @@ import json { Json }
 import server/store
 import ./addresses { Address }
 import ./domains { Domain }
+import ./names { Name }
 import ./pins { Pin }
 import ./verdicts { Verdict }
 
@@ -21,7 +22,8 @@ const max_strangers = 20
 
 const max_pins = 100
 
-pub type Status = open | confined | retired
+// A `moving` alias is a confined one whose replacement has been made.
+pub type Status = open | confined | moving | retired
 pub Status is Json
 
 // `expected` is trusted, but hasn't written to this alias.
@@ -34,7 +36,7 @@ pub data Known { domain: Domain, habit: Habit }
 pub data Stranger { domain: Domain, last_seen: Moment }
 
 // Why an owner can't do what they asked.
-pub type Refusal = is_retired | too_many_pins
+pub type Refusal = is_retired | not_confined | too_many_pins
 
 pub type Alias {
   pub readonly owner: Text,
@@ -44,6 +46,9 @@ pub type Alias {
   pub readonly pins: List<Pin> = [],
   pub readonly strangers: List<Stranger> = [],  // one for each domain, the latest last
   pub readonly status: Status = :open,
+  pub readonly offer: Name? = none,  // the name for its replacement, while it's confined
+  pub readonly replaced_by: Name? = none,
+  pub readonly replaces: Name? = none,
 }
 
 pub Alias is store.Row, Equal
@@ -60,7 +65,14 @@ pub fn Alias.new(owner: Str, shop: Domain, now: Moment) -> Alias {
 // ## Mail
 
 // Judges one mail, and learns from it. `sender` is none if it has no domain, as a bounce doesn't.
-pub fn Alias.receive(edit self, sender: Address?, is_firm: Bool, now: Moment) -> Verdict {
+// `spare_name` is an unused name, to be offered if this mail confines the alias.
+pub fn Alias.receive(
+  edit self,
+  sender: Address?,
+  is_firm: Bool,
+  now: Moment,
+  spare_name: Name,
+) -> Verdict {
   if @status == :retired { return :retired }
   address = sender else return if @status == :open { :no_domain } else { :confined }
   domain = address.domain
@@ -76,7 +88,7 @@ pub fn Alias.receive(edit self, sender: Address?, is_firm: Bool, now: Moment) ->
 
   if @status == :open and is_firm { return :delivery_firm }
   @note_stranger(domain, now)
-  if @status == :open and @has_burst(now) { @status = :confined }
+  if @status == :open and @has_burst(now) { @confine(spare_name) }
   if @status == :open { :stranger } else { :confined }
 }
 
@@ -118,22 +130,45 @@ pub fn Alias.unpin(edit self, pin: Pin) { @pins.retain(other => other != pin) }
 // Stops trusting a domain that was learned by mistake.
 pub fn Alias.forget(edit self, domain: Domain) { @known.retain(known => known.domain != domain) }
 
-// For an owner who hears of a leak before the strangers come.
-pub fn Alias.confine(edit self) {
-  if @status == :retired { fail Refusal.is_retired }
+// Confines an open alias, and offers `spare_name` in its place. Any other is narrow already.
+pub fn Alias.confine(edit self, spare_name: Name) {
+  if @status != :open { return }
   @status = :confined
+  @offer = spare_name
 }
 
-// Undoes a false alarm. The strangers so far are dropped, or the next would set it off again.
+// Takes up the offer, and returns the new alias with its name. `name` is this one's.
+pub fn Alias.replace(edit self, name: Name, now: Moment) -> (Name, Alias) {
+  new_name = @offer else fail Refusal.not_confined
+  @status = :moving
+  @offer = none
+  @replaced_by = new_name
+  replacement = Alias {
+    owner: @owner,
+    shop: @shop,
+    learns_until: now + opening_period,
+    known: @known.map(known => Known { domain: known.domain, habit: :expected }),
+    pins: @pins,
+    replaces: name,
+  }
+
+  (new_name, replacement)
+}
+
+// Undoes a false alarm, and calls off any move. The strangers so far are dropped, or the next would
+// set it off again.
 pub fn Alias.reopen(edit self) {
   if @status == :retired { fail Refusal.is_retired }
   @status = :open
+  @offer = none
+  @replaced_by = none
   @strangers = []
 }
 
 // Revokes the permission for good, and drops the record of who wrote.
 pub fn Alias.retire(edit self) {
   @status = :retired
+  @offer = none
   @known = []
   @pins = []
   @strangers = []

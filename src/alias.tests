@@ -1,11 +1,12 @@
 const day = 24h
+const spare = Name("spare")
 const start = Moment.epoch()
 
 fn boots() -> Alias { Alias("ann", Domain("boots.example"), start) }
 
 // Mail from `sender` arrives this long after the alias was made.
 fn Alias.mail(edit self, sender: Str, after: Duration) -> Verdict {
-  @receive(addresses.parse(sender), false, start + after)
+  @receive(addresses.parse(sender), false, start + after, spare)
 }
 
 test "the shop is known from the start, with its subdomains and no look-alikes" {
@@ -84,7 +85,8 @@ test "reopening starts the count again, and can't undo retiring" {
   expect alias.mail("a@spam1.example", day * 20) == :stranger
   alias.retire()
   expect alias.reopen() fails :is_retired
-  expect alias.confine() fails :is_retired
+  alias.confine(spare)
+  expect alias.status == :retired
 }
 
 fn pin_of(text: Str) -> Pin { pins.parse(text) else panic("a bad pin") }
@@ -116,4 +118,21 @@ test "an alias has up to 100 pins" {
   for i in 0..100 { alias.pin(pin_of("d{i}.example")) }
   alias.pin(pin_of("d0.example"))
   expect alias.pin(pin_of("more.example")) fails :too_many_pins
+}
+
+test "a leaked alias offers one replacement, which trusts the same senders" {
+  var alias = leaked()
+  alias.pin(pin_of("gran@mail.example"))
+  alias.confine(Name("another"))
+  expect alias.offer == spare
+
+  var (name, replacement) = alias.replace(Name("boots"), start + day * 21)
+  expect name == spare and alias.status == :moving
+  expect alias.replace(Name("boots"), start) fails :not_confined
+  expect alias.mail("a@mailer.example", day * 22) == :known
+  expect alias.mail("a@spam1.example", day * 22) == :confined
+
+  expect replacement.mail("a@new.example", day * 34) == :learned
+  expect replacement.mail("a@mailer.example", day * 99) == :known
+  expect replacement.mail("gran@mail.example", day * 99) == :pinned
 }

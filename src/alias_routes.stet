@@ -25,6 +25,7 @@ pub fn add_routes(edit router: http.Router<Text>) {
   router.write("POST /aliases/:name/unpin", unpin)
   router.write("POST /aliases/:name/forget", forget)
   router.write("POST /aliases/:name/confine", confine)
+  router.write("POST /aliases/:name/replace", replace_alias)
   router.write("POST /aliases/:name/reopen", reopen)
   router.write("POST /aliases/:name/retire", retire)
 }
@@ -143,7 +144,19 @@ fn forget(caller: SignedIn<Text>, request: Request, name: Name, known: KnownDoma
 }
 
 fn confine(caller: SignedIn<Text>, request: Request, name: Name) -> Response {
-  change_alias(caller, request, name, alias => alias.confine())
+  change_alias(caller, request, name, alias => alias.confine(names.random_for(alias.shop)))
+}
+
+fn replace_alias(caller: SignedIn<Text>, request: Request, name: Name) -> Response {
+  here = site.current()
+  database.write(request, caller, (state, tx) => {
+    var alias = access.own_alias(state, tx.user_id, name)
+    (new_name, replacement) = alias.replace(name, tx.now) catch refusal { fail error_for(refusal) }
+    state.aliases.put(name, alias)
+    add(edit state, new_name, replacement)
+    forward(edit state, tx.user_id, new_name, state.forwards.target_of(name))
+    Created(views.of_alias(state, here, tx.user_id, new_name)).respond()
+  })
 }
 
 fn reopen(caller: SignedIn<Text>, request: Request, name: Name) -> Response {
@@ -159,7 +172,7 @@ inline fn change_alias(
   caller: SignedIn<Text>,
   request: Request,
   name: Name,
-  change: pure fn(edit Alias) fails Refusal,
+  change: fn(edit Alias) fails Refusal,
 ) -> Response {
   here = site.current()
   database.write(request, caller, (state, tx) => {
@@ -173,6 +186,7 @@ inline fn change_alias(
 fn error_for(refusal: Refusal) -> error.Error {
   match refusal {
     :is_retired => error.conflict("the alias is retired", code: "retired")
+    :not_confined => error.conflict("only a confined alias has an offer", code: "not_confined")
     :too_many_pins => error.conflict("the alias has too many pins", code: "too_many_pins")
   }
 }

@@ -117,3 +117,21 @@ test "the server won't start at a domain where an alias has its mailbox" {
     expect since.was_logged("mail could loop")
   })
 }
+
+test "the offered address is made once, and forwards as the old one does" {
+  with_server(() => {
+    ann = join("ann")
+    _ = scene.create(ann, "boots", "ann@work.example")
+    expect ann.post("/aliases/boots/replace", "").text_at("error") == "not_confined"
+    offer = ann.post("/aliases/boots/confine", "").text_at("offer")
+    expect scene.check("a@boots.example", offer).text_at("reason") == "no_such_alias"
+
+    statuses = simulate(only: [], () => {
+      tasks.map_index(2, _ => ann.post("/aliases/boots/replace", "").status())
+    })
+
+    expect statuses.sorted() == [201, 409]
+    expect ann.get("/aliases/boots").text_at("replaced_by") == offer
+    expect scene.check("a@boots.example", offer).text_at("deliver_to") == "ann@work.example"
+  })
+}

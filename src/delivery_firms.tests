@@ -8,7 +8,7 @@ fn state_with(shops: [Str]) -> State {
   var state = State {}
   for i, shop in shops {
     var alias = Alias("member {i}", Domain(shop), Moment.epoch())
-    _ = alias.receive(addresses.parse("a@{parcels}"), false, Moment.epoch())
+    _ = alias.receive(addresses.parse("a@{parcels}"), false, Moment.epoch(), Name("spare"))
     state.aliases.insert(Name("a{i}"), alias)
   }
 
@@ -28,6 +28,6 @@ test "a shop counts once, and not at all for its own domain" {
 
 test "an alias that has leaked is no witness" {
   var state = state_with(["a.example", "b.example", "c.example"])
-  _ = state.aliases.update(Name("a1"), alias => alias.confine())
+  _ = state.aliases.update(Name("a1"), alias => alias.confine(Name("spare")))
   expect not is_firm(state, parcels)
 }

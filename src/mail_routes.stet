@@ -38,7 +38,7 @@ fn answer(edit state: State, here: Site, envelope: Envelope, now: Moment) -> Ans
   var alias = state.aliases.get(name) else return refusal(:no_such_alias)
   sender = addresses.parse(envelope.sender)
   is_firm = sender is some(address) and delivery_firms.is_firm(state, address.domain)
-  verdict = alias.receive(sender, is_firm, now)
+  verdict = alias.receive(sender, is_firm, now, names.random_for(alias.shop))
 
   // Most mail changes nothing.
   if state.aliases.get(name) != alias { state.aliases.put(name, alias) }

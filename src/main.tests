@@ -17,6 +17,7 @@ fn set_up_member(name: Str) -> Customer {
     _ = owner.post("/aliases/{name}/{action}", `{"sender":"bank.example"}`)
   }
 
+  _ = owner.post("/aliases/{name}/confine", "")
   Customer {
     people: [owner],
     staff: [scene.admin(), scene.mail_server()],

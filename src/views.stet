@@ -20,6 +20,9 @@ pub data AliasView is Json {
   known: List<KnownView>,
   pins: List<Text>,
   strangers: List<StrangerView>,
+  offer: Text?,
+  replaced_by: Text?,
+  replaces: Text?,
 }
 
 pub fn of_alias(state: State, here: Site, member_id: Str, name: Name) -> AliasView {
@@ -36,5 +39,8 @@ pub fn of_alias(state: State, here: Site, member_id: Str, name: Name) -> AliasVi
     strangers: alias.strangers.map(stranger => {
       StrangerView { domain: Text(stranger.domain), last_seen: stranger.last_seen }
     }),
+    offer: alias.offer.map(offer => here.address_of(offer)),
+    replaced_by: alias.replaced_by.map(newer => here.address_of(newer)),
+    replaces: alias.replaces.map(older => here.address_of(older)),
   }
 }
