@@ -22,12 +22,13 @@ const max_strangers = 20
 
 const max_pins = 100
 
-// A `moving` alias is a confined one whose replacement has been made.
-pub type Status = open | confined | moving | retired
+// A `moving` alias is a confined one whose replacement has been made. The service then makes it
+// `closed`, which admits only pinned senders. `retired` admits nobody, so that's left to the owner.
+pub type Status = open | confined | moving | closed | retired
 pub Status is Json
 
-// `expected` is trusted, but hasn't written to this alias.
-pub type Habit = expected | writes_here
+// `expected` is trusted, but hasn't written to this alias. `moved` last wrote to its replacement.
+pub type Habit = expected | writes_here | moved
 pub Habit is Json
 
 // A known domain covers its subdomains.
@@ -74,9 +75,9 @@ pub fn Alias.receive(
   spare_name: Name,
 ) -> Verdict {
   if @status == :retired { return :retired }
-  address = sender else return if @status == :open { :no_domain } else { :confined }
+  address = sender else return @if_open(:no_domain)
   domain = address.domain
-  is_known = @set_habit(domain, :writes_here)
+  is_known = @status != :closed and @set_habit(domain, :writes_here)
 
   // A pinned sender isn't learned, or one friend would vouch for all of their provider's users.
   if @pins.any(pin => pin.covers(address)) { return :pinned }
@@ -89,7 +90,30 @@ pub fn Alias.receive(
   if @status == :open and is_firm { return :delivery_firm }
   @note_stranger(domain, now)
   if @status == :open and @has_burst(now) { @confine(spare_name) }
-  if @status == :open { :stranger } else { :confined }
+  @if_open(:stranger)
+}
+
+// Only an open alias takes mail from a sender that it has no reason to trust.
+fn Alias.if_open(self, verdict: Verdict) -> Verdict {
+  match @status {
+    :open => verdict
+    :confined | :moving => :confined
+    :closed => :closed
+    :retired => :retired
+  }
+}
+
+// Records that mail from `domain` was accepted by an alias that has taken this one's place.
+pub fn Alias.note_moved(edit self, domain: Domain) {
+  if @status == :moving and @set_habit(domain, :moved) { @close_if_all_moved() }
+}
+
+// At least one has to have moved, as proof that the shop has the new address.
+fn Alias.close_if_all_moved(edit self) {
+  is_awaited = @known.any(known => known.habit == :writes_here)
+  if @status == :moving and not is_awaited and @known.any(known => known.habit == :moved) {
+    @status = :closed
+  }
 }
 
 fn Alias.note_stranger(edit self, domain: Domain, now: Moment) {
@@ -127,8 +151,11 @@ pub fn Alias.pin(edit self, take pin: Pin) {
 
 pub fn Alias.unpin(edit self, pin: Pin) { @pins.retain(other => other != pin) }
 
-// Stops trusting a domain that was learned by mistake.
-pub fn Alias.forget(edit self, domain: Domain) { @known.retain(known => known.domain != domain) }
+// Stops trusting a domain that was learned by mistake, or waiting for one that will never move.
+pub fn Alias.forget(edit self, domain: Domain) {
+  @known.retain(known => known.domain != domain)
+  @close_if_all_moved()
+}
 
 // Confines an open alias, and offers `spare_name` in its place. Any other is narrow already.
 pub fn Alias.confine(edit self, spare_name: Name) {
@@ -162,6 +189,10 @@ pub fn Alias.reopen(edit self) {
   @status = :open
   @offer = none
   @replaced_by = none
+  for edit known in @known {
+    if known.habit == :moved { known.habit = :writes_here }
+  }
+
   @strangers = []
 }
 

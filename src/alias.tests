@@ -136,3 +136,53 @@ test "a leaked alias offers one replacement, which trusts the same senders" {
   expect replacement.mail("a@mailer.example", day * 99) == :known
   expect replacement.mail("gran@mail.example", day * 99) == :pinned
 }
+
+// A replaced alias, to which the shop and its mailer have both written.
+fn moving() -> Alias {
+  var alias = leaked()
+  _ = alias.mail("a@boots.example", day * 21)
+  _ = alias.replace(Name("boots"), start + day * 21)
+  alias
+}
+
+test "an old alias closes when the last known sender moves, but not to its pins" {
+  var alias = moving()
+  alias.pin(pin_of("gran@mail.example"))
+  for domain in ["news.boots.example", "notmailer.example"] { alias.note_moved(Domain(domain)) }
+  expect alias.status == :moving
+  alias.note_moved(Domain("mailer.example"))
+  expect alias.mail(each("a@boots.example", "a@spam1.example", ""), day * 22) == :closed
+  expect alias.mail("gran@mail.example", day * 22) == :pinned
+}
+
+test "a sender that writes to the old alias again hasn't moved, even if it's pinned" {
+  var alias = moving()
+  if each(false, true) { alias.pin(pin_of("boots.example")) }
+  alias.note_moved(Domain("boots.example"))
+  _ = alias.mail("a@boots.example", day * 22)
+  alias.note_moved(Domain("mailer.example"))
+  expect alias.status == :moving
+}
+
+test "forgetting the last straggler closes an alias, if anyone has moved" {
+  var alias = moving()
+  has_moved = each(false, true)
+  if has_moved {
+    alias.note_moved(Domain("boots.example"))
+  } else {
+    alias.forget(Domain("boots.example"))
+  }
+
+  alias.forget(Domain("mailer.example"))
+  expect (alias.status == :closed) == has_moved
+}
+
+test "after a move is called off, the next one starts from nothing" {
+  var alias = moving()
+  alias.note_moved(Domain("boots.example"))
+  alias.reopen()
+  alias.confine(Name("second"))
+  _ = alias.replace(Name("boots"), start + day * 22)
+  alias.note_moved(Domain("mailer.example"))
+  expect alias.status == :moving
+}

@@ -3,8 +3,10 @@ import json { Json }
 import server/http { Request, Response, SignedIn }
 import server/verbs { Verbs }
 import ./addresses { Address }
+import ./alias { Alias }
 import ./delivery_firms
-import ./names
+import ./domains { Domain }
+import ./names { Name }
 import ./site { Site }
 import ./state { database, State }
 import ./verdicts { Verdict }
@@ -40,10 +42,28 @@ fn answer(edit state: State, here: Site, envelope: Envelope, now: Moment) -> Ans
   is_firm = sender is some(address) and delivery_firms.is_firm(state, address.domain)
   verdict = alias.receive(sender, is_firm, now, names.random_for(alias.shop))
 
-  // Most mail changes nothing.
-  if state.aliases.get(name) != alias { state.aliases.put(name, alias) }
+  save(edit state, name, alias)
   if not verdict.accepts { return refusal(verdict) }
+  if sender is some(address) { note_moved(edit state, name, address.domain) }
   Answer { accept: true, reason: verdict, deliver_to: state.forwards.mailbox_of(name).spelled() }
+}
+
+// Tells the aliases that `name` has replaced that `domain` now writes to it. There may be several,
+// as when a replacement leaked before everyone had moved to it.
+fn note_moved(edit state: State, name: Name, domain: Domain) {
+  var newer = name
+  while state.aliases.read(newer, alias => alias.replaces) is some(some(older)) {
+    var alias = state.aliases.get(older) else panic("an alias is never removed")
+    if alias.replaced_by != newer { return }  // Its owner has called that move off.
+    alias.note_moved(domain)
+    save(edit state, older, alias)
+    newer = older
+  }
+}
+
+// Most mail changes nothing, and then needn't wait for the disk.
+fn save(edit state: State, name: Name, alias: Alias) {
+  if state.aliases.get(name) != alias { state.aliases.put(name, alias) }
 }
 
 fn refusal(reason: Verdict) -> Answer { Answer { accept: false, reason } }

@@ -1,5 +1,7 @@
 import tasks
-import server/scenarios { anonymous, becomes_true, day, move_clock, power_loss, start, stored_rows }
+import server/scenarios {
+  TestClient, anonymous, becomes_true, day, move_clock, power_loss, start, stored_rows,
+}
 import ./scene { create, join, mail, mail_server, with_server }
 
 with scenarios
@@ -128,5 +130,46 @@ test "delivery firms set off no alarm, but don't get into an alias that has leak
     expect ann.get("/aliases/boots").text_at("status") == "open"
     _ = ann.post("/aliases/boots/confine", "")
     expect mail(firms[0], "boots") == "refuse confined"
+  })
+}
+
+// Confines and replaces an alias, and returns the new one's name.
+fn replace_alias(member: TestClient, name: Str) -> Text {
+  _ = member.post("/aliases/{name}/confine", "")
+  member.post("/aliases/{name}/replace", "").text_at("name")
+}
+
+fn status_of(member: TestClient, name: Str) -> Text {
+  member.get("/aliases/{name}").text_at("status")
+}
+
+test "senders may move straight to a replacement's replacement" {
+  with_server(() => {
+    ann = join("ann")
+    _ = create(ann, "boots")
+    for sender in ["a@boots.example", "a@mailer.example"] { _ = mail(sender, "boots") }
+    second = replace_alias(ann, "boots")
+    _ = mail("a@boots.example", second)
+    third = replace_alias(ann, second)
+
+    _ = mail("a@boots.example", third)
+    expect status_of(ann, second) == "closed" and status_of(ann, "boots") == "moving"
+    expect mail("a@mailer.example", second) == "refuse closed"  // so it hasn't moved
+    expect status_of(ann, "boots") == "moving"
+    _ = mail("a@mailer.example", third)
+    expect mail("a@boots.example", "boots") == "refuse closed"
+    expect create(join("bo"), "boots").text_at("error") == "name_taken"
+  })
+}
+
+test "mail to an abandoned replacement closes nothing" {
+  with_server(() => {
+    ann = join("ann")
+    _ = create(ann, "boots")
+    abandoned = replace_alias(ann, "boots")
+    _ = ann.post("/aliases/boots/reopen", "")
+    _ = replace_alias(ann, "boots")
+    expect mail("a@boots.example", abandoned) == "accept known"
+    expect status_of(ann, "boots") == "moving"
   })
 }

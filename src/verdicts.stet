@@ -9,6 +9,7 @@ pub table Verdict | accepts: Bool {
   no_domain       | true
   stranger        | true
   confined        | false
+  closed          | false
   retired         | false
   no_such_alias   | false
   other_domain    | false
