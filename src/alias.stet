@@ -51,6 +51,13 @@ pub type Alias {
   pub readonly replaced_by: Name? = none,
   pub readonly replaces: Name? = none,
 }
+  // A leaked alias always has a replacement on offer, until its owner acts.
+  claim (@offer is not none) == (@status == :confined)
+
+  // An alias isn't closed while a known sender is still writing to it.
+  claim if @status == :closed {
+    every known in @known { known.habit != :writes_here }
+  }
 
 pub Alias is store.Row, Equal
 
@@ -65,6 +72,19 @@ pub fn Alias.new(owner: Str, shop: Domain, now: Moment) -> Alias {
 
 // ## Mail
 
+spec fn Alias.has_pinned(self, sender: Address?) -> Bool {
+  sender is some(address) and any pin in @pins { pin.covers(address) }
+}
+
+spec fn Alias.knows(self, sender: Address?) -> Bool {
+  sender is some(address) and any known in @known { address.domain.is_within(known.domain) }
+}
+
+spec fn Alias.knows_same_domains(self, other: Alias) -> Bool {
+  @known.size == other.known.size
+    and every i in 0..@known.size { @known[i].domain == other.known[i].domain }
+}
+
 // Judges one mail, and learns from it. `sender` is none if it has no domain, as a bounce doesn't.
 // `spare_name` is an unused name, to be offered if this mail confines the alias.
 pub fn Alias.receive(
@@ -74,10 +94,38 @@ pub fn Alias.receive(
   now: Moment,
   spare_name: Name,
 ) -> Verdict {
+  // A pinned sender is never blocked automatically: not now, and not by what this mail changes.
+  claim if old @status != :retired and (old self).has_pinned(sender) { result.accepts }
+  claim @owner == old @owner and @pins == old @pins
+  claim (@status == :retired) == (old @status == :retired)
+
+  claim match old @status {
+    :open => result.accepts == (@status == :open)
+    :confined | :moving =>
+      result.accepts == ((old self).has_pinned(sender) or (old self).knows(sender))
+    :closed => result.accepts == (old self).has_pinned(sender)
+    :retired => not result.accepts
+  }
+
+  // Only a stranger confines an alias, and no stranger talks its way in afterward.
+  claim @status == old @status or (old @status == :open and @status == :confined)
+  claim if (old self).has_pinned(sender) or (old self).knows(sender) or is_firm {
+    @status == old @status
+  }
+
+  claim if old @status != :open or now >= @learns_until { @knows_same_domains(old self) }
+
+  // A known sender that writes here holds the alias open.
+  claim if @status == :moving and @knows(sender) and sender is some(from) {
+    any known in @known {
+      from.domain.is_within(known.domain) and known.habit == :writes_here
+    }
+  }
+
   if @status == :retired { return :retired }
   address = sender else return @if_open(:no_domain)
   domain = address.domain
-  is_known = @status != :closed and @set_habit(domain, :writes_here)
+  is_known = @set_habit(domain, :writes_here)
 
   // A pinned sender isn't learned, or one friend would vouch for all of their provider's users.
   if @pins.any(pin => pin.covers(address)) { return :pinned }
@@ -105,6 +153,15 @@ fn Alias.if_open(self, verdict: Verdict) -> Verdict {
 
 // Records that mail from `domain` was accepted by an alias that has taken this one's place.
 pub fn Alias.note_moved(edit self, domain: Domain) {
+  // Nobody counts as moved because of someone else's mail.
+  claim @knows_same_domains(old self)
+  claim every i in 0..@known.size {
+    @known[i] == (old @known)[i] or domain.is_within(@known[i].domain)
+  }
+
+  claim @status == old @status or (old @status == :moving and @status == :closed)
+  claim @owner == old @owner and @pins == old @pins
+
   if @status == :moving and @set_habit(domain, :moved) { @close_if_all_moved() }
 }
 
@@ -129,6 +186,7 @@ fn Alias.has_burst(self, now: Moment) -> Bool {
 // Returns false if no known domain covers this one. If several do, the first is the narrowest,
 // since a domain is only learned when no earlier one covers it.
 fn Alias.set_habit(edit self, domain: Domain, habit: Habit) -> Bool {
+  if @status == :closed { return false }  // It no longer knows anyone.
   at = @known.find_where(known => domain.is_within(known.domain)) else return false
   @known[at].habit = habit
   true

@@ -27,6 +27,12 @@ pub fn parse(text: Str) -> Domain? {
 // Returns whether this is `parent` or one of its subdomains. So "mail.shop.com" is within
 // "shop.com", and "myshop.com" isn't.
 pub fn Domain.is_within(self, parent: Domain) -> Bool {
+  claim result == (self == parent or Str(self).bytes.ends_with(['.'] + Str(parent).bytes))
+
+  // A look-alike, whose match would begin in the middle of a label, gains nothing.
+  spec extra = Str(self).size - Str(parent).size
+  claim if result and extra != 0 { extra > 0 and Str(self)[extra - 1] == '.' }
+
   rest = Str(self).strip_suffix(Str(parent)) else return false
   rest.is_empty() or rest.ends_with(".")
 }

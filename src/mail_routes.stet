@@ -53,12 +53,22 @@ fn answer(edit state: State, here: Site, envelope: Envelope, now: Moment) -> Ans
 fn note_moved(edit state: State, name: Name, domain: Domain) {
   var newer = name
   while state.aliases.read(newer, alias => alias.replaces) is some(some(older)) {
+    invariant every any_name: Name {
+      keeps_owners_choices((old state).aliases.row(any_name), state.aliases.row(any_name))
+    }
+
     var alias = state.aliases.get(older) else panic("an alias is never removed")
     if alias.replaced_by != newer { return }  // Its owner has called that move off.
     alias.note_moved(domain)
     save(edit state, older, alias)
     newer = older
   }
+}
+
+spec fn keeps_owners_choices(was: Alias?, now: Alias?) -> Bool {
+  was?.owner == now?.owner
+    and was?.pins == now?.pins
+    and (was?.status == :retired) == (now?.status == :retired)
 }
 
 // Most mail changes nothing, and then needn't wait for the disk.

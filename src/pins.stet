@@ -24,6 +24,11 @@ pub fn parse(text: Str) -> Pin? {
 }
 
 pub fn Pin.covers(self, sender: Address) -> Bool {
+  claim if self is :domain(domain) { result == sender.domain.is_within(domain) }
+  claim if self is :address(address) {
+    result == (sender.domain == address.domain and sender.local.lower_ascii() == address.local)
+  }
+
   match self {
     :domain(domain) => sender.domain.is_within(domain)
     :address(address) =>

@@ -39,7 +39,16 @@ pub const database = saved_state.Database<State>.new()
 pub fn State.remove_member(edit self, edit tx: Tx, _member_id: Str) {
   State { aliases: _, forwards: _ } = self  // A new table won't compile until it's listed here.
   for name in @aliases.all_with_key(it => it.owner, tx.user_id).keys() {
-    _ = @aliases.update(name, alias => alias.retire())
+    invariant every other: Name {
+      (was, now) = ((old @aliases).row(other), @aliases.row(other))
+      identical(was, now)
+        or (was?.owner == tx.user_id and now?.owner == tx.user_id and now?.status == :retired)
+    }
+
+    var alias = @aliases.get(name) else panic("the index has just found it")
+    if alias.owner != tx.user_id { panic("the index is by owner") }
+    alias.retire()
+    @aliases.put(name, alias)
     @forwards.remove(name)
   }
 }
@@ -50,30 +59,32 @@ pub State is saved_state.Stored {
   fn rules(before: State, after: State, edit tx: Tx) {
     State { aliases, forwards } = after
 
-    keeps_owner = aliases.all_changes(before.aliases, (_, was, now) => {
+    same_owner = aliases.all_changes(before.aliases, (_, was, now) => {
       now?.owner == (was?.owner else tx.user_id)
     })
 
-    tx.guard_rule("an alias belongs for ever to the member who made it", keeps_owner)
+    kept_same_owner =
+      tx.keeps_rule("an alias belongs for ever to the member who made it", same_owner)
+    proved require kept_same_owner
 
     stays_retired = aliases.all_changes(before.aliases, (_, was, now) => {
       was?.status != :retired or now?.status == :retired
     })
 
-    tx.guard_rule("a retired alias stays retired", stays_retired)
+    kept_stays_retired = tx.keeps_rule("a retired alias stays retired", stays_retired)
+    proved require kept_stays_retired
 
-    by_owner = aliases.all_changes(before.aliases, (_, was, now) => {
-      if tx.user_id == mail_server_id {
-        (was?.status == :retired) == (now?.status == :retired) and was?.pins == now?.pins
-      } else {
-        now?.owner == tx.user_id
-      }
+    owner_decides = aliases.all_changes(before.aliases, (_, was, now) => {
+      now?.owner == tx.user_id
+        or ((was?.status == :retired) == (now?.status == :retired) and was?.pins == now?.pins)
     })
 
-    tx.guard_rule(
-      "only its owner retires an alias or sets its pins, and no other member changes it",
-      by_owner,
-    )
+    kept_owner_decides =
+      tx.keeps_rule("only its owner retires an alias or sets its pins", owner_decides)
+    proved require kept_owner_decides
+
+    by_owner = aliases.all_old_rows(before.aliases, alias => alias.owner == tx.user_id)
+    tx.guard_rule("no other member changes an alias", by_owner or tx.user_id == mail_server_id)
 
     own_forwards = forwards.targets.all_changes(before.forwards.targets, (name, _, target) => {
       aliases.get(name)?.owner == tx.user_id

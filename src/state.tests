@@ -54,3 +54,12 @@ test "only its owner sets an alias's pins" {
   user_id = each("ann", "bo", mail_server_id)
   expect is_allowed(user_id, state => state.aliases.put(boots, pinned)) == (user_id == "ann")
 }
+
+test "the mail server may confine an alias, and another member may not" {
+  user_id = each("ann", "bo", mail_server_id)
+  is_confined = is_allowed(user_id, state => {
+    _ = state.aliases.update(boots, alias => alias.confine(Name("spare")))
+  })
+
+  expect is_confined == (user_id != "bo")
+}
