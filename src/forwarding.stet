@@ -1,4 +1,6 @@
 // Where each alias sends its mail. Only this module can change that, and it never makes a loop.
+part no_loops
+
 import server/store
 import ./addresses { Address }
 import ./domains { Domain }
@@ -14,18 +16,34 @@ pub fn Forwards.new() -> Forwards { Forwards {} }
 pub data WouldLoop {}
 
 pub fn Forwards.set(edit self, name: Name, take target: Target) {
+  claim if (old self).has_no_loop() { @has_no_loop() }
+
   if target is :alias(next) and @passes_through(next, name) { fail WouldLoop {} }
   @targets.put(name, target)
+  proof safe_change_makes_no_loop(old self, self, name)
 }
 
-pub fn Forwards.remove(edit self, name: Name) { @targets.remove(name) }
+pub fn Forwards.remove(edit self, name: Name) {
+  claim if (old self).has_no_loop() { @has_no_loop() }
+
+  @targets.remove(name)
+  proof safe_change_makes_no_loop(old self, self, name)
+}
 
 // Returns whether mail for `start` comes to `name`, counting `start` itself.
 fn Forwards.passes_through(self, start: Name, name: Name) -> Bool {
+  claim result or every hops: Hops { not @reaches(start, name, hops.count) }
+
   var at = start
+  spec var taken = 0
   while at != name {
+    invariant every hops: Hops {
+      if @reaches(start, name, hops.count) { @reaches(at, name, hops.count - taken) }
+    }
+
     some(:alias(next)) = @targets.get(at) else return false
     at = next
+    spec taken += 1
   }
 
   true

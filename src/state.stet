@@ -95,5 +95,9 @@ pub State is saved_state.Stored {
       "a member forwards only their own aliases, and through no one else's",
       own_forwards,
     )
+
+    if not tx.skips_proof {
+      proved require if before.forwards.has_no_loop() { forwards.has_no_loop() }
+    }
   }
 }
