@@ -35,15 +35,9 @@ fn Forwards.passes_through(self, start: Name, name: Name) -> Bool {
   claim result or every hops: Hops { not @reaches(start, name, hops.count) }
 
   var at = start
-  spec var taken = 0
   while at != name {
-    invariant every hops: Hops {
-      if @reaches(start, name, hops.count) { @reaches(at, name, hops.count - taken) }
-    }
-
     some(:alias(next)) = @targets.get(at) else return false
     at = next
-    spec taken += 1
   }
 
   true

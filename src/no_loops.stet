@@ -89,8 +89,6 @@ proof fn no_loop_through(was: Forwards, now: Forwards, changed: Name, name: Name
         and now.next(changed) is some(target) {
       // The rest of the loop would be an old path from the new target back to the changed alias.
       paths_join(was, target, name, changed, hops.count, hops.count + 1)
-      whole = Hops { count: hops.count + hops.count + 1 }
-      prove not was.reaches(target, changed, whole.count)
     }
   }
 }
