@@ -11,6 +11,10 @@ import ./site { Site }
 import ./state { database, State }
 import ./verdicts { Verdict }
 
+// How many replacements back one mail is counted. This bounds the work of a check, and an alias
+// that's further back just stays confined.
+const max_generations = 20
+
 pub fn add_routes(edit router: http.Router<Text>) {
   router.with(
     http.Options { caller_kinds: ["mail_server"] },
@@ -52,11 +56,12 @@ fn answer(edit state: State, here: Site, envelope: Envelope, now: Moment) -> Ans
 // as when a replacement leaked before everyone had moved to it.
 fn note_moved(edit state: State, name: Name, domain: Domain) {
   var newer = name
-  while state.aliases.read(newer, alias => alias.replaces) is some(some(older)) {
+  for _ in 0..max_generations {
     invariant every any_name: Name {
       keeps_owners_choices((old state).aliases.row(any_name), state.aliases.row(any_name))
     }
 
+    some(some(older)) = state.aliases.read(newer, alias => alias.replaces) else return
     var alias = state.aliases.get(older) else panic("an alias is never removed")
     if alias.replaced_by != newer { return }  // Its owner has called that move off.
     alias.note_moved(domain)

@@ -173,3 +173,15 @@ test "mail to an abandoned replacement closes nothing" {
     expect status_of(ann, "boots") == "moving"
   })
 }
+
+test "a move is counted up to 20 replacements back" {
+  with_server(() => {
+    ann = join("ann")
+    _ = create(ann, "boots")
+    second = replace_alias(ann, "boots")
+    var newest = copy second
+    for _ in 0..20 { newest = replace_alias(ann, newest) }
+    expect mail("a@boots.example", newest) == "accept known"
+    expect status_of(ann, second) == "closed" and status_of(ann, "boots") == "moving"
+  })
+}
