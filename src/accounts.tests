@@ -30,3 +30,12 @@ test "a member changes their password by giving the old one" {
     expect login_status("ann+password") == 401 and login_status("mine-and-mine-alone") == 200
   })
 }
+
+test "logging out or being removed ends a member's access" {
+  with_server(() => {
+    (ann, bo) = (join("ann"), join("bo"))
+    _ = ann.post("/logout", "")
+    _ = admin().delete("/members/bo")
+    expect [ann, bo].all(member => member.get("/aliases").status() == 401)
+  })
+}

@@ -186,3 +186,19 @@ test "after a move is called off, the next one starts from nothing" {
   alias.note_moved(Domain("mailer.example"))
   expect alias.status == :moving
 }
+
+type Spammer = Int where 0 <= it < 5
+type HalfDays = Int where 0 <= it <= 2
+
+test "an alias is confined at the first burst in its whole history" (
+  mails: List<(Spammer, HalfDays)>,
+) {
+  var alias = boots(), history = List<(Spammer, Duration)>(), time = day * 14, has_leaked = false
+  for (spammer, gap) in mails {
+    time += 12h * gap
+    history.push((spammer, time))
+    recent = history.filter(((_, at)) => at > time - day).map(((who, _)) => who)
+    if Set.of(recent).size >= 3 { has_leaked = true }
+    expect alias.mail("a@d{spammer}.example", time).accepts == not has_leaked
+  }
+}

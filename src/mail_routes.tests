@@ -185,3 +185,34 @@ test "a move is counted up to 20 replacements back" {
     expect status_of(ann, second) == "closed" and status_of(ann, "boots") == "moving"
   })
 }
+
+test "whatever fails, an alias is replaced once, and closes only after everyone has moved" {
+  set_time_limit(120s)
+  with_server(() => {
+    ann = join("ann")
+    _ = create(ann, "boots")
+    senders = ["a@boots.example", "a@mailer.example"]
+    for sender in senders { _ = mail(sender, "boots") }
+    offer = ann.post("/aliases/boots/confine", "").text_at("offer")
+    retrying = ann.with_header("idempotency-key", "replace")
+    (replaced, first_move) = simulate(() => {
+      (retrying.post("/aliases/boots/replace", ""), scene.check(senders[0], offer))
+    })
+
+    // A call that was cut off has no status, so this matches on how it ended.
+    boots = ann.get("/aliases/boots")
+    if replaced.end is :status(201) { expect boots.text_at("status") == "moving" }
+    if first_move.end is :status(200) and first_move.json_at("accept") == "true" {
+      expect boots.text_at("known.0.habit") == "moved"
+    }
+
+    expect retrying.post("/aliases/boots/replace", "").text_at("address") == offer
+    expect ann.get("/aliases").int_at("aliases.size") == 2
+    for sender in senders {
+      expect status_of(ann, "boots") == "moving"
+      expect scene.check(sender, offer).text_at("deliver_to") == "me@home.example"
+    }
+
+    expect status_of(ann, "boots") == "closed"
+  })
+}

@@ -1,14 +1,15 @@
 // Tests that find every route by themselves.
 import server/access_test { Customer }
 import server/request_search
-import server/scenarios
+import server/scenarios { anonymous }
+import server/two_worlds
 import ./scene { create, join, log_in, with_server }
 
 with scenarios
 
 fn set_up_member(name: Str) -> Customer {
   (owner, spare) = (join(name), log_in(name))
-  expect scene.create_unnamed(owner, "{name}.example").status() == 201
+  expect scene.create_unnamed(spare, "{name}.example").status() == 201
   _ = scene.create(owner, name)
   expect scene.forward(owner, name, "{name}@home.example").status() == 200
   _ = scene.mail("news@{name}.example", name)
@@ -33,4 +34,20 @@ test "each route keeps members apart" {
 
 test "no sequence of requests breaks a rule" (seed: request_search.Seed) {
   request_search.run(with_server, seed, set_up_member)
+}
+
+// Asking for a name is left out, since it has to say when the name is taken.
+test "nobody else can tell that Ann has an alias" {
+  two_worlds.run(
+    with_server,
+    worlds => {
+      (ann, bo) = (join("ann"), set_up_member("bo").people[0])
+      _ = worlds.secretly(
+        owner: ann,
+        outsiders: [bo, anonymous()],
+        () => scene.create(ann, "boots"),
+      )
+    },
+    except: ["POST /aliases"],
+  )
 }
