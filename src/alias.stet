@@ -115,8 +115,9 @@ pub fn Alias.receive(
 
   claim if old @status != :open or now >= @learns_until { @knows_same_domains(old self) }
 
-  // A known sender that writes here holds the alias open.
-  claim if @status == :moving and @knows(sender) and sender is some(from) {
+  // A known sender that writes here will be waited for, and no other mail undoes that.
+  claim every i, was in old @known { was.habit != :writes_here or @known.get(i) == was }
+  claim if @status != :closed and @status != :retired and @knows(sender) and sender is some(from) {
     any known in @known {
       from.domain.is_within(known.domain) and known.habit == :writes_here
     }
