@@ -19,3 +19,33 @@
 5. A leaked alias still takes the senders that it knows, and no strangers.
 6. My old alias isn't closed while a known sender is still writing to it.
 7. Nobody else can see or change my aliases.
+
+## Other rules
+- The mail that completes a burst is refused. Many mails from one domain are one stranger.
+- An alias knows at most 10 domains, counting its shop's. Past that, newcomers are strangers even in
+  the opening period, so an alias that leaks while it's new is still confined. Its owner should then
+  forget the spammers that it learned.
+- Learning `a.mailer.com` says nothing about `b.mailer.com`, for an alias or as a delivery firm.
+  There's no list of public suffixes here to tell `mailer.com` from `co.uk`.
+- A pinned sender isn't learned, and a move doesn't wait for one that isn't known too.
+- A sender with no readable domain is accepted only by an open alias, and is never learned or counted.
+- An old alias closes as soon as the last known domain writes to its replacement, with no grace
+  period. It doesn't wait for a domain that never wrote to it, but at least one has to have moved. A
+  domain that writes to the old alias again before then has to move again.
+- Mail to a replacement's replacement counts as moving, up to 20 replacements back.
+- A replacement starts with a copy of the old alias's known domains, pins and forward, and has an
+  opening period of its own. The offered address takes no mail until the offer is taken up.
+- Reopening works on any alias that isn't retired. It calls off a move, leaves the replacement as it
+  is, and clears the strangers. It doesn't start a new opening period.
+- Only the alias that a mail is addressed to judges it. One that it's forwarded through just passes
+  it on, even if that one is retired.
+- An address at `ALIAS_DOMAIN` is never a mailbox, and the server won't start at a domain where an
+  alias has its mailbox. It can't see a loop that an outside mailbox makes by forwarding mail back.
+- Aliases are stored by name, so changing `ALIAS_DOMAIN` moves them all to the new domain.
+- Names, domains and pinned addresses ignore ASCII case. `boots+tag@` isn't the alias `boots`.
+- Retiring an alias drops its known senders, pins and strangers. A removed member's aliases are
+  retired moments later, and where they forwarded to is dropped too.
+- Members share one set of names and the evidence for delivery firms, so one can find out that a
+  name is taken, or that a domain writes for three shops.
+- A member may have 10,000 aliases, counting retired ones. An alias may have 100 pins, and shows its
+  20 latest strangers.
