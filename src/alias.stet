@@ -59,6 +59,10 @@ pub type Alias {
     every known in @known { known.habit != :writes_here }
   }
 
+  // A pinned sender stays pinned through everything else, and nothing else shuts it out.
+  claim every method except [pin, unpin, retire] { @pins == old @pins }
+  claim every method except [retire] { (@status == :retired) == (old @status == :retired) }
+
 pub Alias is store.Row, Equal
 
 pub fn Alias.new(owner: Str, shop: Domain, now: Moment) -> Alias {
@@ -196,6 +200,11 @@ fn Alias.set_habit(edit self, domain: Domain, habit: Habit) -> Bool {
 // ## What its owner can do
 
 pub fn Alias.pin(edit self, take pin: Pin) {
+  claim fails == (@status == :retired or (not (old @pins).has(pin) and old @pins.size >= max_pins))
+  claim every other: Pin {
+    @pins.has(other) == ((old @pins).has(other) or (succeeds and other == pin))
+  }
+
   if @status == :retired { fail Refusal.is_retired }
   if @pins.has(pin) { return }
   if @pins.size >= max_pins { fail Refusal.too_many_pins }
@@ -208,7 +217,14 @@ pub fn Alias.pin(edit self, take pin: Pin) {
   @pins.push(pin)
 }
 
-pub fn Alias.unpin(edit self, pin: Pin) { @pins.retain(other => other != pin) }
+pub fn Alias.unpin(edit self, pin: Pin) {
+  // Every other pin stays, even one that this one covers.
+  claim every other: Pin {
+    @pins.has(other) == ((old @pins).has(other) and other != pin)
+  }
+
+  @pins.retain(other => other != pin)
+}
 
 // Stops trusting a domain that was learned by mistake, or waiting for one that will never move.
 pub fn Alias.forget(edit self, domain: Domain) {
@@ -225,6 +241,8 @@ pub fn Alias.confine(edit self, spare_name: Name) {
 
 // Takes up the offer, and returns the new alias with its name. `name` is this one's.
 pub fn Alias.replace(edit self, name: Name, now: Moment) -> (Name, Alias) {
+  claim if succeeds { result.1.pins == @pins }
+
   new_name = @offer else fail Refusal.not_confined
   @status = :moving
   @offer = none

@@ -100,6 +100,14 @@ test "a pinned sender gets through a confined alias, until it's unpinned" {
   expect alias.mail("gran@mail.example", day * 21) == :confined
 }
 
+test "unpinning a domain leaves the other pins, even those inside it" {
+  var alias = leaked()
+  kept = ["gran@mail.example", "eu.mail.example", "bank.example"].map(text => pin_of(text))
+  for pin in [pin_of("mail.example")] + kept { alias.pin(pin) }
+  for text in ["mail.example", "never-pinned.example"] { alias.unpin(pin_of(text)) }
+  expect alias.pins == kept
+}
+
 test "pinned senders teach nothing, and are no part of a burst" {
   var alias = boots()
   alias.pin(pin_of("gran@mail.example"))
@@ -153,6 +161,19 @@ test "an old alias closes when the last known sender moves, but not to its pins"
   alias.note_moved(Domain("mailer.example"))
   expect alias.mail(each("a@boots.example", "a@spam1.example", ""), day * 22) == :closed
   expect alias.mail("gran@mail.example", day * 22) == :pinned
+}
+
+test "a pin lasts through a leak, a move and a reopening" {
+  var alias = boots()
+  alias.pin(pin_of("gran@mail.example"))
+  alias.confine(spare)
+  _ = alias.replace(Name("boots"), start)
+  expect alias.mail("gran@mail.example", day) == :pinned
+  alias.note_moved(Domain("boots.example"))
+  expect alias.status == :closed and alias.mail("gran@mail.example", day) == :pinned
+  alias.reopen()
+  alias.forget(Domain("mail.example"))
+  expect alias.mail("gran@mail.example", day) == :pinned
 }
 
 test "a sender that writes to the old alias again hasn't moved, even if it's pinned" {
