@@ -74,6 +74,15 @@ pub fn Alias.new(owner: Str, shop: Domain, now: Moment) -> Alias {
   }
 }
 
+// ## How a stored alias may change
+
+// Returns whether no pin was lost, except by retiring or by a change that only drops one pin.
+pub fn Alias.keeps_pins_of(self, was: Alias) -> Bool {
+  if @pins == was.pins or @status == :retired { return true }
+  lost = was.pins.first_where(pin => not @pins.has(pin)) else return true
+  was.pins.all(pin => pin == lost or @pins.has(pin)) and self == Alias { ..was, pins: @pins }
+}
+
 // ## Mail
 
 spec fn Alias.has_pinned(self, sender: Address?) -> Bool {

@@ -9,10 +9,15 @@ import server/http
 import server/members
 import server/saved_state
 import ./accounts
+import ./alias
 import ./alias_routes
 import ./mail_routes
 import ./site
 import ./state { database }
+
+// Nothing but the owner's own request takes away a pin.
+claim never uses alias.Alias.unpin except [alias_routes.unpin]
+claim never uses alias.Alias.retire except [alias_routes.retire, state.State.remove_member]
 
 fn add_routes(edit router: http.Router<Text>) {
   accounts.add_routes(edit router)

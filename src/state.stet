@@ -83,6 +83,13 @@ pub State is saved_state.Stored {
       tx.keeps_rule("only its owner retires an alias or sets its pins", owner_decides)
     proved require kept_owner_decides
 
+    pins_last = aliases.all_changes(before.aliases, (_, was, now) => {
+      was is not some(earlier) or (now is some(later) and later.keeps_pins_of(earlier))
+    })
+
+    kept_pins_last = tx.keeps_rule("a pin lasts until it's unpinned or retired", pins_last)
+    proved require kept_pins_last
+
     by_owner = aliases.all_old_rows(before.aliases, alias => alias.owner == tx.user_id)
     tx.guard_rule("no other member changes an alias", by_owner or tx.user_id == mail_server_id)
 

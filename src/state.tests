@@ -3,18 +3,28 @@
 import ./domains { Domain }
 
 const boots = Name("boots")
+const pinned = Name("pinned")
 const retired = Name("retired")
+const bank = Domain("bank.example")
+const school = Domain("school.example")
 
 fn alias_of(owner: Str) -> Alias { Alias(owner, Domain("boots.example"), Moment.epoch()) }
+
+fn with_two_pins() -> Alias {
+  var alias = alias_of("ann")
+  for domain in [bank, school] { alias.pin(:domain(domain)) }
+  alias
+}
 
 fn retire(edit state: State, name: Name) {
   expect state.aliases.update(name, alias => alias.retire())
 }
 
-// Returns whether the rules let `user_id` make this edit to a State in which Ann has two aliases.
+// Returns whether the rules let `user_id` make this edit to a State in which Ann has three aliases.
 fn is_allowed(user_id: Str, make_edit: fn(edit State)) -> Bool {
   var before = State {}
   before.aliases.insert(boots, alias_of("ann"))
+  before.aliases.insert(pinned, with_two_pins())
   before.aliases.insert(retired, alias_of("ann"))
   retire(edit before, retired)
   var after = copy before, tx = saved_state.fake_tx(user_id, Moment.epoch())
@@ -49,10 +59,9 @@ test "a member forwards only their own aliases, and through no one else's" {
 }
 
 test "only its owner sets an alias's pins" {
-  var pinned = alias_of("ann")
-  pinned.pin(:domain(Domain("bank.example")))
   user_id = each("ann", "bo", mail_server_id)
-  expect is_allowed(user_id, state => state.aliases.put(boots, pinned)) == (user_id == "ann")
+  expect is_allowed(user_id, state => state.aliases.put(boots, with_two_pins()))
+    == (user_id == "ann")
 }
 
 test "the mail server may confine an alias, and another member may not" {
@@ -62,4 +71,20 @@ test "the mail server may confine an alias, and another member may not" {
   })
 
   expect is_confined == (user_id != "bo")
+}
+
+fn may_edit(user_id: Str, name: Name, change: fn(edit Alias)) -> Bool {
+  is_allowed(user_id, state => {
+    expect state.aliases.update(name, alias => change(edit alias))
+  })
+}
+
+test "even its owner's requests lose a pin only by unpinning it, or by retiring" {
+  expect may_edit("ann", pinned, alias => alias.unpin(:domain(bank)))
+  expect may_edit("ann", pinned, alias => alias.retire())
+  expect not is_allowed("ann", state => state.aliases.put(pinned, alias_of("ann")))
+  expect not may_edit("ann", pinned, alias => {
+    alias.unpin(:domain(bank))
+    alias.confine(Name("spare"))
+  })
 }
