@@ -59,6 +59,16 @@ pub type Alias {
     every known in @known { known.habit != :writes_here }
   }
 
+  // No domain is listed twice, or after one that covers it. So the first that covers a sender is
+  // the narrowest.
+  // allow(slow-guard): an alias learns at most `max_known` domains.
+  claim every later in 0..@known.size {
+    every earlier in 0..later { not @known[later].domain.is_within(@known[earlier].domain) }
+  }
+
+  // Only mail teaches a domain, and only `forget` and `retire` drop one.
+  claim every method except [receive, forget, retire] { @knows_same_domains(old self) }
+
   // A pinned sender stays pinned through everything else, and nothing else shuts it out.
   claim every method except [pin, unpin, retire] { @pins == old @pins }
   claim every method except [retire] { (@status == :retired) == (old @status == :retired) }
@@ -127,6 +137,11 @@ pub fn Alias.receive(
   }
 
   claim if old @status != :open or now >= @learns_until { @knows_same_domains(old self) }
+
+  // No mail makes it forget a domain, and a mail teaches only its own.
+  claim @known.size == old @known.size + if result == :learned { 1 } else { 0 }
+  claim every i, was in old @known { @known[i].domain == was.domain }
+  claim if result == :learned { @known.last()?.domain == sender?.domain }
 
   // A known sender that writes here will be waited for, and no other mail undoes that.
   claim every i, was in old @known { was.habit != :writes_here or @known.get(i) == was }
@@ -237,6 +252,11 @@ pub fn Alias.unpin(edit self, pin: Pin) {
 
 // Stops trusting a domain that was learned by mistake, or waiting for one that will never move.
 pub fn Alias.forget(edit self, domain: Domain) {
+  // Every other domain stays as it was, even one that this one covers.
+  claim every known: Known {
+    @known.has(known) == ((old @known).has(known) and known.domain != domain)
+  }
+
   @known.retain(known => known.domain != domain)
   @close_if_all_moved()
 }
@@ -250,7 +270,22 @@ pub fn Alias.confine(edit self, spare_name: Name) {
 
 // Takes up the offer, and returns the new alias with its name. `name` is this one's.
 pub fn Alias.replace(edit self, name: Name, now: Moment) -> (Name, Alias) {
-  claim if succeeds { result.1.pins == @pins }
+  claim succeeds == (old @status == :confined)
+  claim @known == old @known
+
+  // The replacement trusts the same senders, none of whom has written to it yet.
+  claim if succeeds {
+    (_, new) = result
+    new.pins == @pins
+      and new.knows_same_domains(self)
+      and every known in new.known { known.habit == :expected }
+  }
+
+  // Each names the other, which is how mail to the new one finds the old one.
+  claim if succeeds {
+    (new_name, new) = result
+    @status == :moving and @replaced_by == new_name and new.replaces == name
+  }
 
   new_name = @offer else fail Refusal.not_confined
   @status = :moving

@@ -39,6 +39,18 @@ test "learning stops at ten domains, until the owner forgets one" {
   expect alias.mail("a@d1.example", 0s) == :stranger
 }
 
+test "forgetting a domain leaves the others, even those inside it" {
+  var alias = boots()
+  for sender in ["a@eu.mailer.example", "a@mailer.example"] {
+    expect alias.mail(sender, 0s) == :learned
+  }
+
+  alias.confine(spare)
+  for domain in ["mailer.example", "news.boots.example"] { alias.forget(Domain(domain)) }
+  expect alias.mail("a@mailer.example", day) == :confined
+  expect alias.mail(each("a@eu.mailer.example", "a@news.boots.example"), day) == :known
+}
+
 test "a bounce teaches nothing" {
   var alias = boots()
   expect alias.mail(each("", "<>", "root@localhost"), 0s) == :no_domain and alias == boots()

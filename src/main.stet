@@ -15,8 +15,9 @@ import ./mail_routes
 import ./site
 import ./state { database }
 
-// Nothing but the owner's own request takes away a pin.
+// Nothing but the owner's own request takes away a pin or a known domain.
 claim never uses alias.Alias.unpin except [alias_routes.unpin]
+claim never uses alias.Alias.forget except [alias_routes.forget]
 claim never uses alias.Alias.retire except [alias_routes.retire, state.State.remove_member]
 
 fn add_routes(edit router: http.Router<Text>) {
