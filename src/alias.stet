@@ -69,6 +69,20 @@ pub type Alias {
   // Only mail teaches a domain, and only `forget` and `retire` drop one.
   claim every method except [receive, forget, retire] { @knows_same_domains(old self) }
 
+  // Only a move closes an alias, and only once someone has been seen to move.
+  claim every method {
+    if @status == :closed and old @status != :closed {
+      old @status == :moving and any known in @known { known.habit == :moved }
+    }
+  }
+
+  // Nothing else stops it waiting for a sender, or counts one as moved.
+  claim every method except [note_moved, set_habit, forget, retire] {
+    every i, was in old @known {
+      @known.get(i) is some(now) and (now.habit == was.habit or now.habit == :writes_here)
+    }
+  }
+
   // A pinned sender stays pinned through everything else, and nothing else shuts it out.
   claim every method except [pin, unpin, retire] { @pins == old @pins }
   claim every method except [retire] { (@status == :retired) == (old @status == :retired) }
@@ -108,6 +122,21 @@ spec fn Alias.knows_same_domains(self, other: Alias) -> Bool {
     and every i in 0..@known.size { @known[i].domain == other.known[i].domain }
 }
 
+// The position of the known domain that mail from `sender` counts for.
+spec fn Alias.entry_for(self, sender: Domain) -> Int? {
+  @known.find_where(known => sender.is_within(known.domain))
+}
+
+// Mail counts for the narrowest domain that covers it. So if an alias knows both a.mailer.com and
+// mailer.com, neither is taken to have moved because the other has.
+pub proof fn mail_counts_for_narrowest(alias: Alias, sender: Domain) {
+  claim every known in alias.known {
+    if sender.is_within(known.domain) {
+      alias.entry_for(sender) is some(at) and alias.known[at].domain.is_within(known.domain)
+    }
+  }
+}
+
 // Judges one mail, and learns from it. `sender` is none if it has no domain, as a bounce doesn't.
 // `spare_name` is an unused name, to be offered if this mail confines the alias.
 pub fn Alias.receive(
@@ -145,6 +174,12 @@ pub fn Alias.receive(
 
   // A known sender that writes here will be waited for, and no other mail undoes that.
   claim every i, was in old @known { was.habit != :writes_here or @known.get(i) == was }
+  claim every i, was in old @known {
+    is_its_mail = sender is some(from) and (old self).entry_for(from.domain) == i
+    is_live = old @status != :closed and old @status != :retired
+    @known[i].habit == if is_its_mail and is_live { :writes_here } else { was.habit }
+  }
+
   claim if @status != :closed and @status != :retired and @knows(sender) and sender is some(from) {
     any known in @known {
       from.domain.is_within(known.domain) and known.habit == :writes_here
@@ -188,6 +223,14 @@ pub fn Alias.note_moved(edit self, domain: Domain) {
     @known[i] == (old @known)[i] or domain.is_within(@known[i].domain)
   }
 
+  // The sender does count as moved, and the alias closes as soon as it's the last.
+  claim if old @status == :moving and (old self).entry_for(domain) is some(at) {
+    @known == (old @known).with_item_at(at, Known { ..(old @known)[at], habit: :moved })
+      and (@status == :closed) == every known in @known { known.habit != :writes_here }
+  } else {
+    identical(self, old self)
+  }
+
   claim @status == old @status or (old @status == :moving and @status == :closed)
   claim @owner == old @owner and @pins == old @pins
 
@@ -224,7 +267,7 @@ fn Alias.set_habit(edit self, domain: Domain, habit: Habit) -> Bool {
 // ## What its owner can do
 
 pub fn Alias.pin(edit self, take pin: Pin) {
-  claim fails == (@status == :retired or (not (old @pins).has(pin) and old @pins.size >= max_pins))
+  claim fails == (@status == :retired or (not (old @pins).has(pin) and old @pins.size >= 100))
   claim every other: Pin {
     @pins.has(other) == ((old @pins).has(other) or (succeeds and other == pin))
   }
@@ -306,6 +349,11 @@ pub fn Alias.replace(edit self, name: Name, now: Moment) -> (Name, Alias) {
 // Undoes a false alarm, and calls off any move. The strangers so far are dropped, or the next would
 // set it off again.
 pub fn Alias.reopen(edit self) {
+  claim succeeds == (old @status != :retired)
+  claim if succeeds {
+    @status == :open and @replaced_by is none and every known in @known { known.habit != :moved }
+  }
+
   if @status == :retired { fail Refusal.is_retired }
   @status = :open
   @offer = none

@@ -197,6 +197,18 @@ test "a sender that writes to the old alias again hasn't moved, even if it's pin
   expect alias.status == :moving
 }
 
+test "a domain and one inside it each have to move" {
+  var alias = boots()
+  for sender in ["a@eu.mailer.example", "a@mailer.example"] { _ = alias.mail(sender, 0s) }
+  alias.confine(spare)
+  _ = alias.replace(Name("boots"), start)
+  (first, last) = each(("x.eu", "us"), ("us", "x.eu"))
+  for _ in 0..2 { alias.note_moved(Domain("{first}.mailer.example")) }
+  expect alias.status == :moving
+  alias.note_moved(Domain("{last}.mailer.example"))
+  expect alias.status == :closed
+}
+
 test "forgetting the last straggler closes an alias, if anyone has moved" {
   var alias = moving()
   has_moved = each(false, true)
