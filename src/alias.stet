@@ -83,6 +83,9 @@ pub type Alias {
     }
   }
 
+  // A move stays under way until its owner calls it off.
+  claim every method except [replace, reopen] { @replaced_by == old @replaced_by }
+
   // A pinned sender stays pinned through everything else, and nothing else shuts it out.
   claim every method except [pin, unpin, retire] { @pins == old @pins }
   claim every method except [retire] { (@status == :retired) == (old @status == :retired) }
@@ -215,6 +218,21 @@ fn Alias.if_open(self, verdict: Verdict) -> Verdict {
   }
 }
 
+// This is `was`, with `sender` counted as moved if it's moving, and closed if that was the last.
+pub spec fn Alias.has_noted_move(self, was: Alias, sender: Domain) -> Bool {
+  if was.status == :moving and was.entry_for(sender) is some(at) {
+    is_awaited = any known in @known { known.habit == :writes_here }
+    @known == was.known.with_item_at(at, Known { ..was.known[at], habit: :moved })
+      and @status == (if is_awaited { Status.moving } else { :closed })
+      and @owner == was.owner
+      and @pins == was.pins
+      and @replaces == was.replaces
+      and @replaced_by == was.replaced_by
+  } else {
+    self == was
+  }
+}
+
 // Records that mail from `domain` was accepted by an alias that has taken this one's place.
 pub fn Alias.note_moved(edit self, domain: Domain) {
   // Nobody counts as moved because of someone else's mail.
@@ -223,13 +241,7 @@ pub fn Alias.note_moved(edit self, domain: Domain) {
     @known[i] == (old @known)[i] or domain.is_within(@known[i].domain)
   }
 
-  // The sender does count as moved, and the alias closes as soon as it's the last.
-  claim if old @status == :moving and (old self).entry_for(domain) is some(at) {
-    @known == (old @known).with_item_at(at, Known { ..(old @known)[at], habit: :moved })
-      and (@status == :closed) == every known in @known { known.habit != :writes_here }
-  } else {
-    identical(self, old self)
-  }
+  claim @has_noted_move(old self, domain)
 
   claim @status == old @status or (old @status == :moving and @status == :closed)
   claim @owner == old @owner and @pins == old @pins

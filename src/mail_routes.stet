@@ -52,11 +52,51 @@ fn answer(edit state: State, here: Site, envelope: Envelope, now: Moment) -> Ans
   Answer { accept: true, reason: verdict, deliver_to: state.forwards.mailbox_of(name).spelled() }
 }
 
+// Whether `newer` has taken the place of `older`, directly or through others. Each step needs both
+// aliases to name the other, so a move that was called off doesn't count.
+spec fn has_replaced(state: State, newer: Name, older: Name, steps: Int) -> Bool {
+  decreases steps
+
+  steps > 0
+    and state.aliases.row(newer)?.replaces is some(last)
+    and state.aliases.row(last)?.replaced_by == newer
+    and (last == older or has_replaced(state, last, older, steps - 1))
+}
+
+spec fn was_told(was: State, now: State, name: Name, sender: Domain) -> Bool {
+  was.aliases.row(name) is some(earlier)
+    and now.aliases.row(name) is some(later)
+    and later.has_noted_move(earlier, sender)
+}
+
+spec fn is_untouched(was: State, now: State, name: Name) -> Bool {
+  now.aliases.row(name) == was.aliases.row(name)
+}
+
 // Tells the aliases that `name` has replaced that `domain` now writes to it. There may be several,
 // as when a replacement leaked before everyone had moved to it.
 fn note_moved(edit state: State, name: Name, domain: Domain) {
+  claim every other: Name {
+    if has_replaced(old state, name, other, 20) {
+      was_told(old state, state, other, domain)
+    } else {
+      is_untouched(old state, state, other)
+    }
+  }
+
   var newer = name
-  for _ in 0..max_generations {
+  for done in 0..max_generations {
+    invariant every other: Name {
+      is_due = has_replaced(old state, name, other, max_generations)
+      is_to_come = has_replaced(old state, newer, other, max_generations - done)
+      if is_due {
+        was_told(old state, state, other, domain)
+          or (is_to_come and is_untouched(old state, state, other))
+      } else {
+        not is_to_come and is_untouched(old state, state, other)
+      }
+    }
+
     invariant every any_name: Name {
       keeps_owners_choices((old state).aliases.row(any_name), state.aliases.row(any_name))
     }

@@ -41,8 +41,8 @@ pub fn State.remove_member(edit self, edit tx: Tx, _member_id: Str) {
   for name in @aliases.all_with_key(it => it.owner, tx.user_id).keys() {
     invariant every other: Name {
       (was, now) = ((old @aliases).row(other), @aliases.row(other))
-      identical(was, now)
-        or (was?.owner == tx.user_id and now?.owner == tx.user_id and now?.status == :retired)
+      is_retired = was?.owner == tx.user_id and now?.owner == tx.user_id and now?.status == :retired
+      identical(was, now) or (is_retired and was?.replaces == now?.replaces)
     }
 
     var alias = @aliases.get(name) else panic("the index has just found it")
@@ -89,6 +89,19 @@ pub State is saved_state.Stored {
 
     kept_pins_last = tx.keeps_rule("a pin lasts until it's unpinned or retired", pins_last)
     proved require kept_pins_last
+
+    // So no alias is its own replacement, and mail for one member's never closes another's.
+    replaces_older = aliases.all_changes(before.aliases, (_, was, now) => {
+      if was is not none {
+        now?.replaces == was?.replaces
+      } else {
+        now?.replaces is not some(older) or before.aliases.get(older)?.owner == now?.owner
+      }
+    })
+
+    kept_replaces_older =
+      tx.keeps_rule("an alias replaces only an older one of its owner's", replaces_older)
+    proved require kept_replaces_older
 
     by_owner = aliases.all_old_rows(before.aliases, alias => alias.owner == tx.user_id)
     tx.guard_rule("no other member changes an alias", by_owner or tx.user_id == mail_server_id)

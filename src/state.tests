@@ -88,3 +88,17 @@ test "even its owner's requests lose a pin only by unpinning it, or by retiring"
     alias.confine(Name("spare"))
   })
 }
+
+fn replacement_for(owner: Str, name: Name) -> Alias {
+  var alias = alias_of(owner)
+  alias.confine(Name("hats"))
+  alias.replace(name, Moment.epoch()).1
+}
+
+test "an alias replaces only an older one of its owner's" {
+  hats = Name("hats")
+  expect is_allowed("ann", state => state.aliases.insert(hats, replacement_for("ann", boots)))
+  expect not is_allowed("ann", state => state.aliases.insert(hats, replacement_for("ann", hats)))
+  expect not is_allowed("bo", state => state.aliases.insert(hats, replacement_for("bo", boots)))
+  expect not is_allowed("ann", state => state.aliases.put(boots, replacement_for("ann", pinned)))
+}
