@@ -112,11 +112,11 @@ pub fn Alias.keeps_pins_of(self, was: Alias) -> Bool {
 
 // ## Mail
 
-spec fn Alias.has_pinned(self, sender: Address?) -> Bool {
+pub spec fn Alias.has_pinned(self, sender: Address?) -> Bool {
   sender is some(address) and any pin in @pins { pin.covers(address) }
 }
 
-spec fn Alias.knows(self, sender: Address?) -> Bool {
+pub spec fn Alias.knows(self, sender: Address?) -> Bool {
   sender is some(address) and any known in @known { address.domain.is_within(known.domain) }
 }
 
@@ -137,6 +137,15 @@ pub proof fn mail_counts_for_narrowest(alias: Alias, sender: Domain) {
     if sender.is_within(known.domain) {
       alias.entry_for(sender) is some(at) and alias.known[at].domain.is_within(known.domain)
     }
+  }
+}
+
+// This knows all that `was` did, with `sender` marked as writing here unless it had closed.
+pub spec fn Alias.has_noted_mail(self, was: Alias, sender: Address?) -> Bool {
+  is_live = was.status != :closed and was.status != :retired
+  every i, known in was.known {
+    is_its_mail = is_live and sender is some(from) and was.entry_for(from.domain) == i
+    @known.get(i) == if is_its_mail { Known { ..known, habit: :writes_here } } else { known }
   }
 }
 
@@ -177,11 +186,7 @@ pub fn Alias.receive(
 
   // A known sender that writes here will be waited for, and no other mail undoes that.
   claim every i, was in old @known { was.habit != :writes_here or @known.get(i) == was }
-  claim every i, was in old @known {
-    is_its_mail = sender is some(from) and (old self).entry_for(from.domain) == i
-    is_live = old @status != :closed and old @status != :retired
-    @known[i].habit == if is_its_mail and is_live { :writes_here } else { was.habit }
-  }
+  claim @has_noted_mail(old self, sender)
 
   claim if @status != :closed and @status != :retired and @knows(sender) and sender is some(from) {
     any known in @known {

@@ -37,7 +37,60 @@ fn check(caller: SignedIn<Text>, request: Request, envelope: Envelope) -> Respon
   )
 }
 
+// The name that a mail is for, if it's at our domain.
+spec fn addressee(here: Site, recipient: Address?) -> Name? {
+  if recipient is some(address) and address.domain == here.domain {
+    names.parse(address.local)
+  } else {
+    none
+  }
+}
+
 fn answer(edit state: State, here: Site, envelope: Envelope, now: Moment) -> Answer {
+  spec from = addresses.parse(envelope.sender)
+  spec to = addressee(here, addresses.parse(envelope.recipient))
+
+  claim if to is some(name) and (old state).aliases.row(name) is some(was) {
+    is_trusted = was.has_pinned(from) or was.knows(from)
+    match was.status {
+      :open if is_trusted => result.accept
+      :open => result.accept == (state.aliases.row(name)?.status == :open)
+      :confined | :moving => result.accept == is_trusted
+      :closed => result.accept == was.has_pinned(from)
+      :retired => not result.accept
+    }
+  } else {
+    not result.accept
+  }
+
+  claim result.accept == result.reason.accepts
+  claim if result.accept and to is some(name) {
+    result.deliver_to == state.forwards.mailbox_of(name).spelled()
+  } else {
+    result.deliver_to is none
+  }
+
+  // Mail that's accepted counts as a move for the aliases that its own has replaced, up to 20 back.
+  // No other alias changes.
+  claim every other: Name {
+    if result.accept
+        and from is some(address)
+        and to is some(name)
+        and has_replaced(old state, name, other, 20) {
+      other == name or was_told(old state, state, other, address.domain)
+    } else {
+      other == to or is_untouched(old state, state, other)
+    }
+  }
+
+  // A known sender that still uses an alias is saved as doing so, and no other mark is undone.
+  // (`State.rules` sees to it that an alias never replaces itself.)
+  claim if to is some(name)
+      and (old state).aliases.row(name) is some(was)
+      and not has_replaced(old state, name, name, 20) {
+    state.aliases.row(name) is some(saved) and saved.has_noted_mail(was, from)
+  }
+
   recipient = addresses.parse(envelope.recipient) else return refusal(:other_domain)
   if recipient.domain != here.domain { return refusal(:other_domain) }
   name = names.parse(recipient.local) else return refusal(:no_such_alias)
@@ -47,6 +100,12 @@ fn answer(edit state: State, here: Site, envelope: Envelope, now: Moment) -> Ans
   verdict = alias.receive(sender, is_firm, now, names.random_for(alias.shop))
 
   save(edit state, name, alias)
+  prove every other: Name {
+    has_replaced(state, name, other, 20) == has_replaced(old state, name, other, 20)
+  } by {
+    same_links_same_line(old state, state, name, other, 20)
+  }
+
   if not verdict.accepts { return refusal(verdict) }
   if sender is some(address) { note_moved(edit state, name, address.domain) }
   Answer { accept: true, reason: verdict, deliver_to: state.forwards.mailbox_of(name).spelled() }
@@ -61,6 +120,20 @@ spec fn has_replaced(state: State, newer: Name, older: Name, steps: Int) -> Bool
     and state.aliases.row(newer)?.replaces is some(last)
     and state.aliases.row(last)?.replaced_by == newer
     and (last == older or has_replaced(state, last, older, steps - 1))
+}
+
+proof fn same_links_same_line(was: State, now: State, newer: Name, older: Name, steps: Int) {
+  require every name: Name {
+    (earlier, later) = (was.aliases.row(name), now.aliases.row(name))
+    earlier?.replaces == later?.replaces and earlier?.replaced_by == later?.replaced_by
+  }
+
+  claim has_replaced(now, newer, older, steps) == has_replaced(was, newer, older, steps)
+  decreases steps
+
+  if steps > 0 and was.aliases.row(newer)?.replaces is some(last) {
+    same_links_same_line(was, now, last, older, steps - 1)
+  }
 }
 
 spec fn was_told(was: State, now: State, name: Name, sender: Domain) -> Bool {
