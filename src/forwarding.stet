@@ -49,11 +49,24 @@ pub fn Forwards.target_of(self, name: Name) -> Target {
 
 // Returns the mailbox at the end of an alias's chain.
 pub fn Forwards.mailbox_of(self, name: Name) -> Address {
+  claim any end: Name {
+    any hops: Hops {
+      @reaches(name, end, hops.count) and @targets.row(end) == :mailbox(result)
+    }
+  }
+
   var at = name
+  spec var taken = Hops { count: 0 }
   loop {
+    invariant taken.count >= 0 and @reaches(name, at, taken.count)
+
     match @target_of(at) {
       :mailbox(mailbox) => return mailbox
-      :alias(next) => at = next
+      :alias(next) => {
+        proof paths_join(self, name, at, next, taken.count, 1)
+        spec taken = Hops { count: taken.count + 1 }
+        at = next
+      }
     }
   }
 }

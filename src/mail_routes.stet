@@ -1,6 +1,7 @@
 // The one question that the mail server asks: should it take this sender's mail for this recipient?
 import json { Json }
 import server/http { Request, Response, SignedIn }
+import server/saved_state
 import server/verbs { Verbs }
 import ./addresses { Address }
 import ./alias { Alias }
@@ -29,12 +30,25 @@ data Answer is Json { accept: Bool, reason: Verdict, deliver_to: Text? = none }
 // Any two texts get an answer. They come from strangers, and an error would only have the mail
 // server ask again.
 fn check(caller: SignedIn<Text>, request: Request, envelope: Envelope) -> Response {
+  // It asks about the mail that it was sent, and responds with what its change returned.
+  claim before answer(_, at, asked, _) {
+    asked == envelope and any site.current returned current { at == current }
+  }
+
+  claim if succeeds {
+    last saved_state.Database<State>.write returned saved and identical(result, saved)
+  }
+
   here = site.current()
-  database.write(
-    request,
-    caller,
-    (state, tx) => http.json_of(200, answer(edit state, here, envelope, tx.now)),
-  )
+  database.write(request, caller, (state, tx) => {
+    claim answer.calls.size <= 1
+    claim before answer(_, _, _, now) { now == old tx.now }
+    claim if succeeds {
+      last answer returned given and identical(result, http.json_of(200, given))
+    }
+
+    http.json_of(200, answer(edit state, here, envelope, tx.now))
+  })
 }
 
 // The name that a mail is for, if it's at our domain.
