@@ -1,4 +1,5 @@
 // The one question that the mail server asks: should it take this sender's mail for this recipient?
+import error
 import json { Json }
 import server/http { Request, Response, SignedIn }
 import server/saved_state
@@ -9,7 +10,7 @@ import ./delivery_firms
 import ./domains { Domain }
 import ./names { Name }
 import ./site { Site }
-import ./state { database, State }
+import ./state { database, mail_server_id, State }
 import ./verdicts { Verdict }
 
 // How many replacements back one mail is counted. This bounds the work of a check, and an alias
@@ -47,6 +48,8 @@ fn check(caller: SignedIn<Text>, request: Request, envelope: Envelope) -> Respon
       last answer returned given and identical(result, http.json_of(200, given))
     }
 
+    // Only the mail server can sign in to this route. The proof of `State.rules` can't see that.
+    if tx.user_id != mail_server_id { fail error.forbidden() }
     http.json_of(200, answer(edit state, here, envelope, tx.now))
   })
 }

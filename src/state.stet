@@ -45,6 +45,12 @@ pub fn State.remove_member(edit self, edit tx: Tx, _member_id: Str) {
       identical(was, now) or (is_retired and was?.replaces == now?.replaces)
     }
 
+    invariant every other: Name {
+      target = @forwards.targets.row(other)
+      identical(target, (old @forwards).targets.row(other))
+        or (target is none and @aliases.row(other)?.owner == tx.user_id)
+    }
+
     var alias = @aliases.get(name) else panic("the index has just found it")
     if alias.owner != tx.user_id { panic("the index is by owner") }
     alias.retire()
@@ -104,17 +110,21 @@ pub State is saved_state.Stored {
     proved require kept_replaces_older
 
     by_owner = aliases.all_old_rows(before.aliases, alias => alias.owner == tx.user_id)
-    tx.guard_rule("no other member changes an alias", by_owner or tx.user_id == mail_server_id)
+    kept_by_owner =
+      tx.keeps_rule("no other member changes an alias", by_owner or tx.user_id == mail_server_id)
+    proved require kept_by_owner
 
     own_forwards = forwards.targets.all_changes(before.forwards.targets, (name, _, target) => {
       aliases.get(name)?.owner == tx.user_id
         and (target is not some(:alias(next)) or aliases.get(next)?.owner == tx.user_id)
     })
 
-    tx.guard_rule(
+    kept_own_forwards = tx.keeps_rule(
       "a member forwards only their own aliases, and through no one else's",
       own_forwards,
     )
+
+    proved require kept_own_forwards
 
     if not tx.skips_proof {
       proved require if before.forwards.has_no_loop() { forwards.has_no_loop() }
