@@ -12,6 +12,7 @@ import ./accounts
 import ./alias
 import ./alias_routes
 import ./mail_routes
+import ./privacy
 import ./site
 import ./state { database }
 

@@ -52,3 +52,17 @@ test "nobody else can tell that Ann has an alias" {
     except: ["POST /aliases"],
   )
 }
+
+test "forwarding to Ann's alias is refused just as if there were none" {
+  with_server(() => {
+    (ann, bo) = (join("ann"), join("bo"))
+    _ = create(bo, "hats")
+    to = "boots@alias.example"
+    before = [scene.forward(bo, "hats", to), create(bo, "socks", to)]
+    expect create(ann, "boots").status() == 201
+    after = [scene.forward(bo, "hats", to), create(bo, "socks", to)]
+    for i, reply in after {
+      expect reply.status() == 409 and reply.body == before[i].body
+    }
+  })
+}
