@@ -9,6 +9,12 @@ const min_shops = 3
 // Returns the domains that this alias has seen writing for its shop. An alias that has leaked is no
 // witness, since it may have learned from spammers.
 pub fn witnessed_by(alias: Alias) -> List<Domain> {
+  // Being inherited from the alias that it replaced isn't enough: the domain has to have written.
+  claim every domain: Domain {
+    has_written = any known in alias.known { known.domain == domain and known.habit != :expected }
+    result.has(domain) == (alias.status == :open and domain != alias.shop and has_written)
+  }
+
   if alias.status != :open { return [] }
   alias.known
     .filter(known => known.habit != :expected and known.domain != alias.shop)

@@ -31,3 +31,43 @@ test "an alias that has leaked is no witness" {
   _ = state.aliases.update(Name("a1"), alias => alias.confine(Name("spare")))
   expect not is_firm(state, parcels)
 }
+
+// Confines and replaces an alias, with the new one under `new_name`.
+fn replace_alias(edit state: State, name: Name, new_name: Name) {
+  var alias = state.aliases.get(name) else panic("no such alias")
+  alias.confine(new_name)
+  state.aliases.insert(new_name, alias.replace(name, Moment.epoch()).1)
+  state.aliases.put(name, alias)
+}
+
+test "a replacement is a witness only once the domain has written to it" {
+  var state = state_with(["a.example", "b.example", "c.example"])
+  replace_alias(edit state, Name("a1"), Name("second"))
+  expect not is_firm(state, parcels)
+  _ = state.aliases.update(Name("second"), alias => {
+    _ = alias.receive(addresses.parse("a@{parcels}"), false, Moment.epoch(), Name("spare"))
+  })
+
+  expect is_firm(state, parcels)
+}
+
+type Shop = Int where 0 <= it < 4
+type Writer = parcels | eu_parcels | myparcels
+
+test "a firm is found just when a plain count of shops finds one" (
+  aliases: List<(Shop, Writer, Bool)>,
+) {
+  domains = ["parcels.example", "eu.parcels.example", "myparcels.example"].map(text => Domain(text))
+  var state = State {}, shops = List.filled(3, Set<Shop>())
+  for i, (shop, writer, has_leaked) in aliases {
+    var alias = Alias("ann", Domain("shop{shop}.example"), Moment.epoch())
+    sender = addresses.parse("a@{domains[Int(writer)]}")
+    _ = alias.receive(sender, false, Moment.epoch(), Name("spare"))
+    if has_leaked { alias.confine(Name("spare")) } else { shops[Int(writer)].add(shop) }
+    state.aliases.insert(Name("a{i}"), alias)
+  }
+
+  expect is_firm(state, domains[0]) == (shops[0].size >= 3)
+  expect is_firm(state, domains[1]) == (shops[0].size >= 3 or shops[1].size >= 3)
+  expect is_firm(state, domains[2]) == (shops[2].size >= 3)
+}
