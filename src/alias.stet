@@ -27,9 +27,12 @@ const max_pins = 100
 pub type Status = open | confined | moving | closed | retired
 pub Status is Json
 
-// `expected` is trusted, but hasn't written to this alias. `moved` last wrote to its replacement.
-pub type Habit = expected | writes_here | moved
+// `expected` is trusted, but hasn't written to this alias. `moved` did, and last wrote to its
+// replacement. `went_straight` has written only to the replacement.
+pub type Habit = expected | writes_here | moved | went_straight
 pub Habit is Json
+
+pub fn Habit.has_written(self) -> Bool { self is :writes_here | :moved }
 
 // A known domain covers its subdomains.
 pub data Known { domain: Domain, habit: Habit }
@@ -72,14 +75,24 @@ pub type Alias {
   // Only a move closes an alias, and only once someone has been seen to move.
   claim every method {
     if @status == :closed and old @status != :closed {
-      old @status == :moving and any known in @known { known.habit == :moved }
+      old @status == :moving and any known in @known { known.habit is :moved | :went_straight }
     }
   }
 
   // Nothing else stops it waiting for a sender, or counts one as moved.
-  claim every method except [note_moved, set_habit, forget, retire] {
+  claim every method except [note_moved, forget, retire] {
     every i, was in old @known {
-      @known.get(i) is some(now) and (now.habit == was.habit or now.habit == :writes_here)
+      @known.get(i) is some(now)
+        and (was.habit != :writes_here or now.habit == :writes_here)
+        and (now.habit is not (:moved | :went_straight) or now.habit == was.habit)
+    }
+  }
+
+  // Only its own mail to this alias counts as a domain having written here.
+  claim every method except [receive, forget, retire] {
+    every i, was in old @known {
+      @known.get(i) is some(now)
+        and (now.habit is :writes_here | :moved) == (was.habit is :writes_here | :moved)
     }
   }
 
@@ -197,11 +210,12 @@ pub fn Alias.receive(
   if @status == :retired { return :retired }
   address = sender else return @if_open(:no_domain)
   domain = address.domain
-  is_known = @set_habit(domain, :writes_here)
+  known_at = @find_known(domain)
+  if known_at is some(at) { @known[at].habit = :writes_here }
 
   // A pinned sender isn't learned, or one friend would vouch for all of their provider's users.
   if @pins.any(pin => pin.covers(address)) { return :pinned }
-  if is_known { return :known }
+  if known_at is not none { return :known }
   if @status == :open and now < @learns_until and @known.size < max_known {
     @known.push(Known { domain, habit: :writes_here })
     return :learned
@@ -227,7 +241,13 @@ fn Alias.if_open(self, verdict: Verdict) -> Verdict {
 pub spec fn Alias.has_noted_move(self, was: Alias, sender: Domain) -> Bool {
   if was.status == :moving and was.entry_for(sender) is some(at) {
     is_awaited = any known in @known { known.habit == :writes_here }
-    @known == was.known.with_item_at(at, Known { ..was.known[at], habit: :moved })
+    habit: Habit = if was.known[at].habit is :writes_here | :moved {
+      :moved
+    } else {
+      :went_straight
+    }
+
+    @known == was.known.with_item_at(at, Known { ..was.known[at], habit })
       and @status == (if is_awaited { Status.moving } else { :closed })
       and @owner == was.owner
       and @pins == was.pins
@@ -251,15 +271,17 @@ pub fn Alias.note_moved(edit self, domain: Domain) {
   claim @status == old @status or (old @status == :moving and @status == :closed)
   claim @owner == old @owner and @pins == old @pins
 
-  if @status == :moving and @set_habit(domain, :moved) { @close_if_all_moved() }
+  if @status != :moving { return }
+  at = @find_known(domain) else return
+  @known[at].habit = if @known[at].habit.has_written() { :moved } else { :went_straight }
+  @close_if_all_moved()
 }
 
 // At least one has to have moved, as proof that the shop has the new address.
 fn Alias.close_if_all_moved(edit self) {
   is_awaited = @known.any(known => known.habit == :writes_here)
-  if @status == :moving and not is_awaited and @known.any(known => known.habit == :moved) {
-    @status = :closed
-  }
+  has_any_moved = @known.any(known => known.habit is :moved | :went_straight)
+  if @status == :moving and not is_awaited and has_any_moved { @status = :closed }
 }
 
 fn Alias.note_stranger(edit self, domain: Domain, now: Moment) {
@@ -272,13 +294,11 @@ fn Alias.has_burst(self, now: Moment) -> Bool {
   @strangers.count(stranger => now - stranger.last_seen < burst_window) >= burst_size
 }
 
-// Returns false if no known domain covers this one. If several do, the first is the narrowest,
+// Finds the known domain that covers this one. If several do, the first is the narrowest,
 // since a domain is only learned when no earlier one covers it.
-fn Alias.set_habit(edit self, domain: Domain, habit: Habit) -> Bool {
-  if @status == :closed { return false }  // It no longer knows anyone.
-  at = @known.find_where(known => domain.is_within(known.domain)) else return false
-  @known[at].habit = habit
-  true
+fn Alias.find_known(self, domain: Domain) -> Size? {
+  if @status == :closed { return none }  // It no longer knows anyone.
+  @known.find_where(known => domain.is_within(known.domain))
 }
 
 // ## What its owner can do
@@ -368,7 +388,9 @@ pub fn Alias.replace(edit self, name: Name, now: Moment) -> (Name, Alias) {
 pub fn Alias.reopen(edit self) {
   claim succeeds == (old @status != :retired)
   claim if succeeds {
-    @status == :open and @replaced_by is none and every known in @known { known.habit != :moved }
+    @status == :open
+      and @replaced_by is none
+      and every known in @known { known.habit is :expected | :writes_here }
   }
 
   if @status == :retired { fail Refusal.is_retired }
@@ -376,7 +398,7 @@ pub fn Alias.reopen(edit self) {
   @offer = none
   @replaced_by = none
   for edit known in @known {
-    if known.habit == :moved { known.habit = :writes_here }
+    known.habit = if known.habit.has_written() { :writes_here } else { :expected }
   }
 
   @strangers = []

@@ -232,6 +232,17 @@ test "after a move is called off, the next one starts from nothing" {
   expect alias.status == :moving
 }
 
+test "after a move is called off, the next one doesn't wait for a domain that never wrote" {
+  var alias = leaked()
+  _ = alias.replace(Name("boots"), start + day * 21)
+  alias.note_moved(Domain("boots.example"))
+  alias.reopen()
+  alias.confine(Name("second"))
+  _ = alias.replace(Name("boots"), start + day * 22)
+  alias.note_moved(Domain("mailer.example"))
+  expect alias.status == :closed
+}
+
 type Spammer = Int where 0 <= it < 5
 type HalfDays = Int where 0 <= it <= 2
 

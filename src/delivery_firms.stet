@@ -11,13 +11,16 @@ const min_shops = 3
 pub fn witnessed_by(alias: Alias) -> List<Domain> {
   // Being inherited from the alias that it replaced isn't enough: the domain has to have written.
   claim every domain: Domain {
-    has_written = any known in alias.known { known.domain == domain and known.habit != :expected }
+    has_written = any known in alias.known {
+      known.domain == domain and known.habit is :writes_here | :moved
+    }
+
     result.has(domain) == (alias.status == :open and domain != alias.shop and has_written)
   }
 
   if alias.status != :open { return [] }
   alias.known
-    .filter(known => known.habit != :expected and known.domain != alias.shop)
+    .filter(known => known.habit.has_written() and known.domain != alias.shop)
     .map(known => known.domain)
 }
 

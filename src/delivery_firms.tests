@@ -51,6 +51,18 @@ test "a replacement is a witness only once the domain has written to it" {
   expect is_firm(state, parcels)
 }
 
+test "calling off a move doesn't make an alias a witness for a domain that it only inherited" {
+  var state = state_with(["a.example", "b.example", "c.example"])
+  replace_alias(edit state, Name("a1"), Name("second"))
+  replace_alias(edit state, Name("second"), Name("third"))
+  _ = state.aliases.update(Name("second"), alias => {
+    alias.note_moved(parcels)
+    alias.reopen()
+  })
+
+  expect not is_firm(state, parcels)
+}
+
 type Shop = Int where 0 <= it < 4
 type Writer = parcels | eu_parcels | myparcels
 

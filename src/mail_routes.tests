@@ -174,6 +174,16 @@ test "mail to an abandoned replacement closes nothing" {
   })
 }
 
+test "a domain that wrote only to the replacement is shown as moved, until that's called off" {
+  with_server(() => {
+    ann = join("ann")
+    _ = create(ann, "boots")
+    _ = mail("a@boots.example", replace_alias(ann, "boots"))
+    expect ann.get("/aliases/boots").text_at("known.0.habit") == "moved"
+    expect ann.post("/aliases/boots/reopen", "").text_at("known.0.habit") == "expected"
+  })
+}
+
 test "a move is counted up to 20 replacements back" {
   with_server(() => {
     ann = join("ann")

@@ -1,6 +1,6 @@
 // What a member is shown of an alias.
 import json { Json }
-import ./alias { Habit, Status }
+import ./alias { Habit, Known, Status }
 import ./access
 import ./names { Name }
 import ./site { Site }
@@ -34,7 +34,7 @@ pub fn of_alias(state: State, here: Site, member_id: Str, name: Name) -> AliasVi
     status: alias.status,
     forward_to: here.spell_target(state.forwards.target_of(name)),
     learns_until: alias.learns_until,
-    known: alias.known.map(known => KnownView { domain: Text(known.domain), habit: known.habit }),
+    known: alias.known.map(of_known),
     pins: alias.pins.map(pin => pin.spelled()),
     strangers: alias.strangers.map(stranger => {
       StrangerView { domain: Text(stranger.domain), last_seen: stranger.last_seen }
@@ -43,4 +43,10 @@ pub fn of_alias(state: State, here: Site, member_id: Str, name: Name) -> AliasVi
     replaced_by: alias.replaced_by.map(newer => here.address_of(newer)),
     replaces: alias.replaces.map(older => here.address_of(older)),
   }
+}
+
+// To its owner, a domain that writes to the replacement has moved, wherever it wrote before.
+fn of_known(known: Known) -> KnownView {
+  habit: Habit = if known.habit == :went_straight { :moved } else { known.habit }
+  KnownView { domain: Text(known.domain), habit }
 }
