@@ -1,8 +1,11 @@
-// Tests that find every route by themselves.
+// Tests of the whole server. The first three find every route by themselves.
+import json { Json }
+import random
 import server/access_test { Customer }
 import server/request_search
-import server/scenarios { anonymous }
+import server/scenarios { TestClient, anonymous, move_clock, power_loss, start, wait }
 import server/two_worlds
+import ./plain_service { Plain, Service }
 import ./scene { create, join, log_in, with_server }
 
 with scenarios
@@ -63,6 +66,135 @@ test "forwarding to Ann's alias is refused just as if there were none" {
     after = [scene.forward(bo, "hats", to), create(bo, "socks", to)]
     for i, reply in after {
       expect reply.status() == 409 and reply.body == before[i].body
+    }
+  })
+}
+
+// ## The server against a plain version
+
+// These overlap, nest and look alike. The first four are also shops.
+const domains: List<Text> = [
+  "boots.example", "hats.example", "socks.example", "myboots.example", "news.boots.example",
+  "mailer.example", "eu.mailer.example", "parcels.example",
+]
+
+data SeenKnown { domain: Text, habit: Text }
+data Seen { status: Text, forward_to: Text, known: List<SeenKnown>, pins: List<Text> }
+data SeenPage is Json { aliases: List<Seen> }
+
+fn as_seen(alias: Plain) -> Seen {
+  known = alias.known.map(entry => {
+    habit = if entry.has_moved {
+      "moved"
+    } else if entry.has_written {
+      "writes_here"
+    } else {
+      "expected"
+    }
+
+    SeenKnown { domain: entry.domain, habit }
+  })
+
+  Seen { status: alias.status, forward_to: alias.forward_to, known, pins: alias.pins }
+}
+
+fn compare_lists(plain: Service, family: [TestClient]) {
+  for member, client in family {
+    names = plain.aliases.keys().filter(name => plain.aliases[name].owner == member).sorted()
+    expect json.decode<SeenPage>(client.get("/aliases").body).aliases
+      == names.map(name => as_seen(plain.aliases[name]))
+  }
+}
+
+fn compare_mail(edit plain: Service, sender: Str, name: Str) {
+  (reason, mailbox) = plain.mail(sender, name)
+  expect scene.check(sender, "{name}@alias.example").body
+    == if mailbox is some(to) {
+      json.object().put("accept", true).put("reason", reason).put("deliver_to", to).finish()
+    } else {
+      json.object().put("accept", false).put("reason", reason).finish()
+    }
+}
+
+fn one_of(edit rng: random.Rng, choices: [Text]) -> Text { choices[rng.below(choices.size)] }
+
+fn compare_action(edit plain: Service, edit rng: random.Rng, family: [TestClient], name: Str) {
+  owner = plain.aliases[name].owner
+  member = if rng.below(10) == 0 { 1 - owner } else { owner }
+  client = family[member]
+  common: List<Text> = ["pin", "unpin", "forget", "confine", "replace", "reopen", "forward"]
+  offer = family[owner].get("/aliases/{name}")
+  is_confined = plain.aliases[name].status == "confined"
+
+  // Lean toward moves and away from retiring, or few walks would get far.
+  action: Text = match rng.below(20) {
+    0 => "retire"
+    1..=6 => if is_confined { "replace" } else { "confine" }
+    else => one_of(edit rng, common)
+  }
+
+  value: Text = match action {
+    "pin" | "unpin" => one_of(edit rng, ["gran@", ""]) + one_of(edit rng, domains[4..])
+    "forget" => one_of(edit rng, domains)
+    "forward" if rng.below(3) == 0 => "m{rng.below(9)}@home.example"
+    "forward" => "{one_of(edit rng, plain.aliases.keys())}@alias.example"
+    "replace" if is_confined => offer.text_at("offer").cut('@').0
+    else => ""
+  }
+
+  path = "/aliases/{name}/{action}"
+  reply = match action {
+    "pin" | "unpin" => client.post(path, json.object().put("sender", value).finish())
+    "forget" => client.post(path, json.object().put("domain", value).finish())
+    "forward" => scene.forward(client, name, value)
+    else => client.post(path, "")
+  }
+
+  expect reply.status() == plain.act(member, name, action, value)
+}
+
+test "the server agrees with a plain version, through mail, owners' acts and power cuts" (
+  seed: u64,
+) {
+  set_time_limit(120s)
+  with_server(() => {
+    var family = [join("ann"), join("bo")], plain = Service {}, rng = random.new(seed)
+    for i, shop in domains[..4] {
+      name = shop.cut('.').0
+      expect create(family[i / 3], name).status() == 201
+      plain.create(i / 3, name, shop, "me@home.example")
+    }
+
+    for _ in 0..150 {
+      name = one_of(edit rng, plain.aliases.keys())
+      match rng.below(40) {
+        0 => {
+          power_loss()
+          start([])
+        }
+        1..=3 => {
+          gap = [13h, 24h * 14][rng.below(2)]
+          move_clock(gap)
+          plain.now += gap
+          family = [log_in("ann"), log_in("bo")]  // A session lasts 30 days.
+        }
+        4..=14 => compare_action(edit plain, edit rng, family, name)
+        15 => compare_mail(edit plain, "", name)
+        else => for _ in 0..=rng.below(3) {
+          sender = one_of(edit rng, ["gran@", "news@"]) + one_of(edit rng, domains)
+          compare_mail(edit plain, sender, name)
+        }
+      }
+
+      compare_lists(plain, family)
+    }
+
+    // Removing Ann retires all of her aliases, and Bo's carry on.
+    expect scene.admin().delete("/members/ann").status() == 204
+    wait(1m)
+    for name in plain.aliases.keys() {
+      _ = plain.act(0, name, "retire", "")
+      compare_mail(edit plain, "gran@mailer.example", name)
     }
   })
 }

@@ -1,0 +1,152 @@
+// A slow, plain version of the service, written from README.md and NOTES.md. It shares no code with
+// the real one, and main.tests compares the two. It takes only well-formed input in lower case, and
+// leaves out the limits on pins, strangers shown, aliases and replacements.
+
+pub data Entry { domain: Text, has_written: Bool = false, has_moved: Bool = false }
+
+pub data Plain {
+  owner: Int,
+  shop: Text,
+  made_at: Duration,
+  forward_to: Text,
+  known: List<Entry>,
+  status: Text = "open",
+  pins: List<Text> = [],
+  strangers: List<(Text, Duration)> = [],  // every mail, and not just each domain's latest
+  replaced_by: Text? = none,
+}
+
+pub data Service { aliases: Map<Text, Plain> = Map(), now: Duration = 0s }
+
+fn is_within(domain: Str, parent: Str) -> Bool {
+  labels = parent.split('.').list()
+  domain.split('.').list().last_items(labels.size) == labels
+}
+
+// The position of the longest known domain that covers this one.
+fn Plain.entry_for(self, domain: Str) -> Int? {
+  at = try @known.find_max_by(entry => {
+    if is_within(domain, entry.domain) { entry.domain.size } else { 0 }
+  })
+
+  if is_within(domain, @known[at].domain) { at } else { none }
+}
+
+fn Plain.close_if_done(edit self) {
+  if @status == "moving"
+      and @known.any(entry => entry.has_moved)
+      and @known.all(entry => entry.has_moved or not entry.has_written) {
+    @status = "closed"
+  }
+}
+
+fn Service.is_firm(self, domain: Str) -> Bool {
+  var shops_of = Map<Text, Set<Text>>()
+  for _, alias in @aliases {
+    for entry in alias.known {
+      if alias.status == "open" and entry.has_written and entry.domain != alias.shop {
+        shops_of.get_or_insert(entry.domain, Set()).add(alias.shop)
+      }
+    }
+  }
+
+  shops_of.any((firm, shops) => is_within(domain, firm) and shops.size >= 3)
+}
+
+// Returns the reason for the answer.
+fn Service.judge(edit self, sender: Str, name: Str) -> Text {
+  (domain, now) = (sender.cut('@').1 else "", @now)
+  is_firm = @is_firm(domain)
+  edit alias = @aliases[name]
+  entry = if alias.status == "closed" { none } else { alias.entry_for(domain) }
+  if entry is some(at) {
+    alias.known[at] = Entry { domain: alias.known[at].domain, has_written: true }
+  }
+
+  if alias.pins.any(pin => pin == sender or is_within(domain, pin)) { return "pinned" }
+  if entry is not none { return "known" }
+  if alias.status == "moving" { return "confined" }
+  if alias.status != "open" { return alias.status }
+  if domain == "" { return "no_domain" }
+  if now - alias.made_at < 24h * 14 and alias.known.size < 10 {
+    alias.known.push(Entry { domain, has_written: true })
+    return "learned"
+  }
+
+  if is_firm { return "delivery_firm" }
+  alias.strangers.push((domain, now))
+  recent = alias.strangers.filter(((_, at)) => now - at < 24h).map(((who, _)) => who)
+  if Set.of(recent).size < 3 { return "stranger" }
+  alias.status = "confined"
+  "confined"
+}
+
+// The aliases that mail for this one passes through, starting with itself.
+fn Service.chain(self, name: Str) -> List<Text> {
+  next = @aliases[name].forward_to.strip_suffix("@alias.example") else return [name]
+  [Text(name)] + @chain(next)
+}
+
+// Returns the reason for the answer, and the mailbox if the mail is accepted.
+pub fn Service.mail(edit self, sender: Str, name: Str) -> (Text, Text?) {
+  reason = @judge(sender, name)
+  if reason is "confined" | "closed" | "retired" { return (reason, none) }
+  var newer = Text(name)
+  while @aliases.keys().filter(other => @aliases[other].replaced_by == newer) is [older] {
+    edit alias = @aliases[older]
+    if alias.status == "moving" and alias.entry_for(sender.cut('@').1 else "") is some(at) {
+      alias.known[at].has_moved = true
+      alias.close_if_done()
+    }
+
+    newer = older
+  }
+
+  chain = @chain(name)
+  (reason, @aliases[chain[chain.size - 1]].forward_to)
+}
+
+pub fn Service.create(edit self, owner: Int, name: Str, shop: Str, forward_to: Str) {
+  @aliases[name] = Plain { owner, shop, made_at: @now, forward_to, known: [Entry { domain: shop }] }
+}
+
+// Returns the HTTP status. `value` is the body's one field, or for `replace` the offered name.
+pub fn Service.act(edit self, member: Int, name: Str, action: Str, value: Str) -> Int {
+  if @aliases[name].owner != member { return 404 }
+  if action == "forward" and value.strip_suffix("@alias.example") is some(next) {
+    if @aliases[next].owner != member or @chain(next).has(name) { return 409 }
+  }
+
+  now = @now
+  edit alias = @aliases[name]
+  match action {
+    "pin" | "reopen" if alias.status == "retired" => return 409
+    "replace" if alias.status != "confined" => return 409
+    "forward" => alias.forward_to = value
+    "pin" => {
+      alias.pins.push_unique(value)
+      alias.strangers.retain(((domain, _)) => not is_within(domain, value))
+    }
+    "unpin" => alias.pins.retain(pin => pin != value)
+    "forget" => {
+      alias.known.retain(entry => entry.domain != value)
+      alias.close_if_done()
+    }
+    "confine" => if alias.status == "open" { alias.status = "confined" }
+    "reopen" => {
+      alias = Plain { ..alias, status: "open", strangers: [], replaced_by: none }
+      for edit entry in alias.known { entry.has_moved = false }
+    }
+    "retire" => alias = Plain { ..alias, status: "retired", known: [], pins: [] }
+    "replace" => {
+      known = alias.known.map(entry => Entry { domain: entry.domain })
+      new = Plain { ..alias, status: "open", made_at: now, known, strangers: [] }
+      alias = Plain { ..alias, status: "moving", replaced_by: value }
+      @aliases[value] = new
+      return 201
+    }
+    else => panic("no such action")
+  }
+
+  200
+}
