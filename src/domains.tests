@@ -3,6 +3,12 @@ test "every spelling of a domain is read as the same one" {
   expect parse(each("müller.de", "MÜLLER.de.", "XN--mller-kva.de")) == Domain("xn--mller-kva.de")
 }
 
+test "letters that only look the same make another domain, or none" {
+  expect parse("b\u{43e}\u{43e}ts.example") == Domain("xn--bts-seda.example")  // Cyrillic
+  expect parse("faß.de") == Domain("xn--fa-hia.de")                            // and not fass.de
+  expect parse(each("\u{ff42}oots.example", "boo\u{ad}ts.example", "boots\u{3002}example")) is none
+}
+
 test "what isn't a domain is refused" {
   text =
     each("", ".", "com", "com.", ".com", "a..com", "a.com..", "a b.com", "a@b.com", "[1.2.3.4]")

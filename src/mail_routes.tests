@@ -196,6 +196,28 @@ test "a move is counted up to 20 replacements back" {
   })
 }
 
+test "a move, a straggler's mail and a pin at once lose none of the three" {
+  with_server(() => {
+    ann = join("ann")
+    _ = create(ann, "boots")
+    for sender in ["a@boots.example", "a@mailer.example"] { _ = mail(sender, "boots") }
+    second = replace_alias(ann, "boots")
+    _ = mail("a@boots.example", second)
+    answers = simulate(only: [], () => tasks.map_index(3, i => match i {
+      0 => mail("a@boots.example", "boots")
+      1 => mail("a@mailer.example", second)
+      else => ann.post("/aliases/boots/pin", `{"sender":"gran@mail.example"}`).text_at("pins.0")
+    }))
+
+    // Either the shop wrote in time and is waited for, or the alias had already closed.
+    expect (answers[0], status_of(ann, "boots")) is ("accept known", "moving")
+      | ("refuse closed", "closed")
+    expect answers[1..] == ["accept known", "gran@mail.example"]
+    expect ann.get("/aliases/boots").text_at("known.1.habit") == "moved"
+    expect mail("gran@mail.example", "boots") == "accept pinned"
+  })
+}
+
 test "whatever fails, an alias is replaced once, and closes only after everyone has moved" {
   set_time_limit(120s)
   with_server(() => {
