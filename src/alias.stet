@@ -162,6 +162,10 @@ pub spec fn Alias.has_noted_mail(self, was: Alias, sender: Address?) -> Bool {
   }
 }
 
+pub spec fn Alias.has_just_learned(self, sender: Address?) -> Bool {
+  sender is some(from) and @known.last() == Known { domain: from.domain, habit: :writes_here }
+}
+
 // Judges one mail, and learns from it. `sender` is none if it has no domain, as a bounce doesn't.
 // `spare_name` is an unused name, to be offered if this mail confines the alias.
 pub fn Alias.receive(
@@ -195,7 +199,7 @@ pub fn Alias.receive(
   // No mail makes it forget a domain, and a mail teaches only its own.
   claim @known.size == old @known.size + if result == :learned { 1 } else { 0 }
   claim every i, was in old @known { @known[i].domain == was.domain }
-  claim if result == :learned { @known.last()?.domain == sender?.domain }
+  claim if result == :learned { @has_just_learned(sender) }
 
   // A known sender that writes here will be waited for, and no other mail undoes that.
   claim every i, was in old @known { was.habit != :writes_here or @known.get(i) == was }

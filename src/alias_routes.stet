@@ -127,11 +127,15 @@ fn PinnedSender.to_pin(self) -> Pin {
 }
 
 fn pin(caller: SignedIn<Text>, request: Request, name: Name, body: PinnedSender) -> Response {
+  claim before Alias.pin(_, given) { pins.parse(body.sender) == given }
+
   sender = body.to_pin()
   change_alias(caller, request, name, alias => alias.pin(sender))
 }
 
 fn unpin(caller: SignedIn<Text>, request: Request, name: Name, body: PinnedSender) -> Response {
+  claim before Alias.unpin(_, given) { pins.parse(body.sender) == given }
+
   sender = body.to_pin()
   change_alias(caller, request, name, alias => alias.unpin(sender))
 }
@@ -139,6 +143,8 @@ fn unpin(caller: SignedIn<Text>, request: Request, name: Name, body: PinnedSende
 data KnownDomain is Json { domain: Text }
 
 fn forget(caller: SignedIn<Text>, request: Request, name: Name, known: KnownDomain) -> Response {
+  claim before Alias.forget(_, given) { domains.parse(known.domain) == given }
+
   domain = error.check_field("domain", domains.parse(known.domain), "must be a domain name")
   change_alias(caller, request, name, alias => alias.forget(domain))
 }

@@ -105,7 +105,9 @@ fn answer(edit state: State, here: Site, envelope: Envelope, now: Moment) -> Ans
   claim if to is some(name)
       and (old state).aliases.row(name) is some(was)
       and not has_replaced(old state, name, name, 20) {
-    state.aliases.row(name) is some(saved) and saved.has_noted_mail(was, from)
+    state.aliases.row(name) is some(saved)
+      and saved.has_noted_mail(was, from)
+      and (result.reason != :learned or saved.has_just_learned(from))
   }
 
   recipient = addresses.parse(envelope.recipient) else return refusal(:other_domain)
