@@ -58,6 +58,7 @@ pub fn Forwards.mailbox_of(self, name: Name) -> Address {
   var at = name
   spec var taken = Hops { count: 0 }
   loop {
+    // `taken` is the number of hops that the claim asks for.
     invariant taken.count >= 0 and @reaches(name, at, taken.count)
 
     match @target_of(at) {
