@@ -28,7 +28,8 @@
 - Learning `a.mailer.com` says nothing about `b.mailer.com`, for an alias or as a delivery firm.
   There's no list of public suffixes here to tell `mailer.com` from `co.uk`.
 - A pinned sender isn't learned, and a move doesn't wait for one that isn't known too.
-- A sender with no readable domain is accepted only by an open alias, and is never learned or counted.
+- A sender with no readable domain is accepted only by an open alias, and is never learned or
+  counted.
 - An old alias closes as soon as the last known domain writes to its replacement, with no grace
   period. It doesn't wait for a domain that never wrote to it, but at least one has to have moved. A
   domain that writes to the old alias again before then has to move again.
@@ -36,12 +37,19 @@
 - A replacement starts with a copy of the old alias's known domains, pins and forward, and has an
   opening period of its own. The offered address takes no mail until the offer is taken up.
 - Reopening works on any alias that isn't retired. It calls off a move, leaves the replacement as it
-  is, and clears the strangers. It doesn't start a new opening period.
+  is, and clears the strangers. It doesn't start a new opening period. In a later move, it waits
+  again for each domain that had ever written to it, and not for one that wrote only to the
+  replacement.
 - Only the alias that a mail is addressed to judges it. One that it's forwarded through just passes
   it on, even if that one is retired.
 - An address at `ALIAS_DOMAIN` is never a mailbox, and the server won't start at a domain where an
   alias has its mailbox. It can't see a loop that an outside mailbox makes by forwarding mail back.
 - Aliases are stored by name, so changing `ALIAS_DOMAIN` moves them all to the new domain.
+- Unpinning or forgetting a domain drops just that entry, and not the addresses or subdomains inside
+  it.
+- Where known domains nest, a mail counts only for the narrowest that covers it.
+- A domain that a replacement inherited is no evidence of a delivery firm until it has written
+  there.
 - Names, domains and pinned addresses ignore ASCII case. `boots+tag@` isn't the alias `boots`.
 - Retiring an alias drops its known senders, pins and strangers. A removed member's aliases are
   retired moments later, and where they forwarded to is dropped too.

@@ -71,26 +71,63 @@ service believes the sender that it's given, so ask after checking SPF.
 
 ## What's proved, and what's tested
 
-Proved of every route and job, in src/state.stet:
+**Proved of every route and job** (src/state.stet, src/main.stet). All but the forwarding loops are
+also checked as each change is saved.
 - An alias's name never passes to another member, and a retired alias stays retired.
 - Only its owner retires an alias or changes its pins. Removing a member counts as their own act.
+- A change that loses a pin either retires the alias, or drops that one pin and leaves the rest of
+  the alias as it was.
+- No member changes another's alias, or forwards through one.
+- An alias replaces only an older one with the same owner.
 - The stored forwards never make a loop.
 
-Proved of the functions that judge a mail, in src/alias.stet and src/domains.stet:
-- A pinned sender is accepted by any alias that isn't retired.
-- One domain matches another only if it's the same, or ends with a dot and the other.
-- A confined or moving alias accepts just its known and pinned senders, and a closed one just its
-  pinned senders.
-- Mail from a known sender, a pinned one or a delivery firm never confines an alias. Nothing is
-  learned after the opening period, or while it's confined.
-- No closed alias has a known domain that's marked as still writing to it. A known domain is marked
-  so when it writes, and mail to a replacement changes only the mark of a domain that covers its
-  sender.
+**Proved of one alias** (src/alias.stet), for each thing that can be done to it:
+- Only pinning, unpinning and retiring change its pins. Pinning adds just the named sender, and
+  unpinning removes just that one. A replacement starts with the same pins and known domains.
+- It loses a known domain only by being retired, or by forgetting that very domain. It learns only a
+  sender's own domain, and nothing after the opening period or while it's confined.
+- Mail from a known sender, a pinned one or a delivery firm never confines it.
+- A mail counts for the narrowest known domain that covers its sender. Once a domain has written, it
+  is waited for until it moves or is forgotten, or the alias is retired.
+- Only a moving alias closes, once some domain has moved and none is waited for. The mail that
+  completes the move closes it.
+- It's a witness for a delivery firm only while it's open, and only for the known domains, other
+  than its shop's, that have written to it (src/delivery_firms.stet).
 
-Checked on every change: no member changes another's alias, or forwards through one.
+The compiler checks that only `/unpin` unpins, only `/forget` forgets, only `/retire` and removing a
+member retire, and only `/check` records a mail or a move. `/pin`, `/unpin` and `/forget` are proved
+to pass on the sender that they read from the request.
 
-Only tested: reading addresses, passing the right alias and sender to those functions and sending
-their answer, noticing a burst, recognizing a delivery firm, finding the aliases that a mail moves
-away from and closing them promptly, that members can't see each other's aliases, and that what was
-acknowledged survives crashes and requests made at once. test/largest.py and slow/largest.sh run the
-built server at its limits.
+**Proved of `POST /check`** (src/mail_routes.stet), for whatever is stored:
+- It accepts a pinned sender unless the alias is retired. A confined or moving alias accepts just
+  its known and pinned senders, a closed one just its pinned senders, and a retired one nobody. An
+  open one refuses only the mail that confines it.
+- One domain matches another only if it's the same, or ends with a dot and the other
+  (src/domains.stet).
+- Accepted mail goes to the mailbox at the end of the alias's forwards.
+- A known sender's mail is stored as having come to that alias, unless it's closed. This takes it
+  that no alias replaces itself, which follows from the rule above.
+- Accepted mail counts as a move for just the aliases that its recipient has replaced, up to 20
+  back, and not for one whose move was called off. No other alias changes, besides the recipient.
+- The route judges the envelope that it was sent, and responds with that answer.
+
+**Proved of privacy** (src/privacy.stet): the view of an alias that a member asks for, or the
+refusal, doesn't depend on anyone else's aliases or forwards.
+
+**Where the proofs stop.** They're about requests that finish, so that none panics or times out is
+only tested. They trust the server library to sign callers in, read and write JSON, and store rows,
+and they start from addresses and domains that have been read.
+
+**Only tested:**
+- Reading addresses, names and domains, and that a member's route acts on the alias in its path.
+- Noticing a burst, which newcomers are learned, counting a delivery firm's shops, and the `reason`
+  that an answer gives.
+- That forgetting the last straggler closes an alias, and that removing a member retires all of
+  their aliases.
+- That a forward to `ALIAS_DOMAIN` is never stored as a mailbox. Only the function that reads it is
+  proved.
+- That lists and other refusals give away nothing of another member's, beyond what NOTES.md says.
+- That what was acknowledged survives crashes and requests made at once.
+
+src/main.tests compares the whole server with a plain version, src/plain_service.tests, on random
+walks. test/largest.py and slow/largest.sh run the built server at its limits.
