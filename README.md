@@ -105,8 +105,8 @@ to pass on the sender that they read from the request.
 - One domain matches another only if it's the same, or ends with a dot and the other
   (src/domains.stet).
 - Accepted mail goes to the mailbox at the end of the alias's forwards.
-- A known sender's mail is stored as having come to that alias, unless it's closed. This takes it
-  that no alias replaces itself, which follows from the rule above.
+- A known sender's mail is stored as having come to that alias, unless it's closed or retired. This
+  takes it that no alias replaces itself, which follows from its replacing only an older one.
 - Accepted mail counts as a move for just the aliases that its recipient has replaced, up to 20
   back, and not for one whose move was called off. No other alias changes, besides the recipient.
 - The route judges the envelope that it was sent, and responds with that answer.
@@ -119,7 +119,7 @@ only tested. They trust the server library to sign callers in, read and write JS
 and they start from addresses and domains that have been read.
 
 **Only tested:**
-- Reading addresses, names and domains, and that a member's route acts on the alias in its path.
+- Reading and spelling addresses, and that a member's route acts on the alias in its path.
 - Noticing a burst, which newcomers are learned, counting a delivery firm's shops, and the `reason`
   that an answer gives.
 - That forgetting the last straggler closes an alias, and that removing a member retires all of
