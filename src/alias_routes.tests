@@ -135,3 +135,12 @@ test "the offered address is made once, and forwards as the old one does" {
     expect scene.check("a@boots.example", offer).text_at("deliver_to") == "ann@work.example"
   })
 }
+
+test "an alias is found by the name that it was asked for by, capitals and all" {
+  with_server(() => {
+    ann = join("ann")
+    expect scene.create(ann, "Boots").status() == 201
+    expect ann.post("/aliases/Boots/retire", "").status() == 200
+    expect scene.mail("news@boots.example", "Boots") == "refuse retired"
+  })
+}
