@@ -106,9 +106,16 @@ fn compare_lists(plain: Service, family: [TestClient]) {
   }
 }
 
-fn compare_mail(edit plain: Service, sender: Str, name: Str) {
+// The plain version is sent lower case, and the server has to do the same for any other.
+fn in_any_case(edit rng: random.Rng, text: Str) -> Text {
+  at = rng.below(text.size + 1)
+  text[..at] + text[at..].upper_ascii()
+}
+
+fn compare_mail(edit plain: Service, edit rng: random.Rng, sender: Str, name: Str) {
   (reason, mailbox) = plain.mail(sender, name)
-  expect scene.check(sender, "{name}@alias.example").body
+  recipient = in_any_case(edit rng, "{name}@alias.example")
+  expect scene.check(in_any_case(edit rng, sender), recipient).body
     == if mailbox is some(to) {
       json.object().put("accept", true).put("reason", reason).put("deliver_to", to).finish()
     } else {
@@ -123,7 +130,8 @@ fn compare_action(edit plain: Service, edit rng: random.Rng, family: [TestClient
   member = if rng.below(10) == 0 { 1 - owner } else { owner }
   client = family[member]
   common: List<Text> = ["pin", "unpin", "forget", "confine", "replace", "reopen", "forward"]
-  offer = family[owner].get("/aliases/{name}")
+  shown = family[owner].get("/aliases/{in_any_case(edit rng, name)}")
+  expect shown.text_at("name") == name
   is_confined = plain.aliases[name].status == "confined"
 
   // Lean toward moves and away from retiring, or few walks would get far.
@@ -138,15 +146,18 @@ fn compare_action(edit plain: Service, edit rng: random.Rng, family: [TestClient
     "forget" => one_of(edit rng, domains)
     "forward" if rng.below(3) == 0 => "m{rng.below(9)}@home.example"
     "forward" => "{one_of(edit rng, plain.aliases.keys())}@alias.example"
-    "replace" if is_confined => offer.text_at("offer").cut('@').0
+    "replace" if is_confined => shown.text_at("offer").cut('@').0
     else => ""
   }
 
-  path = "/aliases/{name}/{action}"
+  (sent_name, sent_value) = (in_any_case(edit rng, name), in_any_case(edit rng, value))
+  path = "/aliases/{sent_name}/{action}"
   reply = match action {
-    "pin" | "unpin" => client.post(path, json.object().put("sender", value).finish())
-    "forget" => client.post(path, json.object().put("domain", value).finish())
-    "forward" => scene.forward(client, name, value)
+    "pin" | "unpin" => client.post(path, json.object().put("sender", sent_value).finish())
+    "forget" => client.post(path, json.object().put("domain", sent_value).finish())
+    // A mailbox keeps its capitals, which may matter to its own server.
+    "forward" if value.ends_with("@home.example") => scene.forward(client, sent_name, value)
+    "forward" => scene.forward(client, sent_name, sent_value)
     else => client.post(path, "")
   }
 
@@ -179,10 +190,10 @@ test "the server agrees with a plain version, through mail, owners' acts and pow
           family = [log_in("ann"), log_in("bo")]  // A session lasts 30 days.
         }
         4..=14 => compare_action(edit plain, edit rng, family, name)
-        15 => compare_mail(edit plain, "", name)
+        15 => compare_mail(edit plain, edit rng, "", name)
         else => for _ in 0..=rng.below(3) {
           sender = one_of(edit rng, ["gran@", "news@"]) + one_of(edit rng, domains)
-          compare_mail(edit plain, sender, name)
+          compare_mail(edit plain, edit rng, sender, name)
         }
       }
 
@@ -194,7 +205,7 @@ test "the server agrees with a plain version, through mail, owners' acts and pow
     wait(1m)
     for name in plain.aliases.keys() {
       _ = plain.act(0, name, "retire", "")
-      compare_mail(edit plain, "gran@mailer.example", name)
+      compare_mail(edit plain, edit rng, "gran@mailer.example", name)
     }
   })
 }
