@@ -54,9 +54,12 @@ fn list(caller: SignedIn<Text>, request: Request, wanted: Wanted) -> AliasPage {
   })
 }
 
-fn show(caller: SignedIn<Text>, request: Request, name: Name) -> AliasView {
-  here = site.current()
-  database.read(request, state => views.of_alias(state, here, caller.id, name))
+// Handlers take the path's name as text, since a `Name` parameter would refuse capitals.
+fn name_in_path(text: Str) -> Name { error.found(names.parse(text)) }
+
+fn show(caller: SignedIn<Text>, request: Request, name: Str) -> AliasView {
+  (here, alias_name) = (site.current(), name_in_path(name))
+  database.read(request, state => views.of_alias(state, here, caller.id, alias_name))
 }
 
 data NewAlias is Json { shop: Text, forward_to: Text, name: Text? }
@@ -94,15 +97,15 @@ data NewForward is Json { forward_to: Text }
 fn change_forward(
   caller: SignedIn<Text>,
   request: Request,
-  name: Name,
+  name: Str,
   new: NewForward,
 ) -> Response {
-  here = site.current()
+  (here, alias_name) = (site.current(), name_in_path(name))
   target = chosen_target(here, new.forward_to)
   database.write(request, caller, (state, tx) => {
-    _ = access.own_alias(state, tx.user_id, name)
-    forward(edit state, tx.user_id, name, target)
-    http.json_of(200, views.of_alias(state, here, tx.user_id, name))
+    _ = access.own_alias(state, tx.user_id, alias_name)
+    forward(edit state, tx.user_id, alias_name, target)
+    http.json_of(200, views.of_alias(state, here, tx.user_id, alias_name))
   })
 }
 
@@ -126,14 +129,14 @@ fn PinnedSender.to_pin(self) -> Pin {
   error.check_field("sender", pins.parse(@sender), "must be a domain name or an email address")
 }
 
-fn pin(caller: SignedIn<Text>, request: Request, name: Name, body: PinnedSender) -> Response {
+fn pin(caller: SignedIn<Text>, request: Request, name: Str, body: PinnedSender) -> Response {
   claim before Alias.pin(_, given) { pins.parse(body.sender) == given }
 
   sender = body.to_pin()
   change_alias(caller, request, name, alias => alias.pin(sender))
 }
 
-fn unpin(caller: SignedIn<Text>, request: Request, name: Name, body: PinnedSender) -> Response {
+fn unpin(caller: SignedIn<Text>, request: Request, name: Str, body: PinnedSender) -> Response {
   claim before Alias.unpin(_, given) { pins.parse(body.sender) == given }
 
   sender = body.to_pin()
@@ -142,34 +145,37 @@ fn unpin(caller: SignedIn<Text>, request: Request, name: Name, body: PinnedSende
 
 data KnownDomain is Json { domain: Text }
 
-fn forget(caller: SignedIn<Text>, request: Request, name: Name, known: KnownDomain) -> Response {
+fn forget(caller: SignedIn<Text>, request: Request, name: Str, known: KnownDomain) -> Response {
   claim before Alias.forget(_, given) { domains.parse(known.domain) == given }
 
   domain = error.check_field("domain", domains.parse(known.domain), "must be a domain name")
   change_alias(caller, request, name, alias => alias.forget(domain))
 }
 
-fn confine(caller: SignedIn<Text>, request: Request, name: Name) -> Response {
+fn confine(caller: SignedIn<Text>, request: Request, name: Str) -> Response {
   change_alias(caller, request, name, alias => alias.confine(names.random_for(alias.shop)))
 }
 
-fn replace_alias(caller: SignedIn<Text>, request: Request, name: Name) -> Response {
-  here = site.current()
+fn replace_alias(caller: SignedIn<Text>, request: Request, name: Str) -> Response {
+  (here, alias_name) = (site.current(), name_in_path(name))
   database.write(request, caller, (state, tx) => {
-    var alias = access.own_alias(state, tx.user_id, name)
-    (new_name, replacement) = alias.replace(name, tx.now) catch refusal { fail error_for(refusal) }
-    state.aliases.put(name, alias)
+    var alias = access.own_alias(state, tx.user_id, alias_name)
+    (new_name, replacement) = alias.replace(alias_name, tx.now) catch refusal {
+      fail error_for(refusal)
+    }
+
+    state.aliases.put(alias_name, alias)
     add(edit state, new_name, replacement)
-    forward(edit state, tx.user_id, new_name, state.forwards.target_of(name))
+    forward(edit state, tx.user_id, new_name, state.forwards.target_of(alias_name))
     Created(views.of_alias(state, here, tx.user_id, new_name)).respond()
   })
 }
 
-fn reopen(caller: SignedIn<Text>, request: Request, name: Name) -> Response {
+fn reopen(caller: SignedIn<Text>, request: Request, name: Str) -> Response {
   change_alias(caller, request, name, alias => alias.reopen())
 }
 
-fn retire(caller: SignedIn<Text>, request: Request, name: Name) -> Response {
+fn retire(caller: SignedIn<Text>, request: Request, name: Str) -> Response {
   change_alias(caller, request, name, alias => alias.retire())
 }
 
@@ -177,15 +183,15 @@ fn retire(caller: SignedIn<Text>, request: Request, name: Name) -> Response {
 inline fn change_alias(
   caller: SignedIn<Text>,
   request: Request,
-  name: Name,
+  name: Str,
   change: fn(edit Alias) fails Refusal,
 ) -> Response {
-  here = site.current()
+  (here, alias_name) = (site.current(), name_in_path(name))
   database.write(request, caller, (state, tx) => {
-    var alias = access.own_alias(state, tx.user_id, name)
+    var alias = access.own_alias(state, tx.user_id, alias_name)
     change(edit alias) catch refusal { fail error_for(refusal) }
-    state.aliases.put(name, alias)
-    http.json_of(200, views.of_alias(state, here, tx.user_id, name))
+    state.aliases.put(alias_name, alias)
+    http.json_of(200, views.of_alias(state, here, tx.user_id, alias_name))
   })
 }
 
