@@ -144,3 +144,16 @@ test "an alias is found by the name that it was asked for by, capitals and all" 
     expect scene.mail("news@boots.example", "Boots") == "refuse retired"
   })
 }
+
+test "an address that's on offer is kept for the replacement" {
+  with_server(() => {
+    (ann, bo) = (join("ann"), join("bo"))
+    _ = scene.create(ann, "boots")
+    offer = ann.post("/aliases/boots/confine", "").text_at("offer")
+    for member in [bo, ann] {
+      expect scene.create(member, offer.cut('@').0).status() == 409
+    }
+
+    expect ann.post("/aliases/boots/replace", "").text_at("address") == offer
+  })
+}
