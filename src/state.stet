@@ -14,6 +14,7 @@ pub data AliasIndexes {
   owner: store.Index<Text>,
   owner_and_status: store.Index<(Text, Text)>,
   sender_and_shop: store.Index<(Domain, Domain)>,
+  offer: store.Index<Name>,
 }
 
 pub AliasIndexes is store.Indexes<Name, Alias> {
@@ -21,6 +22,7 @@ pub AliasIndexes is store.Indexes<Name, Alias> {
     @owner.add(alias.owner)
     @owner_and_status.add((alias.owner, alias.status.name))
     for sender in delivery_firms.witnessed_by(alias) { @sender_and_shop.add((sender, alias.shop)) }
+    if alias.offer is some(offered) { @offer.add(offered) }
   }
 }
 
@@ -108,6 +110,15 @@ pub State is saved_state.Stored {
     kept_replaces_older =
       tx.keeps_rule("an alias replaces only an older one of its owner's", replaces_older)
     proved require kept_replaces_older
+
+    // Taking up an offer ends it, so the replacement itself passes.
+    spares_offers = aliases.all_changes(before.aliases, (name, was, _) => {
+      was is not none or aliases.count_by(it => it.offer, name) == 0
+    })
+
+    kept_spares_offers =
+      tx.keeps_rule("no new alias has a name that's still on offer", spares_offers)
+    proved require kept_spares_offers
 
     by_owner = aliases.all_old_rows(before.aliases, alias => alias.owner == tx.user_id)
     kept_by_owner =

@@ -102,3 +102,16 @@ test "an alias replaces only an older one of its owner's" {
   expect not is_allowed("bo", state => state.aliases.insert(hats, replacement_for("bo", boots)))
   expect not is_allowed("ann", state => state.aliases.put(boots, replacement_for("ann", pinned)))
 }
+
+test "no new alias has a name that's still on offer" {
+  (offered, is_taken_up) = (Name("hats"), each(false, true))
+  is_made = is_allowed("ann", state => {
+    var alias = alias_of("ann")
+    alias.confine(offered)
+    new = if is_taken_up { alias.replace(boots, Moment.epoch()).1 } else { alias_of("ann") }
+    state.aliases.put(boots, alias)
+    state.aliases.insert(offered, new)
+  })
+
+  expect is_made == is_taken_up
+}
