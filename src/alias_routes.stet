@@ -90,6 +90,11 @@ fn add(edit state: State, name: Name, take alias: Alias) {
   }
 
   state.aliases.insert(name, alias)
+
+  // This is asked of the table as it will be saved, as `State.rules` does.
+  if state.aliases.count_by(it => it.offer, name) > 0 {
+    fail error.conflict("that name is on offer as a replacement", code: "name_taken")
+  }
 }
 
 data NewForward is Json { forward_to: Text }
