@@ -248,3 +248,16 @@ test "whatever fails, an alias is replaced once, and closes only after everyone 
     expect status_of(ann, "boots") == "closed"
   })
 }
+
+test "a pinned sender gets through when the envelope puts it in quotes" {
+  with_server(() => {
+    ann = join("ann")
+    _ = create(ann, "boots")
+    _ = ann.post("/aliases/boots/pin", `{"sender":"gran.@mail.example"}`)
+    _ = ann.post("/aliases/boots/confine", "")
+
+    // SMTP needs the quotes, for the dot at the end.
+    expect mail(`<"gran."@mail.example>`, "boots") == "accept pinned"
+    expect mail("gran.@mail.example", `"boots"`) == "accept pinned"
+  })
+}
