@@ -21,3 +21,49 @@ test "what could never match can't be pinned" {
     is none
   expect parse("{"a".repeat(257)}@mail.example") is none
 }
+
+table Letter | text: Str {
+  a          | "a"
+  capital_a  | "A"
+  b          | "b"
+  dot        | "."
+  quote      | "\""
+  backslash  | "\\"
+  at         | "@"
+  colon      | ":"
+}
+
+// The ways that RFC 5321 has of writing one mailbox.
+data Spelling { is_quoted: Bool, escapes_all: Bool, has_route: Bool, has_brackets: Bool }
+
+fn Spelling.write(self, local: [Letter]) -> Text {
+  escaped = local.map(letter => {
+    if @escapes_all or letter is :quote | :backslash {
+      "\\{letter.text}"
+    } else {
+      Text(letter.text)
+    }
+  })
+
+  needs_quotes = local.any(letter => letter is :quote | :backslash | :at | :colon)
+  written = if @is_quoted or needs_quotes { "\"{escaped.join("")}\"" } else { plain(local) }
+  path = "{if @has_route { "@one.example,@two.example:" } else { "" }}{written}@mail.example"
+  if @has_brackets { "<{path}>" } else { path }
+}
+
+fn plain(local: [Letter]) -> Text { local.map(letter => letter.text).join("") }
+
+test "a pinned address covers just that mailbox, however either is written" (
+  first: Letter,
+  rest: List<Letter>,
+  other: List<Letter>,
+  as_pinned: Spelling,
+  as_sent: Spelling,
+) {
+  local = [first] + rest.first_items(100)  // A pin is refused past 256 bytes.
+  pin = as_pinned.write(local)
+  for sender in [local, other, [first] + other, local + other] {
+    is_same = plain(sender).lower_ascii() == plain(local).lower_ascii()
+    expect covers(pin, as_sent.write(sender)) == is_same
+  }
+}
