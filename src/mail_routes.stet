@@ -57,7 +57,7 @@ fn check(caller: SignedIn<Text>, request: Request, envelope: Envelope) -> Respon
 // The name that a mail is for, if it's at our domain.
 spec fn addressee(here: Site, recipient: Address?) -> Name? {
   if recipient is some(address) and address.domain == here.domain {
-    names.parse(address.local)
+    names.parse(addresses.unquoted(address.local))
   } else {
     none
   }
@@ -112,7 +112,7 @@ fn answer(edit state: State, here: Site, envelope: Envelope, now: Moment) -> Ans
 
   recipient = addresses.parse(envelope.recipient) else return refusal(:other_domain)
   if recipient.domain != here.domain { return refusal(:other_domain) }
-  name = names.parse(recipient.local) else return refusal(:no_such_alias)
+  name = names.parse(addresses.unquoted(recipient.local)) else return refusal(:no_such_alias)
   var alias = state.aliases.get(name) else return refusal(:no_such_alias)
   sender = addresses.parse(envelope.sender)
   is_firm = sender is some(address) and delivery_firms.is_firm(state, address.domain)

@@ -1,6 +1,6 @@
 // A sender that an alias's owner vouches for: a whole domain, or one address at a domain that many
 // people share.
-import ./addresses { Address }
+import ./addresses { Address, unquoted }
 import ./domains { Domain }
 
 // An address is kept in lower case.
@@ -26,13 +26,17 @@ pub fn parse(text: Str) -> Pin? {
 pub fn Pin.covers(self, sender: Address) -> Bool {
   claim if self is :domain(domain) { result == sender.domain.is_within(domain) }
   claim if self is :address(address) {
-    result == (sender.domain == address.domain and sender.local.lower_ascii() == address.local)
+    is_same_mailbox = unquoted(sender.local.lower_ascii()) == unquoted(address.local)
+    result == (sender.domain == address.domain and is_same_mailbox)
   }
+
+  // Whatever `unquoted` does, a sender that's written as it was pinned is covered.
+  claim if self == :address(Address { ..sender, local: sender.local.lower_ascii() }) { result }
 
   match self {
     :domain(domain) => sender.domain.is_within(domain)
-    :address(address) =>
-      sender.domain == address.domain and sender.local.lower_ascii() == address.local
+    :address(address) => sender.domain == address.domain
+      and unquoted(sender.local.lower_ascii()) == unquoted(address.local)
   }
 }
 
