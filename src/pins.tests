@@ -67,3 +67,7 @@ test "a pinned address covers just that mailbox, however either is written" (
     expect covers(pin, as_sent.write(sender)) == is_same
   }
 }
+
+test "a Kelvin sign doesn't pass for the K of a pinned domain" {
+  expect addresses.parse("a@BAN\u{212a}.example") is none
+}
