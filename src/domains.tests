@@ -43,3 +43,12 @@ test "a domain is within another just when it ends with all of the other's label
 test "a domain's parents stop short of its last label" {
   expect Domain("a.b.example").with_parents() == [Domain("a.b.example"), Domain("b.example")]
 }
+
+test "no character outside ASCII can be part of spelling an ASCII domain" {
+  for code in 0x80..=0x10ffff {
+    char = Char.of(u32(code)) else continue
+    if parse("a{char}a.example") is some(domain) {
+      expect Str(domain).starts_with("xn--") and Str(domain).count(".") == 1
+    }
+  }
+}
