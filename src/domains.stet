@@ -19,6 +19,9 @@ pub fn parse(text: Str) -> Domain? {
   name = text.trim_suffix(".")
   if name.is_ascii() { return Domain.of(name.lower_ascii()) }
 
+  // The library would read a Kelvin sign as "k", though the SPF check may not have.
+  if name.contains("\u{212a}") { return none }
+
   // The library converts a domain only as part of an address.
   address = (try smtp.Address.parse_international("x@{name}")).with_ascii_domain()
   Domain.of(address.as_str().trim_prefix("x@").lower_ascii())
