@@ -71,3 +71,7 @@ test "a pinned address covers just that mailbox, however either is written" (
 test "a Kelvin sign doesn't pass for the K of a pinned domain" {
   expect addresses.parse("a@BAN\u{212a}.example") is none
 }
+
+test "a pinned international domain covers the same subdomains in either spelling" {
+  expect covers("müller.de", each("a@em_1.xn--mller-kva.de", "a@em_1.müller.de"))
+}
