@@ -52,3 +52,28 @@ test "no character outside ASCII can be part of spelling an ASCII domain" {
     }
   }
 }
+
+table Label  | written: Str                     | ascii: Str {
+  plain      | "Shop"                           | "shop"
+  underscore | "em_1"                           | "em_1"
+  dashes     | "-a-"                            | "-a-"
+  digits     | "1"                              | "1"
+  umlaut     | "Müller"                         | "xn--mller-kva"
+  hebrew     | "ישראל"                          | "xn--4dbrk0ce"
+  long       | "üüüüüüüüüüüüüüüüüüüüüüüüüüüüüü" | "xn--tdaaaaaaaaaaaaaaaaaaaaaaaaaaaaaa"
+  empty      | ""                               | ""
+  space      | "a b"                            | "a b"
+}
+
+test "an international name is read just as its ASCII form is" (labels: List<Label>) {
+  for size in 0..=labels.size {
+    chosen = labels[..size]
+    expect parse(chosen.map(label => label.written).join("."))
+      == parse(chosen.map(label => label.ascii).join("."))
+  }
+}
+
+test "an international name's length is that of its ASCII form" {
+  count = each(6, 7)
+  expect (parse("{Label.long.written}.".repeat(count) + "de") is not none) == (count == 6)
+}
