@@ -3,11 +3,12 @@ import smtp
 
 pub type Domain = distinct Text where is_domain(it)
 
+const max_size = 253
 const label_characters = ascii_set("abcdefghijklmnopqrstuvwxyz0123456789-_")
 
 // A bare ending such as "com" isn't accepted, since trusting it would trust half the world.
 fn is_domain(text: Str) -> Bool {
-  text.size <= 253 and text.has('.') and text.split('.').all(is_label)
+  text.size <= max_size and text.has('.') and text.split('.').all(is_label)
 }
 
 fn is_label(text: Str) -> Bool {
@@ -16,15 +17,25 @@ fn is_label(text: Str) -> Bool {
 
 // Accepts capitals, a final dot and international names, which become their "xn--" form.
 pub fn parse(text: Str) -> Domain? {
-  name = text.trim_suffix(".")
-  if name.is_ascii() { return Domain.of(name.lower_ascii()) }
+  var name = ""
+  for label in text.trim_suffix(".").split('.') {
+    if name.size > max_size { return none }  // The sender chooses how many labels there are.
+    name.add("{try ascii_label(label)}.")
+  }
+
+  Domain.of(name.trim_suffix("."))
+}
+
+// Each label is converted alone, so that the library's rules for a host don't apply to the others.
+fn ascii_label(label: Str) -> Text? {
+  if label.is_ascii() { return label.lower_ascii() }
 
   // The library would read a Kelvin sign as "k", though the SPF check may not have.
-  if name.contains("\u{212a}") { return none }
+  if label.contains("\u{212a}") { return none }
 
-  // The library converts a domain only as part of an address.
-  address = (try smtp.Address.parse_international("x@{name}")).with_ascii_domain()
-  Domain.of(address.as_str().trim_prefix("x@").lower_ascii())
+  // It converts a label only as part of an address.
+  address = (try smtp.Address.parse_international("x@{label}")).with_ascii_domain()
+  address.as_str().trim_prefix("x@").lower_ascii()
 }
 
 // Returns whether this is `parent` or one of its subdomains. So "mail.shop.com" is within
