@@ -3,6 +3,7 @@
 
 REPLACEMENTS can be raised for a longer run, as slow/largest.sh does.
 """
+import contextlib
 import http.client
 import json
 import os
@@ -22,10 +23,14 @@ SETTINGS = {
 }
 
 
-def start():
+class Full(Exception):
+    """The server has no room for a change."""
+
+
+def start(**settings):
     global server, connection
     server = subprocess.Popen(
-        [os.environ["PROGRAM"]], env=os.environ | SETTINGS,
+        [os.environ["PROGRAM"]], env=os.environ | SETTINGS | settings,
         stdout=subprocess.PIPE, stderr=open("server.log", "a"))
     assert server.stdout.readline(), open("server.log").read()
     connection = http.client.HTTPConnection("127.0.0.1", int(os.environ["PORT"]), timeout=60)
@@ -38,6 +43,8 @@ def call(token, method, path, body=None, status=200):
     connection.request(method, path, None if body is None else json.dumps(body), headers)
     response = connection.getresponse()
     text = response.read()
+    if response.status == 507:
+        raise Full(method, path, text)
     assert response.status == status, (method, path, response.status, text)
     return json.loads(text) if text else None
 
@@ -60,23 +67,39 @@ def longest_domain(number):
     return f"{number:061}" + ("." + "d" * 63) * 3
 
 
-def make_line_of_replacements(token):
+def join(admin, name):
+    call(admin, "POST", "/members", {"name": name, "password": PASSWORD}, 201)
+    return log_in(name)
+
+
+def make_line_of_replacements(token, name="first", pins=MAX_PINS, replacements=REPLACEMENTS):
     """Fills an alias, replaces it again and again, and returns the last one's name."""
-    name = create(token, "first", "ann@home.example")["name"]
-    for i in range(MAX_PINS):
-        call(token, "POST", "/aliases/first/pin", {"sender": f"{'p' * 256}@{longest_domain(i)}"})
+    create(token, name, "ann@home.example")
+    for i in range(pins):
+        call(token, "POST", f"/aliases/{name}/pin", {"sender": f"{'p' * 256}@{longest_domain(i)}"})
     for i in range(9):
         assert check(f"a@{longest_domain(i)}", name)["reason"] == "learned"
-    for _ in range(REPLACEMENTS):
+    for _ in range(replacements):
         call(token, "POST", f"/aliases/{name}/confine")
         name = call(token, "POST", f"/aliases/{name}/replace", status=201)["name"]
     return name
 
 
-def run():
+def wait_until_retired(names):
+    deadline = time.monotonic() + 30
+    for name in names:
+        while True:
+            with contextlib.suppress(Full):
+                if check("a@shop.example", name)["reason"] == "retired":
+                    break
+            assert time.monotonic() < deadline, "a removed member's aliases still take mail"
+            time.sleep(0.1)
+
+
+def run_at_the_limits():
+    start()
     admin = log_in("admin")
-    call(admin, "POST", "/members", {"name": "ann", "password": PASSWORD}, 201)
-    ann = log_in("ann")
+    ann = join(admin, "ann")
 
     newest = make_line_of_replacements(ann)
     assert check(f"a@{longest_domain(0)}", newest)["reason"] == "known"
@@ -100,18 +123,31 @@ def run():
     assert check("a@shop.example", links[0])["deliver_to"] == "ann@home.example"
 
     call(admin, "DELETE", "/members/ann", status=204)
-    deadline = time.monotonic() + 30
-    while any(check("a@shop.example", name)["accept"] for name in ["first", links[0], newest]):
-        assert time.monotonic() < deadline, "a removed member's aliases still take mail"
-        time.sleep(0.1)
+    wait_until_retired(["first", links[0], newest])
     assert create(admin, "first", "admin@home.example", 409)["error"] == "name_taken"
 
     server.terminate()
     assert server.wait(30) == 0
 
 
-start()
+def fill_memory(token, name, pins):
+    with contextlib.suppress(Full):
+        make_line_of_replacements(token, name, pins, MAX_ALIASES - 1)
+        raise AssertionError("the server never filled up")
+
+
+def remove_a_member_who_filled_the_server():
+    start(STET_MEMORY="128M", DATA="full")
+    admin = log_in("admin")
+    fill_memory(join(admin, "ann"), "first", MAX_PINS)
+    call(admin, "DELETE", "/members/ann", status=204)
+    wait_until_retired(["first"])
+    server.terminate()
+    assert server.wait(30) == 0
+
+
 try:
-    run()
+    run_at_the_limits()
+    remove_a_member_who_filled_the_server()
 finally:
     server.kill()
