@@ -85,15 +85,18 @@ def make_line_of_replacements(token, name="first", pins=MAX_PINS, replacements=R
     return name
 
 
-def wait_until_retired(names):
+def are_retired(names):
+    return all(check("a@shop.example", name)["reason"] == "retired" for name in names)
+
+
+def wait_until(condition, problem):
     deadline = time.monotonic() + 30
-    for name in names:
-        while True:
-            with contextlib.suppress(Full):
-                if check("a@shop.example", name)["reason"] == "retired":
-                    break
-            assert time.monotonic() < deadline, "a removed member's aliases still take mail"
-            time.sleep(0.1)
+    while True:
+        with contextlib.suppress(Full):
+            if condition():
+                return
+        assert time.monotonic() < deadline, problem
+        time.sleep(0.1)
 
 
 def run_at_the_limits():
@@ -123,7 +126,8 @@ def run_at_the_limits():
     assert check("a@shop.example", links[0])["deliver_to"] == "ann@home.example"
 
     call(admin, "DELETE", "/members/ann", status=204)
-    wait_until_retired(["first", links[0], newest])
+    wait_until(lambda: are_retired(["first", links[0], newest]),
+               "a removed member's aliases still take mail")
     assert create(admin, "first", "admin@home.example", 409)["error"] == "name_taken"
 
     server.terminate()
@@ -136,18 +140,25 @@ def fill_memory(token, name, pins):
         raise AssertionError("the server never filled up")
 
 
-def remove_a_member_who_filled_the_server():
-    start(STET_MEMORY="128M", DATA="full")
+def remove_members_from_a_full_server(memory, pins):
+    """However little room is left, a removal stops the member's mail and frees what they used."""
+    start(STET_MEMORY=memory, DATA=f"full-{memory}-{pins}")
     admin = log_in("admin")
-    fill_memory(join(admin, "ann"), "first", MAX_PINS)
-    call(admin, "DELETE", "/members/ann", status=204)
-    wait_until_retired(["first"])
+    ann, bo = join(admin, "ann"), join(admin, "bo")
+    newest = make_line_of_replacements(bo, "small", pins=0, replacements=2000)
+    fill_memory(ann, "large", pins)
+    for member, names in [("bo", ["small", newest]), ("ann", ["large"])]:
+        call(admin, "DELETE", f"/members/{member}", status=204)
+        wait_until(lambda: are_retired(names), "a removed member's aliases still take mail")
+    wait_until(lambda: make_line_of_replacements(admin, f"t{time.time_ns()}", replacements=50),
+               "the server is still full")
     server.terminate()
     assert server.wait(30) == 0
 
 
 try:
     run_at_the_limits()
-    remove_a_member_who_filled_the_server()
+    for memory, pins in [("64M", 20), ("64M", MAX_PINS), ("128M", MAX_PINS)]:
+        remove_members_from_a_full_server(memory, pins)
 finally:
     server.kill()
