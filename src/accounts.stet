@@ -22,7 +22,9 @@ pub fn add_routes(edit router: http.Router<Text>) {
     group.write("PUT /members/:name/password", reset_password)
   })
 
-  members.on_removed(edit router, database, State.remove_member)
+  database.background(edit router, operator => {
+    members.clean_up_removed(operator, database, State.remove_member)
+  })
 }
 
 // server/members limits the rate of logins itself.

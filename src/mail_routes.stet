@@ -110,6 +110,11 @@ fn answer(edit state: State, here: Site, envelope: Envelope, now: Moment) -> Ans
       and (result.reason != :learned or saved.has_just_learned(from))
   }
 
+  // No mail makes or removes an alias, or changes what its owner chose. `State.rules` needs this.
+  claim every name: Name {
+    keeps_owners_choices((old state).aliases.row(name), state.aliases.row(name))
+  }
+
   recipient = addresses.parse(envelope.recipient) else return refusal(:other_domain)
   if recipient.domain != here.domain { return refusal(:other_domain) }
   name = names.parse(addresses.unquoted(recipient.local)) else return refusal(:no_such_alias)
@@ -205,6 +210,7 @@ fn note_moved(edit state: State, name: Name, domain: Domain) {
 spec fn keeps_owners_choices(was: Alias?, now: Alias?) -> Bool {
   was?.owner == now?.owner
     and was?.pins == now?.pins
+    and was?.replaces == now?.replaces
     and (was?.status == :retired) == (now?.status == :retired)
 }
 

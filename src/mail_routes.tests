@@ -261,3 +261,25 @@ test "a pinned sender gets through when the envelope puts it in quotes" {
     expect mail("gran.@mail.example", `"boots"`) == "accept pinned"
   })
 }
+
+test "whatever fails, a removal leaves no alias taking mail, even one made at that moment" {
+  set_time_limit(120s)
+  with_server(() => {
+    (ann, admin) = (join("ann"), scene.admin())
+    names = List.filled_by(12, i => "a{i}")
+    _ = create(ann, names[0])
+    for name in names[1..] { _ = create(ann, name, "a0@alias.example") }
+    simulate(() => {
+      _ = tasks.map_index(3, i => match i {
+        0 => admin.delete("/members/ann")
+        1 => create(ann, "late", "a0@alias.example")
+        else => scene.check("a@a9.example", "a9@alias.example")
+      })
+    })
+
+    expect admin.delete("/members/ann").status() is 204 | 404
+    expect becomes_true(1m, () => stored_rows("forwards.targets").is_empty())
+    for name in names { expect mail("a@{name}.example", name) == "refuse retired" }
+    expect mail("a@late.example", "late") is "refuse retired" | "refuse no_such_alias"
+  })
+}

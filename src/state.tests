@@ -1,5 +1,6 @@
 // These tests break each rule in `State.rules` on purpose. The routes never do, so nothing else
 // would notice if a rule were weakened or removed.
+import ./addresses
 import ./domains { Domain }
 
 const boots = Name("boots")
@@ -114,4 +115,35 @@ test "no new alias has a name that's still on offer" {
   })
 
   expect is_made == is_taken_up
+}
+
+fn alias_at(owner: Str, status: Status) -> Alias {
+  var alias = alias_of(owner)
+  if status != :open { alias.confine(Name("spare")) }
+  if status is :moving | :closed { _ = alias.replace(boots, Moment.epoch()) }
+  if status == :closed { alias.note_moved(alias.shop) }
+  if status == :retired { alias.retire() }
+  alias
+}
+
+test "a removal retires all of a member's aliases, and strands no mail between its batches" {
+  home: forwarding.Target = :mailbox(addresses.Address { local: "me", domain: bank })
+  names = List.filled_by(each(0, 1, 10, 13, 501), i => Name("a{i}"))
+  var state = State {}, tx = saved_state.fake_tx("ann", Moment.epoch())
+  state.aliases.insert(boots, alias_of("bo"))
+  state.forwards.set(boots, home)
+  for i, name in names {
+    state.aliases.insert(name, alias_at("ann", Status.all[i % 5]))
+    state.forwards.set(name, if i == 0 { home } else { :alias(names[0]) })
+  }
+
+  while state.remove_member(edit tx, "ann") {
+    for name in names.filter(name => state.aliases.get(name)?.status != :retired) {
+      expect state.forwards.mailbox_of(name).domain == bank
+    }
+  }
+
+  expect names.all(name => state.aliases.get(name)?.status == :retired)
+  expect state.forwards.targets.all().keys() == [boots]
+  expect state.aliases.get(boots) == alias_of("bo")
 }
