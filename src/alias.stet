@@ -96,6 +96,10 @@ pub type Alias {
     }
   }
 
+  // Nothing prolongs the opening period, and only reopening lets strangers in again.
+  claim every method { @learns_until == old @learns_until }
+  claim every method except [reopen] { @status != :open or old @status == :open }
+
   // A move stays under way until its owner calls it off.
   claim every method except [replace, reopen] { @replaced_by == old @replaced_by }
 
@@ -106,6 +110,9 @@ pub type Alias {
 pub Alias is store.Row, Equal
 
 pub fn Alias.new(owner: Str, shop: Domain, now: Moment) -> Alias {
+  claim result.learns_until == now + 24h * 14
+  claim result.status == :open and result.known == [Known { domain: shop, habit: :expected }]
+
   Alias {
     owner,
     shop,
@@ -364,6 +371,8 @@ pub fn Alias.replace(edit self, name: Name, now: Moment) -> (Name, Alias) {
       and new.knows_same_domains(self)
       and every known in new.known { known.habit == :expected }
   }
+
+  claim if succeeds { result.1.learns_until == now + 24h * 14 }
 
   // Each names the other, which is how mail to the new one finds the old one.
   claim if succeeds {

@@ -80,6 +80,13 @@ fn answer(edit state: State, here: Site, envelope: Envelope, now: Moment) -> Ans
     not result.accept
   }
 
+  // Nobody becomes known once the opening period is over, or while the alias isn't open.
+  claim if to is some(name)
+      and (old state).aliases.row(name) is some(was)
+      and (was.status != :open or now >= was.learns_until) {
+    state.aliases.row(name)?.known.size == was.known.size
+  }
+
   claim result.accept == result.reason.accepts
   claim if result.accept and to is some(name) {
     result.deliver_to == state.forwards.mailbox_of(name).spelled()

@@ -21,6 +21,10 @@ claim never uses alias.Alias.unpin except [alias_routes.unpin]
 claim never uses alias.Alias.forget except [alias_routes.forget]
 claim never uses alias.Alias.retire except [alias_routes.retire, state.State.remove_member]
 
+// Nor does anything else widen an alias that has leaked.
+claim never uses alias.Alias.reopen except [alias_routes.reopen]
+claim never uses alias.Alias.pin except [alias_routes.pin]
+
 // Nothing but mail counts a sender as writing to an alias, or as moved.
 claim never uses alias.Alias.receive except [mail_routes.answer]
 claim never uses alias.Alias.note_moved except [mail_routes.answer]
