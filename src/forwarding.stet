@@ -17,6 +17,15 @@ pub data WouldLoop {}
 
 pub fn Forwards.set(edit self, name: Name, take target: Target) {
   claim if (old self).has_no_loop() { @has_no_loop() }
+  claim every other: Name {
+    @targets.row(other)
+      == if succeeds and other == name { target } else { (old @targets).row(other) }
+  }
+
+  // It refuses only a target that leads back to this alias.
+  claim if fails {
+    target is :alias(next) and any hops: Hops { @reaches(next, name, hops.count) }
+  }
 
   if target is :alias(next) and @passes_through(next, name) { fail WouldLoop {} }
   @targets.put(name, target)
@@ -25,6 +34,7 @@ pub fn Forwards.set(edit self, name: Name, take target: Target) {
 
 pub fn Forwards.remove(edit self, name: Name) {
   claim if (old self).has_no_loop() { @has_no_loop() }
+  claim @targets.row(name) is none
 
   @targets.remove(name)
   proof safe_change_makes_no_loop(old self, self, name)
@@ -33,10 +43,18 @@ pub fn Forwards.remove(edit self, name: Name) {
 // Returns whether mail for `start` comes to `name`, counting `start` itself.
 fn Forwards.passes_through(self, start: Name, name: Name) -> Bool {
   claim result or every hops: Hops { not @reaches(start, name, hops.count) }
+  claim if result {
+    any hops: Hops { @reaches(start, name, hops.count) }
+  }
 
   var at = start
+  spec var taken = Hops { count: 0 }
   while at != name {
+    invariant taken.count >= 0 and @reaches(start, at, taken.count)
+
     some(:alias(next)) = @targets.get(at) else return false
+    proof paths_join(self, start, at, next, taken.count, 1)
+    spec taken = Hops { count: taken.count + 1 }
     at = next
   }
 
