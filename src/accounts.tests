@@ -39,3 +39,23 @@ test "logging out or being removed ends a member's access" {
     expect [ann, bo].all(member => member.get("/aliases").status() == 401)
   })
 }
+
+// The access test doesn't try a session that has ended on an alias.
+test "a session that has ended can neither see nor change an alias" {
+  with_server(() => {
+    ann = join("ann")
+    _ = scene.create(ann, "boots")
+    expect ann.get("/aliases/boots").status() == 200
+    _ = match each(0..3) {
+      0 => ann.post("/logout", "")
+      1 => admin().put("/members/ann/password", `{"password":"forgotten-no-more"}`)
+      else => admin().delete("/members/ann")
+    }
+
+    expect ann.get("/aliases/boots").status() == 401
+    expect scene.forward(ann, "boots", "eve@home.example").status() == 401
+    for action in ["pin", "unpin", "forget", "confine", "replace", "reopen", "retire"] {
+      expect ann.post("/aliases/boots/{action}", "").status() == 401
+    }
+  })
+}

@@ -1,6 +1,7 @@
 import tasks
 import server/scenarios {
-  TestClient, anonymous, becomes_true, day, move_clock, power_loss, start, stored_rows,
+  TestClient, anonymous, becomes_true, day, move_clock, power_loss, set_disk_fault, start,
+  stored_rows,
 }
 import ./scene { create, join, mail, mail_server, with_server }
 
@@ -281,5 +282,20 @@ test "whatever fails, a removal leaves no alias taking mail, even one made at th
     expect becomes_true(1m, () => stored_rows("forwards.targets").is_empty())
     for name in names { expect mail("a@{name}.example", name) == "refuse retired" }
     expect mail("a@late.example", "late") is "refuse retired" | "refuse no_such_alias"
+  })
+}
+
+test "on a full disk, mail that needs nothing saved is answered, and the rest is deferred" {
+  with_server(() => {
+    ann = join("ann")
+    _ = create(ann, "boots")
+    _ = ann.post("/aliases/boots/pin", `{"sender":"gran@mail.example"}`)
+    _ = mail("a@boots.example", "boots")
+    set_disk_fault(:full)
+    expect scene.check("a@mailer.example", "boots@alias.example").status() == 507
+    expect mail("gran@mail.example", "boots") == "accept pinned"
+    expect mail("a@boots.example", "boots") == "accept known"
+    set_disk_fault(:ok)
+    expect mail("a@mailer.example", "boots") == "accept learned"
   })
 }
