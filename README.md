@@ -14,6 +14,9 @@ senders have moved.
 It listens on `HOST` and `PORT` (127.0.0.1:8080), and keeps its data in the folder `DATA` (data).
 If it's reached by a name, list that in `HOSTS`. `GET /healthz` says whether it's up.
 
+The aliases are kept in memory. One with 100 of the longest pins takes 60 KB, so a member can use
+600 MB. When memory or the disk is full, a request that has something to save gets 507.
+
 Log in, make an alias, and ask about a mail as the mail server would:
 
     TOKEN=$(curl -s 127.0.0.1:8080/login --json '{"name":"admin","password":"a long password"}' |
@@ -78,15 +81,21 @@ also checked as each change is saved.
 - A change that loses a pin either retires the alias, or drops that one pin and leaves the rest of
   the alias as it was.
 - No member changes another's alias, or forwards through one.
-- An alias replaces only an older one with the same owner.
+- An alias replaces only an older one with the same owner, and no new alias has a name that's still
+  on offer.
 - The stored forwards never make a loop.
+
+Setting a forward is proved to store just that forward, and to refuse only a target that leads back
+to the alias (src/forwarding.stet).
 
 **Proved of one alias** (src/alias.stet), for each thing that can be done to it:
 - Only pinning, unpinning and retiring change its pins. Pinning adds just the named sender, and
   unpinning removes just that one. A replacement starts with the same pins and known domains.
 - It loses a known domain only by being retired, or by forgetting that very domain. It learns only a
   sender's own domain, and nothing after the opening period or while it's confined.
-- Mail from a known sender, a pinned one or a delivery firm never confines it.
+- Its opening period ends 14 days after it's made, and nothing prolongs that.
+- Mail from a known sender, a pinned one or a delivery firm never confines it. Once it's confined,
+  only reopening makes it open again.
 - A mail counts for the narrowest known domain that covers its sender. Once a domain has written, it
   is waited for until it moves or is forgotten, or the alias is retired.
 - Only a moving alias closes, once some domain has moved and none is waited for. The mail that
@@ -94,14 +103,16 @@ also checked as each change is saved.
 - It's a witness for a delivery firm only while it's open, and only for the known domains, other
   than its shop's, that have written to it (src/delivery_firms.stet).
 
-The compiler checks that only `/unpin` unpins, only `/forget` forgets, only `/retire` and removing a
-member retire, and only `/check` records a mail or a move. `/pin`, `/unpin` and `/forget` are proved
-to pass on the sender that they read from the request.
+The compiler checks that only `/pin` pins, only `/unpin` unpins, only `/forget` forgets, only
+`/reopen` reopens, only `/retire` and removing a member retire, and only `/check` records a mail or
+a move. `/pin`, `/unpin` and `/forget` are proved to pass on the sender that they read from the
+request.
 
 **Proved of `POST /check`** (src/mail_routes.stet), for whatever is stored:
 - It accepts a pinned sender unless the alias is retired. A confined or moving alias accepts just
   its known and pinned senders, a closed one just its pinned senders, and a retired one nobody. An
   open one refuses only the mail that confines it.
+- The recipient gains no known domain after its opening period, or while it isn't open.
 - One domain matches another only if it's the same, or ends with a dot and the other
   (src/domains.stet).
 - Accepted mail goes to the mailbox at the end of the alias's forwards.
@@ -119,11 +130,12 @@ only tested. They trust the server library to sign callers in, read and write JS
 and they start from addresses and domains that have been read.
 
 **Only tested:**
-- Reading and spelling addresses, and that a member's route acts on the alias in its path.
+- Reading and spelling addresses, which spellings are the same mailbox, and that a member's route
+  acts on the alias in its path.
 - Noticing a burst, which newcomers are learned, counting a delivery firm's shops, and the `reason`
   that an answer gives.
 - That forgetting the last straggler closes an alias, and that removing a member retires all of
-  their aliases.
+  their aliases, even on a full server.
 - That a forward to `ALIAS_DOMAIN` is never stored as a mailbox. Only the function that reads it is
   proved.
 - That lists and other refusals give away nothing of another member's, beyond what NOTES.md says.
