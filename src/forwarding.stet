@@ -50,6 +50,7 @@ fn Forwards.passes_through(self, start: Name, name: Name) -> Bool {
   var at = start
   spec var taken = Hops { count: 0 }
   while at != name {
+    // `taken` is the number of hops that the second claim asks for.
     invariant taken.count >= 0 and @reaches(start, at, taken.count)
 
     some(:alias(next)) = @targets.get(at) else return false
