@@ -299,3 +299,54 @@ test "on a full disk, mail that needs nothing saved is answered, and the rest is
     expect mail("a@mailer.example", "boots") == "accept learned"
   })
 }
+
+// The domains in one of an alias's lists, which is "known" or "strangers".
+fn domains_in(member: TestClient, name: Str, list: Str) -> List<Text> {
+  shown = member.get("/aliases/{name}")
+  List.filled_by(Size(shown.int_at("{list}.size")), i => shown.text_at("{list}.{i}.domain"))
+}
+
+test "a mailer's many hosts are learned as one sender" {
+  with_server(() => {
+    ann = join("ann")
+    _ = create(ann, "boots")
+    answers = List.filled_by(12, i => mail("x@mail{i + 1}.atl.bulk.example", "boots"))
+    expect answers[0] == "accept learned" and answers[1..].all(answer => answer == "accept known")
+    expect status_of(ann, "boots") == "open"
+    expect domains_in(ann, "boots", "known") == ["boots.example", "bulk.example"]
+
+    _ = ann.post("/aliases/boots/confine", "")
+    expect mail("x@mail99.bulk.example", "boots") == "accept known"
+    expect mail("x@notbulk.example", "boots") == "refuse confined"
+  })
+}
+
+test "a spammer's many hosts are one stranger" {
+  with_server(() => {
+    ann = join("ann")
+    _ = create(ann, "boots")
+    move_clock(day * 15)
+    for host in ["a.spam.example", "b.spam.example", "c.spam.example", "x.junk.co.uk"] {
+      expect mail("x@{host}", "boots") == "accept stranger"
+    }
+
+    expect domains_in(ann, "boots", "strangers") == ["spam.example", "junk.co.uk"]
+    expect mail("x@y.other.co.uk", "boots") == "refuse confined"
+  })
+}
+
+test "a pin takes just the domain that was given, and not its base" {
+  with_server(() => {
+    ann = join("ann")
+    _ = create(ann, "boots")
+    _ = ann.post("/aliases/boots/confine", "")
+    _ = ann.post("/aliases/boots/pin", `{"sender":"a.mailer.example"}`)
+    _ = ann.post("/aliases/boots/pin", `{"sender":"gov.uk"}`)
+    for sender in ["x@a.mailer.example", "x@tax.gov.uk"] {
+      expect mail(sender, "boots") == "accept pinned"
+    }
+
+    expect mail("x@b.mailer.example", "boots") == "refuse confined"
+    expect domains_in(ann, "boots", "strangers") == ["mailer.example"]
+  })
+}
