@@ -61,3 +61,40 @@ pub fn Domain.with_parents(self) -> List<Domain> {
 
   found
 }
+
+const ending_starts: List<Text> = [
+  "ac", "co", "com", "edu", "gov", "ltd", "me", "ne", "net", "or", "org", "plc",
+]
+
+// Returns whether this is an ending such as "co.uk", under which many firms have their names.
+fn Domain.is_ending(self) -> Bool {
+  (first, rest) = Str(self).cut('.')
+  ending_starts.has(first)
+    and rest is some(country)
+    and country.size == 2
+    and country.bytes.all(byte => byte.is_letter())
+}
+
+// Returns the part that's taken to name a firm, as "bulk.example" does in "mail1.bulk.example", and
+// "post.co.uk" in "mail.post.co.uk".
+pub fn Domain.base(self) -> Domain {
+  claim @is_within(result)
+
+  last_two = @last_labels(2)
+  if last_two.is_ending() { @last_labels(3) } else { last_two }
+}
+
+// Returns the whole domain if it has no more labels than that.
+fn Domain.last_labels(self, count: Int) -> Domain {
+  claim @is_within(result)
+
+  text = Str(self)
+  var dot = text.size
+  for _ in 0..count {
+    invariant dot == text.size or text[dot] == '.'
+
+    dot = text[..dot].find_last('.') else return self
+  }
+
+  Domain(text[dot + 1..])
+}

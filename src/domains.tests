@@ -44,6 +44,22 @@ test "a domain's parents stop short of its last label" {
   expect Domain("a.b.example").with_parents() == [Domain("a.b.example"), Domain("b.example")]
 }
 
+fn base_of(text: Str) -> Text { Text(Domain(text).base()) }
+
+test "a base is the last two labels, or three if those two are an ending" {
+  host = each("", "a.", "mail1.atl.", "co.uk.")
+  first = each("ac", "co", "com", "edu", "gov", "ltd", "me", "ne", "net", "or", "org", "plc")
+  for ending in ["{first}.uk", "{first}.az"] {
+    expect base_of(ending) == ending
+    expect base_of("{host}post.{ending}") == "post.{ending}"
+    expect base_of("{host}co.{ending}") == "co.{ending}"
+  }
+
+  for firm in ["{first}.u", "{first}.com", "{first}.u2", "{first}.-k", "x{first}.uk", "dhl.de"] {
+    expect base_of(host + firm) == firm
+  }
+}
+
 test "no character outside ASCII can be part of spelling an ASCII domain" {
   for code in 0x80..=0x10ffff {
     char = Char.of(u32(code)) else continue
