@@ -170,7 +170,8 @@ pub spec fn Alias.has_noted_mail(self, was: Alias, sender: Address?) -> Bool {
 }
 
 pub spec fn Alias.has_just_learned(self, sender: Address?) -> Bool {
-  sender is some(from) and @known.last() == Known { domain: from.domain, habit: :writes_here }
+  sender is some(from)
+    and @known.last() == Known { domain: from.domain.base(), habit: :writes_here }
 }
 
 // Judges one mail, and learns from it. `sender` is none if it has no domain, as a bounce doesn't.
@@ -201,9 +202,21 @@ pub fn Alias.receive(
     @status == old @status
   }
 
+  // However many hosts a firm has, it takes three firms to confine an alias.
+  claim if @status != old @status {
+    any a in @strangers {
+      any b in @strangers {
+        any c in @strangers {
+          (first, second, third) = (a.domain.base(), b.domain.base(), c.domain.base())
+          first != second and second != third and first != third
+        }
+      }
+    }
+  }
+
   claim if old @status != :open or now >= @learns_until { @knows_same_domains(old self) }
 
-  // No mail makes it forget a domain, and a mail teaches only its own.
+  // No mail makes it forget a domain, and a mail teaches only its own base.
   claim @known.size == old @known.size + if result == :learned { 1 } else { 0 }
   claim every i, was in old @known { @known[i].domain == was.domain }
   claim if result == :learned { @has_just_learned(sender) }

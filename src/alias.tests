@@ -244,17 +244,46 @@ test "after a move is called off, the next one doesn't wait for a domain that ne
 }
 
 type Spammer = Int where 0 <= it < 5
+type Host = Int where 0 <= it < 4
 type HalfDays = Int where 0 <= it <= 2
 
-test "an alias is confined at the first burst in its whole history" (
-  mails: List<(Spammer, HalfDays)>,
+// Host 0 is the base itself.
+fn host_of(spammer: Spammer, host: Host) -> Text {
+  "h{host}.".repeat(host) + if spammer < 2 { "d{spammer}.example" } else { "d{spammer}.co.uk" }
+}
+
+test "an alias is confined at the first burst in its whole history, whichever hosts write" (
+  mails: List<(Spammer, Host, HalfDays)>,
 ) {
   var alias = boots(), history = List<(Spammer, Duration)>(), time = day * 14, has_leaked = false
-  for (spammer, gap) in mails {
+  for (spammer, host, gap) in mails {
     time += 12h * gap
     history.push((spammer, time))
     recent = history.filter(((_, at)) => at > time - day).map(((who, _)) => who)
     if Set.of(recent).size >= 3 { has_leaked = true }
-    expect alias.mail("a@d{spammer}.example", time).accepts == not has_leaked
+    expect alias.mail("a@{host_of(spammer, host)}", time).accepts == not has_leaked
+    expect alias.strangers.size == Set.of(history.map(((who, _)) => who)).size
   }
+}
+
+// Earlier releases kept each host as a stranger of its own.
+test "strangers that were stored by host count by base too" (
+  stored: Set<(Spammer, Host)>,
+  spammer: Spammer,
+  host: Host,
+) {
+  var alias = boots(), spammers = Set.of([spammer])
+  for (who, from) in stored {
+    alias.strangers.push(Stranger {
+      domain: Domain(host_of(who, from)),
+      last_seen: start + day * 20,
+    })
+
+    spammers.add(who)
+  }
+
+  others = alias.strangers.filter(stranger => not Str(stranger.domain).contains("d{spammer}."))
+  expect alias.mail("a@{host_of(spammer, host)}", day * 20).accepts == (spammers.size < 3)
+  latest = Stranger { domain: Domain(host_of(spammer, 0)), last_seen: start + day * 20 }
+  expect alias.strangers == others + [latest]
 }

@@ -72,10 +72,10 @@ test "forwarding to Ann's alias is refused just as if there were none" {
 
 // ## The server against a plain version
 
-// These overlap, nest and look alike. The first four are also shops.
+// These overlap, nest and look alike. The first five are also shops.
 const domains: List<Text> = [
-  "boots.example", "hats.example", "socks.example", "myboots.example", "news.boots.example",
-  "mailer.example", "eu.mailer.example", "parcels.example",
+  "boots.example", "hats.example", "socks.example", "myboots.example", "eu.mailer.example",
+  "news.boots.example", "mailer.example", "parcels.example", "mail.post.co.uk", "co.uk",
 ]
 
 data SeenKnown { domain: Text, habit: Text }
@@ -170,8 +170,8 @@ test "the server agrees with a plain version, through mail, owners' acts and pow
   set_time_limit(120s)
   with_server(() => {
     var family = [join("ann"), join("bo")], plain = Service {}, rng = random.new(seed)
-    for i, shop in domains[..4] {
-      name = shop.cut('.').0
+    for i, shop in domains[..5] {
+      name = shop.trim_suffix(".example")
       expect create(family[i / 3], name).status() == 201
       plain.create(i / 3, name, shop, "me@home.example")
     }

@@ -12,7 +12,7 @@ pub data Plain {
   known: List<Entry>,
   status: Text = "open",
   pins: List<Text> = [],
-  strangers: List<(Text, Duration)> = [],  // every mail, and not just each domain's latest
+  strangers: List<(Text, Duration)> = [],  // every mail, and not just each base's latest
   replaced_by: Text? = none,
 }
 
@@ -21,6 +21,18 @@ pub data Service { aliases: Map<Text, Plain> = Map(), now: Duration = 0s }
 fn is_within(domain: Str, parent: Str) -> Bool {
   labels = parent.split('.').list()
   domain.split('.').list().last_items(labels.size) == labels
+}
+
+fn is_ending(domain: Str) -> Bool {
+  [first, second] = domain.split('.').list() else return false
+  "ac co com edu gov ltd me ne net or org plc".words().has(first)
+    and second.char_list() is ['a'..='z', 'a'..='z']
+}
+
+fn base_of(domain: Str) -> Text {
+  labels = domain.split('.').list()
+  is_under_ending = labels.size > 2 and is_ending(labels.last_items(2).join("."))
+  labels.last_items(if is_under_ending { 3 } else { 2 }).join(".")
 }
 
 // The position of the longest known domain that covers this one.
@@ -69,12 +81,12 @@ fn Service.judge(edit self, sender: Str, name: Str) -> Text {
   if alias.status != "open" { return alias.status }
   if domain == "" { return "no_domain" }
   if now - alias.made_at < 24h * 14 and alias.known.size < 10 {
-    alias.known.push(Entry { domain, has_written: true })
+    alias.known.push(Entry { domain: base_of(domain), has_written: true })
     return "learned"
   }
 
   if is_firm { return "delivery_firm" }
-  alias.strangers.push((domain, now))
+  alias.strangers.push((base_of(domain), now))
   recent = alias.strangers.filter(((_, at)) => now - at < 24h).map(((who, _)) => who)
   if Set.of(recent).size < 3 { return "stranger" }
   alias.status = "confined"
