@@ -3,10 +3,9 @@
 ## Open questions
 - **May any member take any free name?** Today they may, even `postmaster` or `admin`, which a
   certificate authority would write to.
-- **Should the service have a list of public suffixes?** It can't tell `mailer.com` from `co.uk`. So
-  one mail from `x@co.uk` in the opening period makes every `.co.uk` domain known. A mailer that
-  writes from many subdomains counts as many domains, and can set off a burst by itself. And the
-  shop `www.boots.com` doesn't cover `boots.com`. A list would mend all three, but needs updating.
+- **Should mail from an ending be learned?** Today one mail from `x@co.uk` in the opening period
+  makes every `.co.uk` domain known.
+- **Should the shop `www.boots.com` cover `boots.com`?** Today it doesn't.
 - **Should the owner's own test mail count?** Today, if it's all that an alias has had, one test of
   the replacement closes the alias to its shop.
 
@@ -18,6 +17,8 @@
 5. A leaked alias still takes the senders that it knows, and no strangers.
 6. My old alias isn't closed while a known sender is still writing to it.
 7. Nobody else can see or change my aliases, short of the admin resetting my password.
+8. However many hosts of one base write to my alias, they count as one stranger at most.
+9. A pin lets in just the address that I gave, or the domain that I gave and its subdomains.
 
 ## Other rules
 - The opening period is 14 days, a burst is 3 strangers in 24 hours, and a delivery firm needs 3
@@ -26,13 +27,18 @@
   which refuses everyone.
 - A confined alias takes a delivery firm only if it's known or pinned.
 - The admin makes the accounts, and may reset a member's password.
-- The mail that completes a burst is refused. Many mails from one domain are one stranger.
+- The mail that completes a burst is refused.
 - An alias knows at most 10 domains, counting its shop's. Past that, newcomers are strangers even in
   the opening period, so an alias that leaks while it's new is still confined.
 - A leak in the opening period isn't undone. The spammers that were learned stay known, to the
   replacement too, until the owner forgets them. One that's forgotten while the alias is still
   learning is learned again at its next mail.
-- Learning `a.mailer.com` says nothing about `b.mailer.com`, for an alias or as a delivery firm.
+- A known domain that an earlier release stored as a host, such as `a.mailer.com`, says nothing
+  about `b.mailer.com`, for an alias or as a delivery firm.
+- Strangers that were stored as hosts are shown that way until their base next writes, which makes
+  them one. They count toward a burst by base all along.
+- Pinning a domain drops the strangers inside it. Pinning one host or address leaves its base a
+  stranger, since others there may have written.
 - A pinned sender isn't learned, and a move doesn't wait for one that isn't known too.
 - A sender with no readable domain is accepted only by an open alias, is never learned, and makes
   no burst. A domain that's spelled with full-width letters or a Kelvin sign isn't readable.

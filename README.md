@@ -32,14 +32,28 @@ The last prints `{"accept":true,"reason":"known","deliver_to":"ann@home.example"
 
 | Status | Takes mail from | How it gets there |
 |-|-|-|
-| `open` | Anyone | It's new, or its owner reopens it. It knows its shop's domain from the start, and learns the others that write in its first 14 days |
-| `confined` | Known and pinned senders | Strangers from 3 domains write within 24 hours, or its owner confines it. Its `offer` is the address of a replacement |
+| `open` | Anyone | It's new, or its owner reopens it. It knows its shop's domain from the start, and learns the base of each other sender in its first 14 days |
+| `confined` | Known and pinned senders | Strangers from 3 bases write within 24 hours, or its owner confines it. Its `offer` is the address of a replacement |
 | `moving` | Known and pinned senders | Its owner takes up the offer, and then gives the new address to the shop |
 | `closed` | Pinned senders | Every known domain that wrote to it has since written to the replacement |
 | `retired` | Nobody | Its owner retires it, or is removed. This is final |
 
 A known or pinned domain covers its subdomains. A *delivery firm* is a domain that open aliases for
 three different shops have learned. It doesn't count toward a burst of strangers.
+
+### A sender's base
+
+Senders are learned, and strangers are shown and counted, by their *base*. That's a domain's last
+two labels, or its last three if it's longer and those two are an ending. An *ending* is one of
+`ac`, `co`, `com`, `edu`, `gov`, `ltd`, `me`, `ne`, `net`, `or`, `org` and `plc`, and then any two
+letters. So `mail1.atl.bulk.example` has the base `bulk.example`, and `mail.post.co.uk` has
+`post.co.uk`. Pinning and forgetting take just the domain that's given.
+
+No rule can always tell where a firm's name starts, and this one has limits:
+- It misses other endings, such as `go.jp` and `sch.uk`, and hosts that many firms share, such as
+  `myshopify.com`. Everyone under one of those has the same base. So one early mail makes them all
+  known, and any number of them are one stranger. To trust just one, forget the base and pin that one.
+- A firm whose own name looks like an ending, as `me.de` would, has each subdomain counted apart.
 
 ## Routes
 
@@ -92,7 +106,8 @@ to the alias (src/forwarding.stet).
 - Only pinning, unpinning and retiring change its pins. Pinning adds just the named sender, and
   unpinning removes just that one. A replacement starts with the same pins and known domains.
 - It loses a known domain only by being retired, or by forgetting that very domain. It learns only a
-  sender's own domain, and nothing after the opening period or while it's confined.
+  sender's own base, and nothing after the opening period or while it's confined.
+- Mail confines it only if its strangers have three different bases.
 - Its opening period ends 14 days after it's made, and nothing prolongs that.
 - Mail from a known sender, a pinned one or a delivery firm never confines it. Once it's confined,
   only reopening makes it open again.
@@ -132,6 +147,7 @@ and they start from addresses and domains that have been read.
 **Only tested:**
 - Reading and spelling addresses, which spellings are the same mailbox, and that a member's route
   acts on the alias in its path.
+- Which domains are endings, and which labels make a base. A base is only proved to cover its domain.
 - Noticing a burst, which newcomers are learned, counting a delivery firm's shops, and the `reason`
   that an answer gives.
 - That forgetting the last straggler closes an alias, and that removing a member retires all of

@@ -13,7 +13,7 @@ const opening_period = 336h  // 14 days
 // No shop needs more. So if an alias leaks while it's new, it soon stops learning.
 const max_known = 10
 
-// A burst is strangers from this many domains in this time.
+// A burst is strangers from this many bases in this time.
 const burst_size = 3
 const burst_window = 24h
 
@@ -48,7 +48,7 @@ pub type Alias {
   pub readonly learns_until: Moment,
   pub readonly known: List<Known>,
   pub readonly pins: List<Pin> = [],
-  pub readonly strangers: List<Stranger> = [],  // one for each domain, the latest last
+  pub readonly strangers: List<Stranger> = [],  // one for each base, the latest last
   pub readonly status: Status = :open,
   pub readonly offer: Name? = none,  // the name for its replacement, while it's confined
   pub readonly replaced_by: Name? = none,
@@ -174,6 +174,17 @@ pub spec fn Alias.has_just_learned(self, sender: Address?) -> Bool {
     and @known.last() == Known { domain: from.domain.base(), habit: :writes_here }
 }
 
+spec fn have_three_bases(strangers: [Stranger]) -> Bool {
+  any a in strangers {
+    any b in strangers {
+      any c in strangers {
+        (first, second, third) = (a.domain.base(), b.domain.base(), c.domain.base())
+        first != second and second != third and first != third
+      }
+    }
+  }
+}
+
 // Judges one mail, and learns from it. `sender` is none if it has no domain, as a bounce doesn't.
 // `spare_name` is an unused name, to be offered if this mail confines the alias.
 pub fn Alias.receive(
@@ -203,16 +214,7 @@ pub fn Alias.receive(
   }
 
   // However many hosts a firm has, it takes three firms to confine an alias.
-  claim if @status != old @status {
-    any a in @strangers {
-      any b in @strangers {
-        any c in @strangers {
-          (first, second, third) = (a.domain.base(), b.domain.base(), c.domain.base())
-          first != second and second != third and first != third
-        }
-      }
-    }
-  }
+  claim if @status != old @status { have_three_bases(@strangers) }
 
   claim if old @status != :open or now >= @learns_until { @knows_same_domains(old self) }
 
@@ -240,13 +242,14 @@ pub fn Alias.receive(
   // A pinned sender isn't learned, or one friend would vouch for all of their provider's users.
   if @pins.any(pin => pin.covers(address)) { return :pinned }
   if known_at is not none { return :known }
+  base = domain.base()
   if @status == :open and now < @learns_until and @known.size < max_known {
-    @known.push(Known { domain, habit: :writes_here })
+    @known.push(Known { domain: base, habit: :writes_here })
     return :learned
   }
 
   if @status == :open and is_firm { return :delivery_firm }
-  @note_stranger(domain, now)
+  @note_stranger(base, now)
   if @status == :open and @has_burst(now) { @confine(spare_name) }
   @if_open(:stranger)
 }
@@ -308,14 +311,33 @@ fn Alias.close_if_all_moved(edit self) {
   if @status == :moving and not is_awaited and has_any_moved { @status = :closed }
 }
 
-fn Alias.note_stranger(edit self, domain: Domain, now: Moment) {
-  @strangers.retain(stranger => stranger.domain != domain)
+// A stranger that an earlier release stored may be a host, so these two take each one's base.
+fn Alias.note_stranger(edit self, base: Domain, now: Moment) {
+  @strangers.retain(stranger => stranger.domain.base() != base)
   if @strangers.size >= max_strangers { _ = @strangers.remove(0) }
-  @strangers.push(Stranger { domain, last_seen: now })
+  @strangers.push(Stranger { domain: base, last_seen: now })
 }
 
 fn Alias.has_burst(self, now: Moment) -> Bool {
-  @strangers.count(stranger => now - stranger.last_seen < burst_window) >= burst_size
+  claim if result { have_three_bases(@strangers) }
+
+  recent = @strangers.filter(stranger => now - stranger.last_seen < burst_window)
+  bases = Set.of(recent.map(stranger => stranger.domain.base()))
+  spec listed = bases.keys()
+  prove if bases.size >= 3 {
+    bases.has(listed[0])
+      and bases.has(listed[1])
+      and bases.has(listed[2])
+      and listed[0] != listed[1]
+      and listed[1] != listed[2]
+      and listed[0] != listed[2]
+  }
+
+  prove every base in listed {
+    any stranger in @strangers { stranger.domain.base() == base }
+  }
+
+  bases.size >= burst_size
 }
 
 // Finds the known domain that covers this one. If several do, the first is the narrowest,

@@ -1,3 +1,6 @@
+import ./delivery_firms
+import ./state
+
 const day = 24h
 const spare = Name("spare")
 const start = Moment.epoch()
@@ -24,9 +27,23 @@ test "a domain is learned only in the first 14 days" {
   expect alias.mail("a@late.example", day * 99) == :stranger
 }
 
-test "learning a subdomain doesn't vouch for its parent or its siblings" {
+test "learning a host vouches for its base, and for no look-alike" {
   var alias = boots()
   _ = alias.mail("a@boots.hosting.example", 0s)
+  expect alias.mail(each("a@hosting.example", "a@hats.hosting.example"), day * 14) == :known
+  expect alias.mail("a@myhosting.example", day * 14) == :stranger
+}
+
+// An alias as an earlier release stored it, which learned each domain just as it was written.
+fn stored_knowing(domain: Str) -> Alias {
+  var alias = boots()
+  alias.known.push(Known { domain: Domain(domain), habit: :writes_here })
+  alias
+}
+
+test "a host that was stored as known doesn't vouch for its parent or its siblings" {
+  var alias = stored_knowing("boots.hosting.example")
+  expect alias.mail("a@boots.hosting.example", 0s) == :known
   expect alias.mail(each("a@hosting.example", "a@evil.hosting.example"), day * 14) == :stranger
 }
 
@@ -40,11 +57,8 @@ test "learning stops at ten domains, until the owner forgets one" {
 }
 
 test "forgetting a domain leaves the others, even those inside it" {
-  var alias = boots()
-  for sender in ["a@eu.mailer.example", "a@mailer.example"] {
-    expect alias.mail(sender, 0s) == :learned
-  }
-
+  var alias = stored_knowing("eu.mailer.example")
+  expect alias.mail("a@mailer.example", 0s) == :learned
   alias.confine(spare)
   for domain in ["mailer.example", "news.boots.example"] { alias.forget(Domain(domain)) }
   expect alias.mail("a@mailer.example", day) == :confined
@@ -54,6 +68,17 @@ test "forgetting a domain leaves the others, even those inside it" {
 test "a bounce teaches nothing" {
   var alias = boots()
   expect alias.mail(each("", "<>", "root@localhost"), 0s) == :no_domain and alias == boots()
+}
+
+test "a host that was stored as known is still a delivery firm, and its siblings aren't" {
+  var stored = state.State {}
+  for i in 0..3 {
+    alias = Alias { ..stored_knowing("eu.parcels.example"), shop: Domain("shop{i}.example") }
+    stored.aliases.insert(Name("a{i}"), alias)
+  }
+
+  expect delivery_firms.is_firm(stored, Domain("track.eu.parcels.example"))
+  expect not delivery_firms.is_firm(stored, Domain(each("parcels.example", "us.parcels.example")))
 }
 
 // An alias whose third stranger in a day came on day 20.
@@ -130,7 +155,16 @@ test "pinned senders teach nothing, and are no part of a burst" {
 
   alias.pin(pin_of("bank.example"))
   expect alias.mail("a@c.bank.example", day * 20) == :pinned
-  expect alias.mail("eve@mail.example", day * 20) == :stranger
+  for sender in ["eve@mail.example", "a@spam1.example"] {
+    expect alias.mail(sender, day * 20) == :stranger
+  }
+}
+
+test "pinning one host leaves its base a stranger" {
+  var alias = boots()
+  _ = alias.mail("a@b.mailer.example", day * 20)
+  alias.pin(pin_of("a.mailer.example"))
+  expect alias.strangers.map(stranger => stranger.domain) == [Domain("mailer.example")]
 }
 
 test "an alias has up to 100 pins" {
@@ -198,8 +232,8 @@ test "a sender that writes to the old alias again hasn't moved, even if it's pin
 }
 
 test "a domain and one inside it each have to move" {
-  var alias = boots()
-  for sender in ["a@eu.mailer.example", "a@mailer.example"] { _ = alias.mail(sender, 0s) }
+  var alias = stored_knowing("eu.mailer.example")
+  _ = alias.mail("a@mailer.example", 0s)
   alias.confine(spare)
   _ = alias.replace(Name("boots"), start)
   (first, last) = each(("x.eu", "us"), ("us", "x.eu"))

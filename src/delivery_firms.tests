@@ -70,16 +70,17 @@ test "a firm is found just when a plain count of shops finds one" (
   aliases: List<(Shop, Writer, Bool)>,
 ) {
   domains = ["parcels.example", "eu.parcels.example", "myparcels.example"].map(text => Domain(text))
-  var state = State {}, shops = List.filled(3, Set<Shop>())
+  var state = State {}, shops = List.filled(2, Set<Shop>())
   for i, (shop, writer, has_leaked) in aliases {
     var alias = Alias("ann", Domain("shop{shop}.example"), Moment.epoch())
     sender = addresses.parse("a@{domains[Int(writer)]}")
     _ = alias.receive(sender, false, Moment.epoch(), Name("spare"))
-    if has_leaked { alias.confine(Name("spare")) } else { shops[Int(writer)].add(shop) }
+    base = if writer == :myparcels { 1 } else { 0 }
+    if has_leaked { alias.confine(Name("spare")) } else { shops[base].add(shop) }
     state.aliases.insert(Name("a{i}"), alias)
   }
 
   expect is_firm(state, domains[0]) == (shops[0].size >= 3)
-  expect is_firm(state, domains[1]) == (shops[0].size >= 3 or shops[1].size >= 3)
-  expect is_firm(state, domains[2]) == (shops[2].size >= 3)
+  expect is_firm(state, domains[1]) == (shops[0].size >= 3)
+  expect is_firm(state, domains[2]) == (shops[1].size >= 3)
 }

@@ -64,7 +64,8 @@ def create(token, name, forward_to, status=201):
 
 
 def longest_domain(number):
-    return f"{number:061}" + ("." + "d" * 63) * 3
+    """Each has a base of its own, of two full labels."""
+    return ".".join(["d" * 61, "d" * 63, f"{number:063}", "d" * 63])
 
 
 def join(admin, name):
