@@ -350,3 +350,19 @@ test "a pin takes just the domain that was given, and not its base" {
     expect domains_in(ann, "boots", "strangers") == ["mailer.example"]
   })
 }
+
+test "one early mail from an ending doesn't let in everyone under it" {
+  with_server(() => {
+    ann = join("ann")
+    _ = create(ann, "boots")
+    expect mail("x@co.uk", "boots") == "accept stranger"
+    for sender in ["x@mail.post.co.uk", "x@mail.dhl.de"] {
+      expect mail(sender, "boots") == "accept learned"
+    }
+
+    expect domains_in(ann, "boots", "known") == ["boots.example", "post.co.uk", "dhl.de"]
+    _ = ann.post("/aliases/boots/confine", "")
+    expect mail("x@evil.co.uk", "boots") == "refuse confined"
+    expect mail("x@post.co.uk", "boots") == "accept known"
+  })
+}
