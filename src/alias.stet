@@ -223,6 +223,9 @@ pub fn Alias.receive(
   claim every i, was in old @known { @known[i].domain == was.domain }
   claim if result == :learned { @has_just_learned(sender) }
 
+  // No mail teaches an ending, which would let in every firm under it.
+  claim every i in old @known.size..@known.size { not @known[i].domain.is_ending() }
+
   // A known sender that writes here will be waited for, and no other mail undoes that.
   claim every i, was in old @known { was.habit != :writes_here or @known.get(i) == was }
   claim @has_noted_mail(old self, sender)

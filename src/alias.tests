@@ -65,6 +65,20 @@ test "forgetting a domain leaves the others, even those inside it" {
   expect alias.mail(each("a@eu.mailer.example", "a@news.boots.example"), day) == :known
 }
 
+test "mail from an ending is judged as if the opening period were over" (is_firm: Bool) {
+  sender = addresses.parse(each("a@co.uk", "a@COM.au.", "a@plc.zz"))
+  var early = boots(), late = boots()
+  expect early.receive(sender, is_firm, start, spare)
+    == late.receive(sender, is_firm, start + day * 14, spare)
+  expect early.known == late.known and early.strangers.size == late.strangers.size
+}
+
+test "an ending that was stored as known still covers the firms under it" {
+  var alias = stored_knowing("co.uk")
+  alias.confine(spare)
+  expect alias.mail(each("a@co.uk", "a@mail.post.co.uk"), day) == :known
+}
+
 test "a bounce teaches nothing" {
   var alias = boots()
   expect alias.mail(each("", "<>", "root@localhost"), 0s) == :no_domain and alias == boots()

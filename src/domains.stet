@@ -67,7 +67,7 @@ const ending_starts: List<Text> = [
 ]
 
 // Returns whether this is an ending such as "co.uk", under which many firms have their names.
-fn Domain.is_ending(self) -> Bool {
+pub fn Domain.is_ending(self) -> Bool {
   (first, rest) = Str(self).cut('.')
   ending_starts.has(first)
     and rest is some(country)

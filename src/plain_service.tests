@@ -80,7 +80,7 @@ fn Service.judge(edit self, sender: Str, name: Str) -> Text {
   if alias.status == "moving" { return "confined" }
   if alias.status != "open" { return alias.status }
   if domain == "" { return "no_domain" }
-  if now - alias.made_at < 24h * 14 and alias.known.size < 10 {
+  if now - alias.made_at < 24h * 14 and alias.known.size < 10 and not is_ending(domain) {
     alias.known.push(Entry { domain: base_of(domain), has_written: true })
     return "learned"
   }
