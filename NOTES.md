@@ -3,8 +3,6 @@
 ## Open questions
 - **May any member take any free name?** Today they may, even `postmaster` or `admin`, which a
   certificate authority would write to.
-- **Should mail from an ending be learned?** Today one mail from `x@co.uk` in the opening period
-  makes every `.co.uk` domain known.
 - **Should the shop `www.boots.com` cover `boots.com`?** Today it doesn't.
 - **Should the owner's own test mail count?** Today, if it's all that an alias has had, one test of
   the replacement closes the alias to its shop.
@@ -18,7 +16,8 @@
 6. My old alias isn't closed while a known sender is still writing to it.
 7. Nobody else can see or change my aliases, short of the admin resetting my password.
 8. However many hosts of one base write to my alias, they count as one stranger at most.
-9. A pin lets in just the address that I gave, or the domain that I gave and its subdomains.
+9. No mail teaches my alias an ending, such as `co.uk`.
+10. A pin lets in just the address that I gave, or the domain that I gave and its subdomains.
 
 ## Other rules
 - The opening period is 14 days, a burst is 3 strangers in 24 hours, and a delivery firm needs 3
@@ -34,7 +33,8 @@
   replacement too, until the owner forgets them. One that's forgotten while the alias is still
   learning is learned again at its next mail.
 - A known domain that an earlier release stored as a host, such as `a.mailer.com`, says nothing
-  about `b.mailer.com`, for an alias or as a delivery firm.
+  about `b.mailer.com`, for an alias or as a delivery firm. An ending that it stored covers every
+  firm under it, in a replacement too, until the owner forgets it.
 - Strangers that were stored as hosts are shown that way until their base next writes, which makes
   them one. They count toward a burst by base all along.
 - Pinning a domain drops the strangers inside it. Pinning one host or address leaves its base a

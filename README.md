@@ -49,11 +49,14 @@ two labels, or its last three if it's longer and those two are an ending. An *en
 letters. So `mail1.atl.bulk.example` has the base `bulk.example`, and `mail.post.co.uk` has
 `post.co.uk`. Pinning and forgetting take just the domain that's given.
 
+An ending is never learned. Mail from one is judged as if the opening period were over.
+
 No rule can always tell where a firm's name starts, and this one has limits:
 - It misses other endings, such as `go.jp` and `sch.uk`, and hosts that many firms share, such as
   `myshopify.com`. Everyone under one of those has the same base. So one early mail makes them all
   known, and any number of them are one stranger. To trust just one, forget the base and pin that one.
-- A firm whose own name looks like an ending, as `me.de` would, has each subdomain counted apart.
+- A firm whose own name looks like an ending, as `me.de` would, has each subdomain counted apart,
+  and is never learned as a whole. Pin it instead.
 
 ## Routes
 
@@ -106,7 +109,7 @@ to the alias (src/forwarding.stet).
 - Only pinning, unpinning and retiring change its pins. Pinning adds just the named sender, and
   unpinning removes just that one. A replacement starts with the same pins and known domains.
 - It loses a known domain only by being retired, or by forgetting that very domain. It learns only a
-  sender's own base, and nothing after the opening period or while it's confined.
+  sender's own base, never an ending, and nothing after the opening period or while it's confined.
 - Mail confines it only if its strangers have three different bases.
 - Its opening period ends 14 days after it's made, and nothing prolongs that.
 - Mail from a known sender, a pinned one or a delivery firm never confines it. Once it's confined,

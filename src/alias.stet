@@ -246,7 +246,7 @@ pub fn Alias.receive(
   if @pins.any(pin => pin.covers(address)) { return :pinned }
   if known_at is not none { return :known }
   base = domain.base()
-  if @status == :open and now < @learns_until and @known.size < max_known {
+  if @status == :open and now < @learns_until and @known.size < max_known and not base.is_ending() {
     @known.push(Known { domain: base, habit: :writes_here })
     return :learned
   }
