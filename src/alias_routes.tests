@@ -157,3 +157,17 @@ test "an address that's on offer is kept for the replacement" {
     expect ann.post("/aliases/boots/replace", "").text_at("address") == offer
   })
 }
+
+test "a shop that was copied from the browser is known without its www" {
+  with_server(() => {
+    ann = join("ann")
+    made = scene.create_unnamed(ann, "WWW.Toys.example")
+    name = made.text_at("name")
+    _ = ann.post("/aliases/{name}/confine", "")
+    expect scene.mail("orders@toys.example", name) == "accept known"
+    expect made.text_at("shop") == "toys.example"
+    for shop in ["www.gov.uk", "www.example", "shop.toys.example"] {
+      expect scene.create_unnamed(ann, shop).text_at("shop") == shop
+    }
+  })
+}
