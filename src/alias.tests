@@ -19,6 +19,30 @@ test "the shop is known from the start, with its subdomains and no look-alikes" 
     == :stranger
 }
 
+type Label = www | wwww | toys | gov | uk
+
+test "a shop is what was given, less one www where a firm's name is left" (
+  hosts: List<Label>,
+  last_two: (Label, Label),
+) {
+  labels = hosts.last_items(3) + [last_two.0, last_two.1]
+  kept = match labels {
+    [:www, _] | [:www, :gov, :uk] => labels[..]
+    [:www, ..] => labels[1..]
+    else => labels[..]
+  }
+
+  alias = Alias("ann", Domain(labels.map(label => label.name).join(".")), start)
+  expect alias.shop == Domain(kept.map(label => label.name).join("."))
+  expect alias.known == [Known { domain: alias.shop, habit: :expected }]
+}
+
+test "a replacement keeps a shop that begins with www" {
+  var alias = Alias { ..boots(), shop: Domain("www.boots.example") }
+  alias.confine(spare)
+  expect alias.replace(Name("boots"), start).1.shop == Domain("www.boots.example")
+}
+
 test "a domain is learned only in the first 14 days" {
   var alias = boots()
   expect alias.mail("a@early.example", day * 14 - 1ms) == :learned

@@ -74,8 +74,9 @@ test "forwarding to Ann's alias is refused just as if there were none" {
 
 // These overlap, nest and look alike. The first five are also shops.
 const domains: List<Text> = [
-  "boots.example", "hats.example", "socks.example", "myboots.example", "eu.mailer.example",
+  "boots.example", "www.hats.example", "socks.example", "myboots.example", "eu.mailer.example",
   "news.boots.example", "mailer.example", "parcels.example", "mail.post.co.uk", "co.uk",
+  "hats.example",
 ]
 
 data SeenKnown { domain: Text, habit: Text }

@@ -118,7 +118,9 @@ pub fn Service.mail(edit self, sender: Str, name: Str) -> (Text, Text?) {
   (reason, @aliases[chain[chain.size - 1]].forward_to)
 }
 
-pub fn Service.create(edit self, owner: Int, name: Str, shop: Str, forward_to: Str) {
+pub fn Service.create(edit self, owner: Int, name: Str, given: Str, forward_to: Str) {
+  rest = given.trim_prefix("www.")
+  shop = if rest.has('.') and not is_ending(rest) { rest } else { given }
   @aliases[name] = Plain { owner, shop, made_at: @now, forward_to, known: [Entry { domain: shop }] }
 }
 
