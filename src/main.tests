@@ -204,8 +204,8 @@ test "the server agrees with a plain version, through mail, owners' acts and pow
     // Removing Ann retires all of her aliases, and Bo's carry on.
     expect scene.admin().delete("/members/ann").status() == 204
     wait(1m)
+    for name in plain.aliases.keys() { _ = plain.act(0, name, "retire", "") }
     for name in plain.aliases.keys() {
-      _ = plain.act(0, name, "retire", "")
       compare_mail(edit plain, edit rng, "gran@mailer.example", name)
     }
   })
