@@ -3,7 +3,6 @@
 ## Open questions
 - **May any member take any free name?** Today they may, even `postmaster` or `admin`, which a
   certificate authority would write to.
-- **Should the shop `www.boots.com` cover `boots.com`?** Today it doesn't.
 - **Should the owner's own test mail count?** Today, if it's all that an alias has had, one test of
   the replacement closes the alias to its shop.
 
@@ -46,8 +45,8 @@
   period. It doesn't wait for a domain that never wrote to it, even its shop's, but at least one has
   to have moved. A domain that writes to the old alias again before then has to move again.
 - Mail to a replacement's replacement counts as moving, up to 20 replacements back.
-- A replacement starts with a copy of the old alias's known domains, pins and forward, and has an
-  opening period of its own. The offered address takes no mail until the offer is taken up, and
+- A replacement starts with a copy of the old alias's shop, known domains, pins and forward, and has
+  an opening period of its own. The offered address takes no mail until the offer is taken up, and
   nobody can make an alias of that name while it's on offer.
 - Reopening works on any alias that isn't retired. It calls off a move, leaves the replacement as it
   is, and clears the strangers. It doesn't start a new opening period. In a later move, it waits

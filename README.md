@@ -75,7 +75,7 @@ service believes the sender that it's given, so ask after checking SPF.
 
 | Route | Body | What it does |
 |-|-|-|
-| `POST /aliases` | `shop`, `forward_to`, `name`? | Makes an alias for the shop at that domain. Without a name, it gets one that can't be guessed |
+| `POST /aliases` | `shop`, `forward_to`, `name`? | Makes an alias for the shop at that domain, less one leading `www.` unless that leaves only an ending or one label. Without a name, it gets one that can't be guessed |
 | `GET /aliases` | | Lists them. It takes `?status=confined`, `limit`, and `from`, which is the last page's `next` |
 | `GET /aliases/:name` | | Shows its status, known senders, pins, latest strangers and offer |
 | `PUT /aliases/:name/forward` | `forward_to` | Forwards it to a mailbox, or to another of the member's aliases |
@@ -107,7 +107,9 @@ to the alias (src/forwarding.stet).
 
 **Proved of one alias** (src/alias.stet), for each thing that can be done to it:
 - Only pinning, unpinning and retiring change its pins. Pinning adds just the named sender, and
-  unpinning removes just that one. A replacement starts with the same pins and known domains.
+  unpinning removes just that one. A replacement starts with the same shop, pins and known domains.
+- A new alias knows just its shop, which covers the domain that was given. At most a `www.` is
+  dropped from that, and never so as to leave an ending.
 - It loses a known domain only by being retired, or by forgetting that very domain. It learns only a
   sender's own base, never an ending, and nothing after the opening period or while it's confined.
 - Mail confines it only if its strangers have three different bases.
@@ -150,7 +152,8 @@ and they start from addresses and domains that have been read.
 **Only tested:**
 - Reading and spelling addresses, which spellings are the same mailbox, and that a member's route
   acts on the alias in its path.
-- Which domains are endings, and which labels make a base. A base is only proved to cover its domain.
+- Which domains are endings, which labels make a base, and that a shop does lose its `www.`. A base
+  is only proved to cover its domain.
 - Noticing a burst, which newcomers are learned, counting a delivery firm's shops, and the `reason`
   that an answer gives.
 - That forgetting the last straggler closes an alias, and that removing a member retires all of

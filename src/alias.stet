@@ -109,10 +109,17 @@ pub type Alias {
 
 pub Alias is store.Row, Equal
 
-pub fn Alias.new(owner: Str, shop: Domain, now: Moment) -> Alias {
+// `site` is the shop's domain as its owner gave it, which may have come from a browser.
+pub fn Alias.new(owner: Str, site: Domain, now: Moment) -> Alias {
   claim result.learns_until == now + 24h * 14
-  claim result.status == :open and result.known == [Known { domain: shop, habit: :expected }]
+  claim result.status == :open and result.known == [Known { domain: result.shop, habit: :expected }]
 
+  // It knows what was given, and is never widened to an ending.
+  claim site.is_within(result.shop)
+  claim result.shop == site
+    or (Str(site).strip_prefix("www.") == Str(result.shop) and not result.shop.is_ending())
+
+  shop = site.without_www()
   Alias {
     owner,
     shop,
@@ -405,7 +412,8 @@ pub fn Alias.replace(edit self, name: Name, now: Moment) -> (Name, Alias) {
   // The replacement trusts the same senders, none of whom has written to it yet.
   claim if succeeds {
     (_, new) = result
-    new.pins == @pins
+    new.shop == @shop
+      and new.pins == @pins
       and new.knows_same_domains(self)
       and every known in new.known { known.habit == :expected }
   }

@@ -75,6 +75,12 @@ pub fn Domain.is_ending(self) -> Bool {
     and country.bytes.all(byte => byte.is_letter())
 }
 
+// Drops one leading "www.", unless that leaves only an ending or one label.
+pub fn Domain.without_www(self) -> Domain {
+  rest = Domain.of(Str(self).trim_prefix("www.")) else return self
+  if rest.is_ending() { self } else { rest }
+}
+
 // Returns the part that's taken to name a firm, as "bulk.example" does in "mail1.bulk.example", and
 // "post.co.uk" in "mail.post.co.uk".
 pub fn Domain.base(self) -> Domain {
