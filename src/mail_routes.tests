@@ -366,3 +366,22 @@ test "one early mail from an ending doesn't let in everyone under it" {
     expect mail("x@post.co.uk", "boots") == "accept known"
   })
 }
+
+test "an owner's test mail teaches nothing, and doesn't close an alias to its shop" {
+  with_server(() => {
+    ann = join("ann")
+    _ = create(ann, "boots", "ann@home.example")
+    first_test = mail("Ann@home.example", "boots")
+    (known, strangers) = (domains_in(ann, "boots", "known"), domains_in(ann, "boots", "strangers"))
+    second = replace_alias(ann, "boots")
+    second_test = mail("Ann@home.example", second)
+    expect status_of(ann, "boots") == "moving"
+    expect first_test == "accept own_mailbox" and second_test == "accept own_mailbox"
+    expect known == ["boots.example"] and strangers.is_empty()
+
+    expect mail("Ann@home.example", "boots") == "refuse confined"
+    expect mail("orders@boots.example", "boots") == "accept known"
+    expect mail("bo@home.example", second) == "accept learned"
+    expect mail("Ann@home.example", second) == "accept known"
+  })
+}
