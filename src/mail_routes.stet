@@ -87,6 +87,18 @@ fn answer(edit state: State, here: Site, envelope: Envelope, now: Moment) -> Ans
     state.aliases.row(name)?.known.size == was.known.size
   }
 
+  // Its owner can test an open alias from the mailbox that it leads to, and no alias changes.
+  claim if to is some(name)
+      and (old state).aliases.row(name) is some(was)
+      and was.status == :open
+      and not (was.has_pinned(from) or was.knows(from))
+      and from is some(address)
+      and address.domain == state.forwards.mailbox_of(name).domain
+      and addresses.unquoted(address.local.lower_ascii())
+        == addresses.unquoted(state.forwards.mailbox_of(name).local.lower_ascii()) {
+    result.accept and every other: Name { is_untouched(old state, state, other) }
+  }
+
   claim result.accept == result.reason.accepts
   claim if result.accept and to is some(name) {
     result.deliver_to == state.forwards.mailbox_of(name).spelled()

@@ -79,6 +79,9 @@ const domains: List<Text> = [
   "hats.example",
 ]
 
+// Aliases forward to these, and mail comes from them. The last may be known or pinned.
+const mailboxes: List<Text> = ["me@home.example", "bo@home.example", "gran@parcels.example"]
+
 data SeenKnown { domain: Text, habit: Text }
 data Seen { status: Text, forward_to: Text, known: List<SeenKnown>, pins: List<Text> }
 data SeenPage is Json { aliases: List<Seen> }
@@ -145,7 +148,7 @@ fn compare_action(edit plain: Service, edit rng: random.Rng, family: [TestClient
   value: Text = match action {
     "pin" | "unpin" => one_of(edit rng, ["gran@", ""]) + one_of(edit rng, domains[4..])
     "forget" => one_of(edit rng, domains)
-    "forward" if rng.below(3) == 0 => "m{rng.below(9)}@home.example"
+    "forward" if rng.below(3) == 0 => one_of(edit rng, mailboxes)
     "forward" => "{one_of(edit rng, plain.aliases.keys())}@alias.example"
     "replace" if is_confined => shown.text_at("offer").cut('@').0
     else => ""
@@ -157,7 +160,7 @@ fn compare_action(edit plain: Service, edit rng: random.Rng, family: [TestClient
     "pin" | "unpin" => client.post(path, json.object().put("sender", sent_value).finish())
     "forget" => client.post(path, json.object().put("domain", sent_value).finish())
     // A mailbox keeps its capitals, which may matter to its own server.
-    "forward" if value.ends_with("@home.example") => scene.forward(client, sent_name, value)
+    "forward" if mailboxes.has(value) => scene.forward(client, sent_name, value)
     "forward" => scene.forward(client, sent_name, sent_value)
     else => client.post(path, "")
   }
@@ -192,6 +195,7 @@ test "the server agrees with a plain version, through mail, owners' acts and pow
         }
         4..=14 => compare_action(edit plain, edit rng, family, name)
         15 => compare_mail(edit plain, edit rng, "", name)
+        16..=18 => compare_mail(edit plain, edit rng, one_of(edit rng, mailboxes), name)
         else => for _ in 0..=rng.below(3) {
           sender = one_of(edit rng, ["gran@", "news@"]) + one_of(edit rng, domains)
           compare_mail(edit plain, edit rng, sender, name)

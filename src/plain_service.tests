@@ -68,7 +68,7 @@ fn Service.is_firm(self, domain: Str) -> Bool {
 // Returns the reason for the answer.
 fn Service.judge(edit self, sender: Str, name: Str) -> Text {
   (domain, now) = (sender.cut('@').1 else "", @now)
-  is_firm = @is_firm(domain)
+  (is_firm, is_own) = (@is_firm(domain), sender == @mailbox_of(name))
   edit alias = @aliases[name]
   entry = if alias.status == "closed" { none } else { alias.entry_for(domain) }
   if entry is some(at) {
@@ -79,6 +79,7 @@ fn Service.judge(edit self, sender: Str, name: Str) -> Text {
   if entry is not none { return "known" }
   if alias.status == "moving" { return "confined" }
   if alias.status != "open" { return alias.status }
+  if is_own { return "own_mailbox" }
   if domain == "" { return "no_domain" }
   if now - alias.made_at < 24h * 14 and alias.known.size < 10 and not is_ending(domain) {
     alias.known.push(Entry { domain: base_of(domain), has_written: true })
@@ -99,10 +100,16 @@ fn Service.chain(self, name: Str) -> List<Text> {
   [Text(name)] + @chain(next)
 }
 
+fn Service.mailbox_of(self, name: Str) -> Text {
+  chain = @chain(name)
+  @aliases[chain[chain.size - 1]].forward_to
+}
+
 // Returns the reason for the answer, and the mailbox if the mail is accepted.
 pub fn Service.mail(edit self, sender: Str, name: Str) -> (Text, Text?) {
   reason = @judge(sender, name)
   if reason is "confined" | "closed" | "retired" { return (reason, none) }
+  if reason == "own_mailbox" { return (reason, @mailbox_of(name)) }
   var newer = Text(name)
   while @aliases.keys().filter(other => @aliases[other].replaced_by == newer) is [older] {
     edit alias = @aliases[older]
@@ -114,8 +121,7 @@ pub fn Service.mail(edit self, sender: Str, name: Str) -> (Text, Text?) {
     newer = older
   }
 
-  chain = @chain(name)
-  (reason, @aliases[chain[chain.size - 1]].forward_to)
+  (reason, @mailbox_of(name))
 }
 
 pub fn Service.create(edit self, owner: Int, name: Str, given: Str, forward_to: Str) {
