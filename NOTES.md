@@ -3,8 +3,10 @@
 ## Open questions
 - **May any member take any free name?** Today they may, even `postmaster` or `admin`, which a
   certificate authority would write to.
-- **Should the owner's own test mail count?** Today, if it's all that an alias has had, one test of
-  the replacement closes the alias to its shop.
+- **Should a test mail count as a move when the alias knows the owner's provider?** `own_mailbox` is
+  only for a sender that's neither pinned nor known. So if an alias knows `home.example`, from Bo's
+  mail or from a test made under an earlier release, Ann's test of the replacement is `known`, and
+  can still close the old alias to a shop that never wrote. Forgetting `home.example` avoids that.
 
 ## Rules that must always hold
 1. A sender that I pinned gets through, until I unpin it or retire the alias myself.
@@ -44,6 +46,7 @@
 - An old alias closes as soon as the last known domain writes to its replacement, with no grace
   period. It doesn't wait for a domain that never wrote to it, even its shop's, but at least one has
   to have moved. A domain that writes to the old alias again before then has to move again.
+- Mail that's accepted as `own_mailbox` is no move, even for an old alias that knows its domain.
 - Mail to a replacement's replacement counts as moving, up to 20 replacements back.
 - A replacement starts with a copy of the old alias's shop, known domains, pins and forward, and has
   an opening period of its own. The offered address takes no mail until the offer is taken up, and

@@ -67,9 +67,14 @@ Bodies are JSON, and a token is sent as `Authorization: Bearer TOKEN`. An error 
 and, if it accepts, the mailbox to `deliver_to`. It should defer the mail on any status but 200. The
 service believes the sender that it's given, so ask after checking SPF.
 
-- Accepted: `pinned`, `known`, `learned`, `delivery_firm`, `stranger`, or `no_domain` as for a bounce.
+- Accepted: `pinned`, `known`, `own_mailbox`, `learned`, `delivery_firm`, `stranger`, or `no_domain`
+  as for a bounce.
 - Refused: `confined`, `closed`, `retired`, `no_such_alias`, or `other_domain` for a recipient that
   isn't at `ALIAS_DOMAIN`.
+
+A member can test an open alias from the mailbox that it delivers to. Unless that sender is pinned or
+known, the reason is `own_mailbox`, and it isn't learned or counted as a stranger. An alias that
+isn't open treats it as any other sender.
 
 **A member** looks after their own aliases. The routes under `/aliases/:name` answer with the alias.
 
@@ -136,9 +141,11 @@ request.
 - One domain matches another only if it's the same, or ends with a dot and the other
   (src/domains.stet).
 - Accepted mail goes to the mailbox at the end of the alias's forwards.
+- An open alias accepts mail from that mailbox. Just when that sender is neither pinned nor known,
+  the reason is `own_mailbox`, and then no alias changes.
 - A known sender's mail is stored as having come to that alias, unless it's closed or retired. This
   takes it that no alias replaces itself, which follows from its replacing only an older one.
-- Accepted mail counts as a move for just the aliases that its recipient has replaced, up to 20
+- Other accepted mail counts as a move for just the aliases that its recipient has replaced, up to 20
   back, and not for one whose move was called off. No other alias changes, besides the recipient.
 - The route judges the envelope that it was sent, and responds with that answer.
 
@@ -154,8 +161,8 @@ and they start from addresses and domains that have been read.
   acts on the alias in its path.
 - Which domains are endings, which labels make a base, and that a shop does lose its `www.`. A base
   is only proved to cover its domain.
-- Noticing a burst, which newcomers are learned, counting a delivery firm's shops, and the `reason`
-  that an answer gives.
+- Noticing a burst, which newcomers are learned, counting a delivery firm's shops, and any `reason`
+  but `own_mailbox`.
 - That forgetting the last straggler closes an alias, and that removing a member retires all of
   their aliases, even on a full server.
 - That a forward to `ALIAS_DOMAIN` is never stored as a mailbox. Only the function that reads it is

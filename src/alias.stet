@@ -193,10 +193,12 @@ spec fn have_three_bases(strangers: [Stranger]) -> Bool {
 }
 
 // Judges one mail, and learns from it. `sender` is none if it has no domain, as a bounce doesn't.
+// `mailbox` is where the mail would be delivered, which only an open alias needs to know.
 // `spare_name` is an unused name, to be offered if this mail confines the alias.
 pub fn Alias.receive(
   edit self,
   sender: Address?,
+  mailbox: Address?,
   is_firm: Bool,
   now: Moment,
   spare_name: Name,
@@ -219,6 +221,15 @@ pub fn Alias.receive(
   claim if (old self).has_pinned(sender) or (old self).knows(sender) or is_firm {
     @status == old @status
   }
+
+  // Its owner's test mail is just passed on.
+  claim (result == :own_mailbox)
+    == (old @status == :open
+      and not ((old self).has_pinned(sender) or (old self).knows(sender))
+      and sender is some(from)
+      and mailbox is some(own)
+      and pins.of_address(own).covers(from))
+  claim if result == :own_mailbox { self == old self }
 
   // However many hosts a firm has, it takes three firms to confine an alias.
   claim if @status != old @status { have_three_bases(@strangers) }
@@ -252,6 +263,10 @@ pub fn Alias.receive(
   // A pinned sender isn't learned, or one friend would vouch for all of their provider's users.
   if @pins.any(pin => pin.covers(address)) { return :pinned }
   if known_at is not none { return :known }
+  if @status == :open and mailbox is some(own) and pins.of_address(own).covers(address) {
+    return :own_mailbox
+  }
+
   base = domain.base()
   if @status == :open and now < @learns_until and @known.size < max_known and not base.is_ending() {
     @known.push(Known { domain: base, habit: :writes_here })

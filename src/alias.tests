@@ -9,7 +9,13 @@ fn boots() -> Alias { Alias("ann", Domain("boots.example"), start) }
 
 // Mail from `sender` arrives this long after the alias was made.
 fn Alias.mail(edit self, sender: Str, after: Duration) -> Verdict {
-  @receive(addresses.parse(sender), false, start + after, spare)
+  @receive(
+    addresses.parse(sender),
+    addresses.parse("ann@home.example"),
+    false,
+    start + after,
+    spare,
+  )
 }
 
 test "the shop is known from the start, with its subdomains and no look-alikes" {
@@ -92,8 +98,8 @@ test "forgetting a domain leaves the others, even those inside it" {
 test "mail from an ending is judged as if the opening period were over" (is_firm: Bool) {
   sender = addresses.parse(each("a@co.uk", "a@COM.au.", "a@plc.zz"))
   var early = boots(), late = boots()
-  expect early.receive(sender, is_firm, start, spare)
-    == late.receive(sender, is_firm, start + day * 14, spare)
+  expect early.receive(sender, none, is_firm, start, spare)
+    == late.receive(sender, none, is_firm, start + day * 14, spare)
   expect early.known == late.known and early.strangers.size == late.strangers.size
 }
 

@@ -88,15 +88,17 @@ fn answer(edit state: State, here: Site, envelope: Envelope, now: Moment) -> Ans
   }
 
   // Its owner can test an open alias from the mailbox that it leads to, and no alias changes.
-  claim if to is some(name)
+  claim (result.reason == :own_mailbox)
+    == (to is some(name)
       and (old state).aliases.row(name) is some(was)
       and was.status == :open
       and not (was.has_pinned(from) or was.knows(from))
       and from is some(address)
       and address.domain == state.forwards.mailbox_of(name).domain
       and addresses.unquoted(address.local.lower_ascii())
-        == addresses.unquoted(state.forwards.mailbox_of(name).local.lower_ascii()) {
-    result.accept and every other: Name { is_untouched(old state, state, other) }
+        == addresses.unquoted(state.forwards.mailbox_of(name).local.lower_ascii()))
+  claim if result.reason == :own_mailbox {
+    every other: Name { is_untouched(old state, state, other) }
   }
 
   claim result.accept == result.reason.accepts
@@ -106,10 +108,11 @@ fn answer(edit state: State, here: Site, envelope: Envelope, now: Moment) -> Ans
     result.deliver_to is none
   }
 
-  // Mail that's accepted counts as a move for the aliases that its own has replaced, up to 20 back.
-  // No other alias changes.
+  // Any other mail that's accepted counts as a move for the aliases that its own has replaced, up
+  // to 20 back. No other alias changes.
   claim every other: Name {
     if result.accept
+        and result.reason != :own_mailbox
         and from is some(address)
         and to is some(name)
         and has_replaced(old state, name, other, 20) {
@@ -140,7 +143,8 @@ fn answer(edit state: State, here: Site, envelope: Envelope, now: Moment) -> Ans
   var alias = state.aliases.get(name) else return refusal(:no_such_alias)
   sender = addresses.parse(envelope.sender)
   is_firm = sender is some(address) and delivery_firms.is_firm(state, address.domain)
-  verdict = alias.receive(sender, is_firm, now, names.random_for(alias.shop))
+  mailbox = if alias.status == :open { state.forwards.mailbox_of(name) } else { none }
+  verdict = alias.receive(sender, mailbox, is_firm, now, names.random_for(alias.shop))
 
   save(edit state, name, alias)
   prove every other: Name {
@@ -150,8 +154,12 @@ fn answer(edit state: State, here: Site, envelope: Envelope, now: Moment) -> Ans
   }
 
   if not verdict.accepts { return refusal(verdict) }
-  if sender is some(address) { note_moved(edit state, name, address.domain) }
-  Answer { accept: true, reason: verdict, deliver_to: state.forwards.mailbox_of(name).spelled() }
+  if verdict != :own_mailbox and sender is some(address) {
+    note_moved(edit state, name, address.domain)
+  }
+
+  deliver_to = (mailbox else state.forwards.mailbox_of(name)).spelled()
+  Answer { accept: true, reason: verdict, deliver_to }
 }
 
 // Whether `newer` has taken the place of `older`, directly or through others. Each step needs both

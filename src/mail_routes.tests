@@ -385,3 +385,36 @@ test "an owner's test mail teaches nothing, and doesn't close an alias to its sh
     expect mail("Ann@home.example", second) == "accept known"
   })
 }
+
+test "an alias's own mailbox is the one at the end of its chain, however it's written" {
+  with_server(() => {
+    ann = join("ann")
+    _ = create(ann, "shopping", "Ann@home.example")
+    _ = create(ann, "boots", "shopping@alias.example")
+    move_clock(day * 15)
+    for sender in ["ann@home.example", `<"ANN"@Home.example.>`, "@relay.example:ann@home.example"] {
+      expect scene.check(sender, "boots@alias.example").body
+        == `{"accept":true,"reason":"own_mailbox","deliver_to":"Ann@home.example"}`
+    }
+
+    expect domains_in(ann, "boots", "strangers").is_empty()
+    for sender in ["ann+x@home.example", "ann@mail.home.example", "shopping@alias.example"] {
+      expect mail(sender, "boots") == "accept stranger"
+    }
+
+    _ = ann.post("/aliases/boots/pin", `{"sender":"ann@home.example"}`)
+    expect mail("ann@home.example", "boots") == "accept pinned"
+  })
+}
+
+test "an owner's test of a replacement isn't a move by others at their provider" {
+  with_server(() => {
+    ann = join("ann")
+    _ = create(ann, "boots", "ann@home.example")
+    expect mail("bo@home.example", "boots") == "accept learned"
+    second = replace_alias(ann, "boots")
+    _ = ann.post("/aliases/{second}/forget", `{"domain":"home.example"}`)
+    expect mail("ann@home.example", second) == "accept own_mailbox"
+    expect mail("bo@home.example", "boots") == "accept known"
+  })
+}

@@ -20,7 +20,11 @@ pub fn parse(text: Str) -> Pin? {
     return none
   }
 
-  :address(Address { local: local.lower_ascii(), domain })
+  of_address(Address { local, domain })
+}
+
+pub fn of_address(address: Address) -> Pin {
+  :address(Address { ..address, local: address.local.lower_ascii() })
 }
 
 pub fn Pin.covers(self, sender: Address) -> Bool {

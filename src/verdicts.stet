@@ -4,6 +4,7 @@ import json { Json }
 pub table Verdict | accepts: Bool {
   pinned          | true
   known           | true
+  own_mailbox     | true
   learned         | true
   delivery_firm   | true
   no_domain       | true
