@@ -171,3 +171,19 @@ test "a shop that was copied from the browser is known without its www" {
     }
   })
 }
+
+test "a forward that a mail server might run is refused, and nothing changes" {
+  with_server(() => {
+    ann = join("ann")
+    before = scene.create(ann, "boots", "ann@home.example").body
+    for to in ["|x@home.example", "/tmp/x@home.example", "-oQ@home.example"] {
+      for reply in [scene.create(ann, "hats", to), scene.forward(ann, "boots", to)] {
+        expect reply.status() == 400 and reply.text_at("field") == "forward_to"
+      }
+    }
+
+    expect ann.get("/aliases/boots").body == before and ann.get("/aliases/hats").status() == 404
+    expect scene.create(ann, "hats", "ann-x@home.example").status() == 201
+    expect scene.forward(ann, "boots", "ann-x@home.example").status() == 200
+  })
+}
