@@ -23,6 +23,9 @@ pub fn Site.address_of(self, name: Name) -> Text { "{name}@{@domain}" }
 pub fn Site.parse_target(self, text: Str) -> Target? {
   claim if result is some(:mailbox(mailbox)) { mailbox.domain != @domain }
 
+  // A mail server can't take a mailbox for a command, a file or an option.
+  claim if result is some(:mailbox(mailbox)) { mailbox.local.get(0) is not some('|' | '/' | '-') }
+
   address = try addresses.parse(text)
   if address.domain == @domain { return :alias(try names.parse(address.local)) }
 
