@@ -59,6 +59,8 @@
   it on, even if that one is retired.
 - An address at `ALIAS_DOMAIN` is never a mailbox, and the server won't start at a domain where an
   alias has its mailbox. It can't see a loop that an outside mailbox makes by forwarding mail back.
+- A forward to a mailbox that begins with `|`, `/` or `-` gets 400. One that an earlier release
+  stored is still given as `deliver_to`, and a replacement still copies it.
 - Aliases are stored by name, so changing `ALIAS_DOMAIN` moves them all to the new domain.
 - Unpinning or forgetting a domain drops just that entry, and not the addresses or subdomains inside
   it.

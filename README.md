@@ -83,7 +83,7 @@ isn't open treats it as any other sender.
 | `POST /aliases` | `shop`, `forward_to`, `name`? | Makes an alias for the shop at that domain, less one leading `www.` unless that leaves only an ending or one label. Without a name, it gets one that can't be guessed |
 | `GET /aliases` | | Lists them. It takes `?status=confined`, `limit`, and `from`, which is the last page's `next` |
 | `GET /aliases/:name` | | Shows its status, known senders, pins, latest strangers and offer |
-| `PUT /aliases/:name/forward` | `forward_to` | Forwards it to a mailbox, or to another of the member's aliases |
+| `PUT /aliases/:name/forward` | `forward_to` | Forwards it to a mailbox, or to another of the member's aliases. Here and in a new alias, a mailbox can't begin with `\|`, `/` or `-` |
 | `POST /aliases/:name/pin`, `/unpin` | `sender` | Pins or unpins a domain or one address |
 | `POST /aliases/:name/forget` | `domain` | Stops knowing a domain, and so stops waiting for it to move |
 | `POST /aliases/:name/confine`, `/reopen`, `/retire` | | Changes its status |
@@ -165,8 +165,8 @@ and they start from addresses and domains that have been read.
   but `own_mailbox`.
 - That forgetting the last straggler closes an alias, and that removing a member retires all of
   their aliases, even on a full server.
-- That a forward to `ALIAS_DOMAIN` is never stored as a mailbox. Only the function that reads it is
-  proved.
+- That a forward to `ALIAS_DOMAIN` is never stored as a mailbox, and that a member can't give one
+  that begins with `|`, `/` or `-`. Only the function that reads it is proved.
 - That lists and other refusals give away nothing of another member's, beyond what NOTES.md says.
 - That what was acknowledged survives crashes and requests made at once.
 

@@ -1,5 +1,6 @@
 import tasks
 import server/scenarios { anonymous, checkpoint, kill, start, wait }
+import ./addresses
 import ./scene { join, with_server }
 
 with scenarios
@@ -186,4 +187,12 @@ test "a forward that a mail server might run is refused, and nothing changes" {
     expect scene.create(ann, "hats", "ann-x@home.example").status() == 201
     expect scene.forward(ann, "boots", "ann-x@home.example").status() == 200
   })
+}
+
+// This is how a replacement gets its old alias's forward.
+test "a forward that was stored before it was refused can still be passed on" {
+  stored = addresses.Address { local: "-x", domain: domains.Domain("home.example") }
+  var state = State {}
+  forward(edit state, "ann", Name("second"), :mailbox(stored))
+  expect state.forwards.mailbox_of(Name("second")) == stored
 }

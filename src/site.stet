@@ -28,6 +28,7 @@ pub fn Site.parse_target(self, text: Str) -> Target? {
 
   address = try addresses.parse(text)
   if address.domain == @domain { return :alias(try names.parse(address.local)) }
+  if address.local.get(0) is some('|' | '/' | '-') { return none }
 
   // This refuses a local part that routes, as "boots%alias.example" would back to us.
   _ = try smtp.Address.parse(address.spelled())
