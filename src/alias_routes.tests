@@ -196,3 +196,15 @@ test "a forward that was stored before it was refused can still be passed on" {
   forward(edit state, "ann", Name("second"), :mailbox(stored))
   expect state.forwards.mailbox_of(Name("second")) == stored
 }
+
+test "only the admin can have postmaster" {
+  with_server(() => {
+    ann = join("ann")
+    free = scene.create(ann, "PostMaster")
+    expect free.status() == 403 and free.text_at("error") == "name_reserved"
+    expect scene.create(scene.admin(), "PostMaster").status() == 201
+    taken = scene.create(ann, "PostMaster")
+    expect taken.status() == 403 and taken.text_at("error") == "name_reserved"
+    expect scene.create(ann, "postmaster2").status() == 201
+  })
+}
