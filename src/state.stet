@@ -1,6 +1,7 @@
 // The stored data, and the rules that every change to it has to follow.
 import server/saved_state { Tx }
 import server/store
+import ./accounts
 import ./alias { Alias, Status }
 import ./delivery_firms
 import ./domains { Domain }
@@ -153,6 +154,14 @@ pub State is saved_state.Stored {
     kept_spares_offers =
       tx.keeps_rule("no new alias has a name that's still on offer", spares_offers)
     proved require kept_spares_offers
+
+    spares_reserved = aliases.all_changes(before.aliases, (name, was, _) => {
+      was is not none or not name.is_reserved() or tx.role >= accounts.admin_role
+    })
+
+    kept_spares_reserved =
+      tx.keeps_rule("only the admin makes an alias with a reserved name", spares_reserved)
+    proved require kept_spares_reserved
 
     by_owner = aliases.all_old_rows(before.aliases, alias => alias.owner == tx.user_id)
     kept_by_owner =

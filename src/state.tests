@@ -117,6 +117,17 @@ test "no new alias has a name that's still on offer" {
   expect is_made == is_taken_up
 }
 
+test "only the admin makes an alias with a reserved name, and a member keeps one that they have" {
+  name = Name(each("abuse", "admin", "administrator", "hostmaster", "postmaster", "webmaster"))
+  (role, was_stored) = (each(0, accounts.admin_role), each(false, true))
+  var before = State {}, tx = saved_state.fake_tx("ann", Moment.epoch(), role)
+  if was_stored { before.aliases.insert(name, alias_of("ann")) }
+  var after = copy before
+  after.aliases.put(name, with_two_pins())
+  saved_state.run_rules(before, after, edit tx)
+  expect (tx.broken_rule is none) == (role == accounts.admin_role or was_stored)
+}
+
 fn alias_at(owner: Str, status: Status) -> Alias {
   var alias = alias_of(owner)
   if status != :open { alias.confine(Name("spare")) }
