@@ -1,8 +1,6 @@
 # Notes
 
 ## Open questions
-- **May any member take any free name?** Today they may, even `postmaster` or `admin`, which a
-  certificate authority would write to.
 - **Should a test mail count as a move when the alias knows the owner's provider?** `own_mailbox` is
   only for a sender that's neither pinned nor known. So if an alias knows `home.example`, from Bo's
   mail or from a test made under an earlier release, Ann's test of the replacement is `known`, and
@@ -19,6 +17,9 @@
 8. However many hosts of one base write to my alias, they count as one stranger at most.
 9. No mail teaches my alias an ending, such as `co.uk`.
 10. A pin lets in just the address that I gave, or the domain that I gave and its subdomains.
+11. No member can newly forward to a mailbox that a mail server may take for a command, a file or an
+    option.
+12. Only the admin makes an alias with a reserved name, such as `postmaster`.
 
 ## Other rules
 - The opening period is 14 days, a burst is 3 strangers in 24 hours, and a delivery firm needs 3
@@ -61,6 +62,7 @@
   alias has its mailbox. It can't see a loop that an outside mailbox makes by forwarding mail back.
 - A forward to a mailbox that begins with `|`, `/` or `-` gets 400. One that an earlier release
   stored is still given as `deliver_to`, and a replacement still copies it.
+- A member who took a reserved name under an earlier release keeps that alias.
 - Aliases are stored by name, so changing `ALIAS_DOMAIN` moves them all to the new domain.
 - Unpinning or forgetting a domain drops just that entry, and not the addresses or subdomains inside
   it.

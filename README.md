@@ -92,7 +92,9 @@ isn't open treats it as any other sender.
 | `POST /password` | `old_password`, `password` | Changes the member's password |
 
 **The admin** is a member who also has `POST /members` (`name`, `password`),
-`PUT /members/:name/password` (`password`) and `DELETE /members/:name`.
+`PUT /members/:name/password` (`password`) and `DELETE /members/:name`. Only the admin may make an
+alias named `abuse`, `admin`, `administrator`, `hostmaster`, `postmaster` or `webmaster`. Anyone else
+gets 403 `name_reserved`, even if the name is taken.
 
 ## What's proved, and what's tested
 
@@ -105,6 +107,7 @@ also checked as each change is saved.
 - No member changes another's alias, or forwards through one.
 - An alias replaces only an older one with the same owner, and no new alias has a name that's still
   on offer.
+- Only the admin makes an alias with a reserved name.
 - The stored forwards never make a loop.
 
 Setting a forward is proved to store just that forward, and to refuse only a target that leads back

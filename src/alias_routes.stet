@@ -4,6 +4,7 @@ import json { Json }
 import server/http { Created, Request, Response, SignedIn }
 import server/verbs { Verbs }
 import ./access
+import ./accounts
 import ./alias { Alias, Status, Refusal }
 import ./domains
 import ./forwarding { Target }
@@ -70,7 +71,7 @@ fn create(caller: SignedIn<Text>, request: Request, new: NewAlias) -> Response {
   target = chosen_target(here, new.forward_to)
   name = if new.name is some(text) { chosen_name(text) } else { names.random_for(shop) }
   database.write(request, caller, (state, tx) => {
-    add(edit state, name, Alias(tx.user_id, shop, tx.now))
+    add(edit state, tx.role, name, Alias(tx.user_id, shop, tx.now))
     forward(edit state, tx.user_id, name, target)
     Created(views.of_alias(state, here, tx.user_id, name)).respond()
   })
@@ -80,7 +81,11 @@ fn chosen_name(text: Str) -> Name {
   error.check_field("name", names.parse(text), "must be up to 64 letters, digits, dots, - and _")
 }
 
-fn add(edit state: State, name: Name, take alias: Alias) {
+fn add(edit state: State, role: Int, name: Name, take alias: Alias) {
+  if name.is_reserved() and role < accounts.admin_role {
+    fail error.forbidden("only the admin may have that name", code: "name_reserved")
+  }
+
   if state.aliases.has(name) {
     fail error.conflict("that name has been used", code: "name_taken")
   }
@@ -170,7 +175,7 @@ fn replace_alias(caller: SignedIn<Text>, request: Request, name: Str) -> Respons
     }
 
     state.aliases.put(alias_name, alias)
-    add(edit state, new_name, replacement)
+    add(edit state, tx.role, new_name, replacement)
     forward(edit state, tx.user_id, new_name, state.forwards.target_of(alias_name))
     Created(views.of_alias(state, here, tx.user_id, new_name)).respond()
   })

@@ -1,6 +1,6 @@
 // A slow, plain version of the service, written from README.md and NOTES.md. It shares no code with
 // the real one, and main.tests compares the two. It takes only well-formed input in lower case, and
-// leaves out the limits on pins, strangers shown, aliases and replacements.
+// leaves out reserved names, and the limits on pins, strangers shown, aliases and replacements.
 
 pub data Entry { domain: Text, has_written: Bool = false, has_moved: Bool = false }
 
