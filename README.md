@@ -54,7 +54,8 @@ An ending is never learned. Mail from one is judged as if the opening period wer
 No rule can always tell where a firm's name starts, and this one has limits:
 - It misses other endings, such as `go.jp` and `sch.uk`, and hosts that many firms share, such as
   `myshopify.com`. Everyone under one of those has the same base. So one early mail makes them all
-  known, and any number of them are one stranger. To trust just one, forget the base and pin that one.
+  known, any number of them are one stranger, and when one moves they all count as moved. To trust
+  just one, forget the base and pin that one.
 - A firm whose own name looks like an ending, as `me.de` would, has each subdomain counted apart,
   and is never learned as a whole. Pin it instead.
 
@@ -72,8 +73,8 @@ service believes the sender that it's given, so ask after checking SPF.
 - Refused: `confined`, `closed`, `retired`, `no_such_alias`, or `other_domain` for a recipient that
   isn't at `ALIAS_DOMAIN`.
 
-A member can test an open alias from the mailbox that it delivers to. Unless that sender is pinned or
-known, the reason is `own_mailbox`, and it isn't learned or counted as a stranger. An alias that
+A member can test an open alias from the mailbox that it delivers to. Unless that sender is pinned
+or known, the reason is `own_mailbox`, and it isn't learned or counted as a stranger. An alias that
 isn't open treats it as any other sender.
 
 **A member** looks after their own aliases. The routes under `/aliases/:name` answer with the alias.
@@ -93,8 +94,8 @@ isn't open treats it as any other sender.
 
 **The admin** is a member who also has `POST /members` (`name`, `password`),
 `PUT /members/:name/password` (`password`) and `DELETE /members/:name`. Only the admin may make an
-alias named `abuse`, `admin`, `administrator`, `hostmaster`, `postmaster` or `webmaster`. Anyone else
-gets 403 `name_reserved`, even if the name is taken.
+alias named `abuse`, `admin`, `administrator`, `hostmaster`, `postmaster` or `webmaster`. Anyone
+else gets 403 `name_reserved`, even if the name is taken.
 
 ## What's proved, and what's tested
 
@@ -148,8 +149,9 @@ request.
   the reason is `own_mailbox`, and then no alias changes.
 - A known sender's mail is stored as having come to that alias, unless it's closed or retired. This
   takes it that no alias replaces itself, which follows from its replacing only an older one.
-- Other accepted mail counts as a move for just the aliases that its recipient has replaced, up to 20
-  back, and not for one whose move was called off. No other alias changes, besides the recipient.
+- Accepted mail, unless it's `own_mailbox`, counts as a move for just the aliases that its recipient
+  has replaced, up to 20 back, and not for one whose move was called off. No other alias changes,
+  besides the recipient.
 - The route judges the envelope that it was sent, and responds with that answer.
 
 **Proved of privacy** (src/privacy.stet): the view of an alias that a member asks for, or the
@@ -162,8 +164,8 @@ and they start from addresses and domains that have been read.
 **Only tested:**
 - Reading and spelling addresses, which spellings are the same mailbox, and that a member's route
   acts on the alias in its path.
-- Which domains are endings, which labels make a base, and that a shop does lose its `www.`. A base
-  is only proved to cover its domain.
+- Which names are reserved, which domains are endings, which labels make a base, and that a shop
+  does lose its `www.`. A base is only proved to cover its domain.
 - Noticing a burst, which newcomers are learned, counting a delivery firm's shops, and any `reason`
   but `own_mailbox`.
 - That forgetting the last straggler closes an alias, and that removing a member retires all of

@@ -336,7 +336,7 @@ fn Alias.close_if_all_moved(edit self) {
   if @status == :moving and not is_awaited and has_any_moved { @status = :closed }
 }
 
-// A stranger that an earlier release stored may be a host, so these two take each one's base.
+// An earlier release stored strangers by host, so this and `has_burst` take each one's base.
 fn Alias.note_stranger(edit self, base: Domain, now: Moment) {
   @strangers.retain(stranger => stranger.domain.base() != base)
   if @strangers.size >= max_strangers { _ = @strangers.remove(0) }
@@ -348,6 +348,8 @@ fn Alias.has_burst(self, now: Moment) -> Bool {
 
   recent = @strangers.filter(stranger => now - stranger.last_seen < burst_window)
   bases = Set.of(recent.map(stranger => stranger.domain.base()))
+
+  // The claim's three strangers are those that the set's first three bases came from.
   spec listed = bases.keys()
   prove if bases.size >= 3 {
     bases.has(listed[0])
