@@ -11,7 +11,9 @@ import ./scene { create, join, log_in, with_server }
 with scenarios
 
 fn set_up_member(name: Str) -> Customer {
-  (owner, spare) = (join(name), log_in(name))
+  same = json.object().put("old_password", "{name} password").put("password", "{name} password")
+  expect join(name).post("/password", same.finish()).status() == 200
+  (owner, spare) = (log_in(name), log_in(name))
   expect scene.create_unnamed(spare, "{name}.example").status() == 201
   _ = scene.create(owner, name)
   expect scene.forward(owner, name, "{name}@home.example").status() == 200
