@@ -1,10 +1,7 @@
 # Notes
 
 ## Open questions
-- **Should a test mail count as a move when the alias knows the owner's provider?** `own_mailbox` is
-  only for a sender that's neither pinned nor known. So if an alias knows `home.example`, from Bo's
-  mail or from a test made under an earlier release, Ann's test of the replacement is `known`, and
-  can still close the old alias to a shop that never wrote. Forgetting `home.example` avoids that.
+None.
 
 ## Rules that must always hold
 1. A sender that I pinned gets through, until I unpin it or retire the alias myself.
@@ -20,6 +17,11 @@
 11. No member can newly forward to a mailbox that a mail server may take for a command, a file or an
     option.
 12. Only the admin makes an alias with a reserved name, such as `postmaster`.
+13. Whenever mail confines or closes my alias, there's exactly one notice of it, even across a
+    crash. It waits until it's marked sent, the alias is reopened or retired, or I'm removed.
+14. No other member sees my notices, and each goes only to the mailbox that its alias delivers to.
+15. However much mail comes, an alias gets 13 notices at most until I reopen it.
+16. Nothing of a sender but its domain gets into a notice.
 
 ## Other rules
 - The opening period is 14 days, a burst is 3 strangers in 24 hours, and a delivery firm needs 3
@@ -48,6 +50,8 @@
   period. It doesn't wait for a domain that never wrote to it, even its shop's, but at least one has
   to have moved. A domain that writes to the old alias again before then has to move again.
 - Mail that's accepted as `own_mailbox` is no move, even for an old alias that knows its domain.
+- A test mail that's `known` counts as a move. So if an alias knows `home.example`, Ann's test of
+  its replacement can close it to a shop that never wrote. Forgetting `home.example` avoids that.
 - Mail to a replacement's replacement counts as moving, up to 20 replacements back.
 - A replacement starts with a copy of the old alias's shop, known domains, pins and forward, and has
   an opening period of its own. The offered address takes no mail until the offer is taken up, and
@@ -78,3 +82,16 @@
   name is taken, or that a domain writes for three shops.
 - A member may have 10,000 aliases, counting retired ones. An alias may have 100 pins, and shows its
   20 latest strangers.
+- An alias gets a `leaked` notice when a mail confines it, and `closed` when a mail completes its
+  move. It gets `stalled` if it's still moving 14 days after it was replaced, within an hour of that
+  or of the server's next start. It gets `turned_away` when it refuses a delivery firm while it's
+  confined, moving or closed, or refuses a sender that it knows while it's closed.
+- Until it's reopened, an alias gets `stalled` once at most, and `turned_away` once for each base
+  and ten times at most, sent or not. Nothing that an owner does makes a notice on the spot.
+- Reopening or retiring an alias drops its notices, sent or not, and so does removing its owner,
+  moments later. Nothing else does, so one may be mailed after its owner has acted on it.
+- A move that an earlier release stored gets `stalled`, counted from when it was replaced. Nothing
+  else that happened under an earlier release gets a notice.
+- A notice keeps the `address` that its alias had when it was made, even if `ALIAS_DOMAIN` changes.
+- When one mail closes several aliases, the newest one's notice is made first.
+- A mail that calls for a notice gets 507 if there's no room to save it.
