@@ -418,3 +418,13 @@ test "an owner's test of a replacement isn't a move by others at their provider"
     expect mail("bo@home.example", "boots") == "accept known"
   })
 }
+
+test "an owner's test of a replacement is a move if their provider is known" {
+  with_server(() => {
+    ann = join("ann")
+    _ = create(ann, "boots", "ann@home.example")
+    expect mail("bo@home.example", "boots") == "accept learned"
+    expect mail("ann@home.example", replace_alias(ann, "boots")) == "accept known"
+    expect status_of(ann, "boots") == "closed"
+  })
+}
