@@ -336,18 +336,23 @@ fn Alias.close_if_all_moved(edit self) {
   if @status == :moving and not is_awaited and has_any_moved { @status = :closed }
 }
 
-// An earlier release stored strangers by host, so this and `has_burst` take each one's base.
+// An earlier release stored strangers by host, so this and `recent_bases` take each one's base.
 fn Alias.note_stranger(edit self, base: Domain, now: Moment) {
   @strangers.retain(stranger => stranger.domain.base() != base)
   if @strangers.size >= max_strangers { _ = @strangers.remove(0) }
   @strangers.push(Stranger { domain: base, last_seen: now })
 }
 
+// The bases of the strangers that count toward a burst.
+pub fn Alias.recent_bases(self, now: Moment) -> Set<Domain> {
+  recent = @strangers.filter(stranger => now - stranger.last_seen < burst_window)
+  Set.of(recent.map(stranger => stranger.domain.base()))
+}
+
 fn Alias.has_burst(self, now: Moment) -> Bool {
   claim if result { have_three_bases(@strangers) }
 
-  recent = @strangers.filter(stranger => now - stranger.last_seen < burst_window)
-  bases = Set.of(recent.map(stranger => stranger.domain.base()))
+  bases = @recent_bases(now)
 
   // The claim's three strangers are those that the set's first three bases came from.
   spec listed = bases.keys()

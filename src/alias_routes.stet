@@ -31,7 +31,7 @@ pub fn add_routes(edit router: http.Router<Text>) {
   router.write("POST /aliases/:name/retire", retire)
 }
 
-type PageSize = Int where 1 <= it <= 200
+pub type PageSize = Int where 1 <= it <= 200
 data Wanted is http.Query { status: Status?, from: Text = "", limit: PageSize = 50 }
 
 data AliasPage { aliases: List<AliasView>, next: Text? }
@@ -201,6 +201,7 @@ inline fn change_alias(
     var alias = access.own_alias(state, tx.user_id, alias_name)
     change(edit alias) catch refusal { fail error_for(refusal) }
     state.aliases.put(alias_name, alias)
+    if alias.status is :open | :retired { state.notices.drop_all_of(alias_name) }
     http.json_of(200, views.of_alias(state, here, tx.user_id, alias_name))
   })
 }

@@ -2,7 +2,7 @@
 import error
 import json { Json }
 import server/http { Request, Response, SignedIn }
-import server/saved_state
+import server/saved_state { Tx }
 import server/verbs { Verbs }
 import ./addresses { Address }
 import ./alias { Alias }
@@ -32,7 +32,7 @@ data Answer is Json { accept: Bool, reason: Verdict, deliver_to: Text? = none }
 // server ask again.
 fn check(caller: SignedIn<Text>, request: Request, envelope: Envelope) -> Response {
   // It asks about the mail that it was sent, and responds with what its change returned.
-  claim before answer(_, at, asked, _) {
+  claim before answer(_, _, at, asked) {
     asked == envelope and any site.current returned current { at == current }
   }
 
@@ -43,14 +43,14 @@ fn check(caller: SignedIn<Text>, request: Request, envelope: Envelope) -> Respon
   here = site.current()
   database.write(request, caller, (state, tx) => {
     claim answer.calls.size <= 1
-    claim before answer(_, _, _, now) { now == old tx.now }
+    claim before answer(_, given, _, _) { given.now == old tx.now }
     claim if succeeds {
       last answer returned given and identical(result, http.json_of(200, given))
     }
 
     // Only the mail server can sign in to this route. The proof of `State.rules` can't see that.
     if tx.user_id != mail_server_id { fail error.forbidden() }
-    http.json_of(200, answer(edit state, here, envelope, tx.now))
+    http.json_of(200, answer(edit state, edit tx, here, envelope))
   })
 }
 
@@ -63,7 +63,7 @@ spec fn addressee(here: Site, recipient: Address?) -> Name? {
   }
 }
 
-fn answer(edit state: State, here: Site, envelope: Envelope, now: Moment) -> Answer {
+fn answer(edit state: State, edit tx: Tx, here: Site, envelope: Envelope) -> Answer {
   spec from = addresses.parse(envelope.sender)
   spec to = addressee(here, addresses.parse(envelope.recipient))
 
@@ -83,7 +83,7 @@ fn answer(edit state: State, here: Site, envelope: Envelope, now: Moment) -> Ans
   // Nobody becomes known once the opening period is over, or while the alias isn't open.
   claim if to is some(name)
       and (old state).aliases.row(name) is some(was)
-      and (was.status != :open or now >= was.learns_until) {
+      and (was.status != :open or old tx.now >= was.learns_until) {
     state.aliases.row(name)?.known.size == was.known.size
   }
 
@@ -143,8 +143,9 @@ fn answer(edit state: State, here: Site, envelope: Envelope, now: Moment) -> Ans
   var alias = state.aliases.get(name) else return refusal(:no_such_alias)
   sender = addresses.parse(envelope.sender)
   is_firm = sender is some(address) and delivery_firms.is_firm(state, address.domain)
-  mailbox = if alias.status == :open { state.forwards.mailbox_of(name) } else { none }
-  verdict = alias.receive(sender, mailbox, is_firm, now, names.random_for(alias.shop))
+  was_open = alias.status == :open
+  mailbox = if was_open { state.forwards.mailbox_of(name) } else { none }
+  verdict = alias.receive(sender, mailbox, is_firm, tx.now, names.random_for(alias.shop))
 
   save(edit state, name, alias)
   prove every other: Name {
@@ -153,7 +154,11 @@ fn answer(edit state: State, here: Site, envelope: Envelope, now: Moment) -> Ans
     same_links_same_line(old state, state, name, other, 20)
   }
 
-  if not verdict.accepts { return refusal(verdict) }
+  if not verdict.accepts {
+    if was_open { state.notices.add_leaked(edit tx, here, name, alias) }
+    return refusal(verdict)
+  }
+
   if verdict != :own_mailbox and sender is some(address) {
     note_moved(edit state, name, address.domain)
   }

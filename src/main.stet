@@ -12,6 +12,7 @@ import ./accounts
 import ./alias
 import ./alias_routes
 import ./mail_routes
+import ./notice_routes
 import ./privacy
 import ./site
 import ./state { database }
@@ -33,6 +34,7 @@ fn add_routes(edit router: http.Router<Text>) {
   accounts.add_routes(edit router)
   alias_routes.add_routes(edit router)
   mail_routes.add_routes(edit router)
+  notice_routes.add_routes(edit router)
   router.health("/healthz", () => true)
 }
 

@@ -24,6 +24,10 @@ fn set_up_member(name: Str) -> Customer {
   }
 
   _ = owner.post("/aliases/{name}/confine", "")
+
+  // Endings are never learned, so these are a burst even for a new alias, which makes a notice.
+  _ = scene.create(owner, "{name}-leaked")
+  for ending in ["co.uk", "org.uk", "com.au"] { _ = scene.mail("x@{ending}", "{name}-leaked") }
   Customer {
     people: [owner],
     staff: [scene.admin(), scene.mail_server()],

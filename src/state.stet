@@ -7,6 +7,7 @@ import ./delivery_firms
 import ./domains { Domain }
 import ./forwarding { Forwards }
 import ./names { Name }
+import ./notices { Notices }
 
 // Who a change is for when the mail server makes it. No member has this id.
 pub const mail_server_id = "mail:server"
@@ -31,6 +32,7 @@ pub type State {
   // A row is never removed, which is what keeps its name from being given out again.
   pub aliases: store.Table<Name, Alias, store.InMemory, AliasIndexes> = store.Table(),
   pub forwards: Forwards = Forwards(),
+  pub notices: Notices = Notices(),
 }
 
 pub State is store.Tables
@@ -45,9 +47,10 @@ const forwards_per_batch = 500
 // Retires some of a removed member's aliases, or else forgets where some of them led. The library
 // calls it as that member, again and again until it returns false.
 pub fn State.remove_member(edit self, edit tx: Tx, _member_id: Str) -> Bool {
-  State { aliases: _, forwards: _ } = self  // A new table won't compile until it's listed here.
+  // A new table won't compile until it's listed here.
+  State { aliases: _, forwards: _, notices: _ } = self
 
-  // The forwards go last, since an alias that still takes mail may lead through any of them.
+  // The forwards go last, since an alias that still has mail or notices may lead through any.
   @retire_some(tx.user_id) or @drop_some_forwards(tx.user_id)
 }
 
@@ -69,6 +72,7 @@ fn State.retire_some(edit self, member_id: Str) -> Bool {
     if alias.owner != member_id { panic("the index is by owner") }
     alias.retire()
     @aliases.put(name, alias)
+    @notices.drop_all_of(name)
   }
 
   not batch.is_empty()
@@ -100,7 +104,7 @@ pub State is saved_state.Stored {
   keeps_members = true
 
   fn rules(before: State, after: State, edit tx: Tx) {
-    State { aliases, forwards } = after
+    State { aliases, forwards, notices: _ } = after
 
     same_owner = aliases.all_changes(before.aliases, (_, was, now) => {
       now?.owner == (was?.owner else tx.user_id)

@@ -1,0 +1,68 @@
+// What owners are told about their aliases. Only this module can make, change or drop a notice.
+import json { Json }
+import server/saved_state { Tx }
+import server/store
+import ./alias { Alias }
+import ./domains { Domain }
+import ./names { Name }
+import ./site { Site }
+
+pub type Kind = leaked
+pub Kind is Json
+
+pub data Notice {
+  id: Text,  // A later notice's sorts after an earlier one's.
+  owner: Text,
+  kind: Kind,
+  address: Text,
+  at: Moment,
+  domains: List<Domain>,
+  is_sent: Bool = false,
+}
+
+// Each of an alias's notices has a slot of its own, so there's no room for a 14th.
+pub type Slot = Int where 0 <= it < 13
+
+pub const leaked_slot: Slot = 0
+
+pub data NoticeIndexes { owner_and_id: store.Index<(Text, Text)> }
+
+pub NoticeIndexes is store.Indexes<(Name, Slot), Notice> {
+  fn add_keys(edit self, _key: (Name, Slot), notice: Notice) {
+    @owner_and_id.add((notice.owner, notice.id))
+  }
+}
+
+pub type Notices {
+  pub readonly rows: store.Table<(Name, Slot), Notice, store.InMemory, NoticeIndexes> =
+    store.Table(),
+}
+
+pub Notices is store.Tables
+
+pub fn Notices.new() -> Notices { Notices {} }
+
+pub fn Notices.add_leaked(edit self, edit tx: Tx, here: Site, name: Name, alias: Alias) {
+  bases = alias.recent_bases(tx.now).keys()
+  @rows.insert((name, leaked_slot), new_notice(edit tx, here, name, alias, :leaked, bases))
+}
+
+fn new_notice(
+  edit tx: Tx,
+  here: Site,
+  name: Name,
+  alias: Alias,
+  kind: Kind,
+  domains: [Domain],
+) -> Notice {
+  Notice {
+    id: tx.new_id(),
+    owner: alias.owner,
+    kind,
+    address: here.address_of(name),
+    at: tx.now,
+    domains: domains.sorted(),
+  }
+}
+
+pub fn Notices.drop_all_of(edit self, name: Name) { _ = @rows.remove_range(:under(name)) }
