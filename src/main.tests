@@ -31,7 +31,7 @@ fn set_up_member(name: Str) -> Customer {
   Customer {
     people: [owner],
     staff: [scene.admin(), scene.mail_server()],
-    staff_only: ["/members/*", "/check"],
+    staff_only: ["/members/*", "/check", "/outbox/*"],
     leavers: [(spare, spare.new_request("POST", "/logout", ""))],
   }
 }

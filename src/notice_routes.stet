@@ -1,12 +1,25 @@
 // The routes by which notices reach their owners.
+import error
 import json { Json }
-import server/http { Request, SignedIn }
+import server/http { Request, Response, SignedIn }
 import server/verbs { Verbs }
 import ./alias_routes { PageSize }
+import ./names { Name }
 import ./notices { Kind, Notice }
-import ./state { database, State }
+import ./state { database, mail_server_id, State }
+import ./wording
 
-pub fn add_routes(edit router: http.Router<Text>) { router.read("GET /notices", list) }
+const max_letters = 100
+
+pub fn add_routes(edit router: http.Router<Text>) {
+  router.read("GET /notices", list)
+  router.with(http.Options { caller_kinds: ["mail_server"] }, group => {
+    group.read("GET /outbox", show_outbox)
+    group.write("POST /outbox/:id/sent", mark_sent)
+  })
+}
+
+// ## For a member
 
 data Wanted is http.Query { from: Text = "", limit: PageSize = 50 }
 
@@ -41,4 +54,52 @@ fn view_of(notice: Notice) -> NoticeView {
     domains: notice.domains.map(domain => Text(domain)),
     sent: notice.is_sent,
   }
+}
+
+// ## For the mail server
+
+data Letter is Json {
+  id: Text,
+  kind: Kind,
+  address: Text,
+  at: Moment,
+  domains: List<Text>,
+  deliver_to: Text,
+  subject: Text,
+  text: Text,
+}
+
+data Outbox is Json { notices: List<Letter> }
+
+fn show_outbox(_: SignedIn<Text>, request: Request) -> Outbox { database.read(request, outbox_of) }
+
+fn outbox_of(state: State) -> Outbox {
+  oldest = state.notices.rows.all_by(it => it.unsent_id).limit(max_letters).to_list()
+  Outbox { notices: oldest.map((((name, _), notice)) => letter_for(state, name, notice)) }
+}
+
+fn letter_for(state: State, name: Name, notice: Notice) -> Letter {
+  shop = state.aliases.read(name, alias => alias.shop) else panic("an alias is never removed")
+  Letter {
+    id: notice.id,
+    kind: notice.kind,
+    address: notice.address,
+    at: notice.at,
+    domains: notice.domains.map(domain => Text(domain)),
+    deliver_to: state.forwards.mailbox_of(name).spelled(),
+    subject: wording.subject(notice),
+    text: wording.text(notice, shop),
+  }
+}
+
+fn mark_sent(caller: SignedIn<Text>, request: Request, id: Str) -> Response {
+  database.write(request, caller, (state, tx) => {
+    // Only the mail server can sign in to this route. The proof of `State.rules` can't see that.
+    if tx.user_id != mail_server_id { fail error.forbidden() }
+
+    // Otherwise a full server would have the same notices mailed again and again.
+    tx.allow_when_full()
+    state.notices.mark_sent(id)
+    http.empty(204)
+  })
 }

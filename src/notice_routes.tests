@@ -1,8 +1,8 @@
 import json { Json }
 import server/scenarios {
-  TestClient, becomes_true, checkpoint, day, kill, move_clock, start, stored_rows,
+  TestClient, anonymous, becomes_true, set_disk_fault, day, kill, move_clock, start, stored_rows,
 }
-import ./scene { create, join, mail, with_server }
+import ./scene { create, join, mail, mail_server, with_server }
 
 with scenarios
 
@@ -17,6 +17,12 @@ fn in_words(body: Str) -> List<Text> {
 }
 
 fn notices_of(member: TestClient) -> List<Text> { in_words(member.get("/notices").body) }
+
+fn outbox() -> List<Text> { in_words(mail_server().get("/outbox").body) }
+
+fn oldest_unsent(field: Str) -> Text { mail_server().get("/outbox").text_at("notices.0.{field}") }
+
+fn post_sent(id: Str) -> Int { mail_server().post("/outbox/{id}/sent", "").status() }
 
 fn ann_with_boots() -> TestClient {
   ann = join("ann")
@@ -100,5 +106,133 @@ test "reopening, retiring or a removal drops the notices of just that alias" {
 
     expect becomes_true(10s, () => stored_rows("notices.rows").size == 1)
     expect notices_of(bo) == [leak.replace("boots", "boots2")]
+  })
+}
+
+test "a leak puts one notice in the outbox, which outlasts a kill" {
+  with_server(() => {
+    _ = ann_with_boots()
+    move_clock(day * 15)
+    for sender in ["x@c.example", "x@mail.a.example"] { _ = mail(sender, "boots") }
+    expect mail_server().get("/outbox").body == `{"notices":[]}`
+    _ = mail("x@b.example", "boots")
+    expect outbox() == [leak] and oldest_unsent("deliver_to") == "ann@home.example"
+
+    shown = mail_server().get("/outbox").body
+    for i in 0..100 {
+      expect mail("x@spam{i}.example", "boots") == "refuse confined"
+    }
+
+    kill()
+    start([])
+    expect mail_server().get("/outbox").body == shown
+  })
+}
+
+test "only the mail server empties the outbox, and only the owner sees what was sent" {
+  with_server(() => {
+    (ann, bo, admin) = (ann_with_a_leak(), join("bo"), scene.admin())
+    id = oldest_unsent("id")
+    for client in [ann, admin, anonymous()] {
+      expect client.get("/outbox").status() == 401
+      expect client.post("/outbox/{id}/sent", "").status() == 401
+    }
+
+    expect mail_server().get("/notices").status() == 401
+    expect ann.get("/notices").text_at("notices.0.id") == id
+    expect ann.get("/notices").json_at("notices.0.sent") == "false"
+    expect notices_of(bo).is_empty() and notices_of(admin).is_empty()
+    for _ in 0..2 { expect post_sent(id) == 204 }
+    expect outbox().is_empty() and notices_of(ann) == [leak]
+    expect ann.get("/notices").json_at("notices.0.sent") == "true"
+    expect notices_of(bo).is_empty() and notices_of(admin).is_empty()
+  })
+}
+
+test "a notice follows its alias's forwards, until that's reopened or retired" {
+  with_server(() => {
+    ann = ann_with_a_leak()
+    old_id = oldest_unsent("id")
+    _ = create(ann, "hub", "ann@work.example")
+    _ = scene.forward(ann, "boots", "hub@alias.example")
+    expect oldest_unsent("deliver_to") == "ann@work.example"
+
+    _ = ann.post("/aliases/boots/reopen", "")
+    expect outbox().is_empty() and notices_of(ann).is_empty()
+    send_burst("boots")
+    expect oldest_unsent("id") != old_id
+    expect post_sent(old_id) == 204 and outbox() == [leak]
+
+    _ = ann.post("/aliases/boots/retire", "")
+    expect outbox().is_empty() and notices_of(ann).is_empty()
+  })
+}
+
+test "marking an id that never existed changes nothing" {
+  with_server(() => {
+    _ = ann_with_a_leak()
+    id = oldest_unsent("id")
+    for other in [Text(id[..31]), "{id}0", "boots", "%C3%A9", "a".repeat(4000)] {
+      expect post_sent(other) == 204
+    }
+
+    // No route takes a path with a control byte, or of over 4,096 bytes.
+    expect post_sent("%00") == 400 and post_sent("a".repeat(30_000)) == 414
+    expect outbox() == [leak]
+  })
+}
+
+test "the outbox has the family's 100 oldest unsent notices, even if the clock goes back" {
+  with_server(() => {
+    family = [join("ann"), join("bo")]
+    names = List.filled_by(102, i => "a{102 - i}")
+    for i, name in names { _ = create(family[i % 2], name) }
+    move_clock(day * 16)
+    for i, name in names {
+      if i == 50 { move_clock(-day) }
+      send_burst(name)
+    }
+
+    leaks = names.map(name => leak.replace("boots", name))
+    expect outbox() == leaks[..100]
+    _ = post_sent(oldest_unsent("id"))
+    expect outbox() == leaks[1..101]
+  })
+}
+
+test "a letter names the alias, its shop and the domains, and nothing else of a sender" {
+  with_server(() => {
+    _ = ann_with_boots()
+    move_clock(day * 15)
+    for domain in ["a.example", "b.example", "b\u{fc}cher.example"] {
+      _ = mail("secret\r\nBcc:secret@secret.{domain}", "boots")
+    }
+
+    expect not mail_server().get("/outbox").contains("secret")
+    expect oldest_unsent("subject") == "Your address boots@alias.example seems to have leaked"
+    expect oldest_unsent("text").starts_with("""
+      This is about boots@alias.example,
+      your email address for the shop boots.example.
+
+      It seems to have leaked, because these strangers all wrote to it within a day:
+
+        a.example
+        b.example
+        xn--bcher-kva.example
+      """)
+  })
+}
+
+test "on a full disk, a leak is deferred along with its notice, and the outbox can still be read" {
+  with_server(() => {
+    _ = create(join("bo"), "hats")
+    _ = ann_with_a_leak()
+    for sender in ["x@a.example", "x@b.example"] { _ = mail(sender, "hats") }
+    set_disk_fault(:full)
+    expect scene.check("x@c.example", "hats@alias.example").status() == 507
+    expect outbox() == [leak]
+    set_disk_fault(:ok)
+    expect mail("x@c.example", "hats") == "refuse confined"
+    expect outbox() == [leak, leak.replace("boots", "hats")]
   })
 }

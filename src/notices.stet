@@ -25,11 +25,12 @@ pub type Slot = Int where 0 <= it < 13
 
 pub const leaked_slot: Slot = 0
 
-pub data NoticeIndexes { owner_and_id: store.Index<(Text, Text)> }
+pub data NoticeIndexes { owner_and_id: store.Index<(Text, Text)>, unsent_id: store.Index<Text> }
 
 pub NoticeIndexes is store.Indexes<(Name, Slot), Notice> {
   fn add_keys(edit self, _key: (Name, Slot), notice: Notice) {
     @owner_and_id.add((notice.owner, notice.id))
+    if not notice.is_sent { @unsent_id.add(notice.id) }
   }
 }
 
@@ -63,6 +64,12 @@ fn new_notice(
     at: tx.now,
     domains: domains.sorted(),
   }
+}
+
+// Does nothing if no unsent notice has this id.
+pub fn Notices.mark_sent(edit self, id: Str) {
+  [key] = @rows.all_with_key(it => it.unsent_id, id).keys() else return
+  _ = @rows.update(key, notice => { notice.is_sent = true })
 }
 
 pub fn Notices.drop_all_of(edit self, name: Name) { _ = @rows.remove_range(:under(name)) }
