@@ -279,6 +279,15 @@ pub fn Alias.receive(
   @if_open(:stranger)
 }
 
+// Returns whether its owner would want to hear that it has refused this sender.
+pub fn Alias.would_miss(self, sender: Domain, is_firm: Bool) -> Bool {
+  match @status {
+    :open | :retired => false
+    :confined | :moving => is_firm
+    :closed => is_firm or @known.any(known => sender.is_within(known.domain))
+  }
+}
+
 // Only an open alias takes mail from a sender that it has no reason to trust.
 fn Alias.if_open(self, verdict: Verdict) -> Verdict {
   match @status {
@@ -327,6 +336,10 @@ pub fn Alias.note_moved(edit self, domain: Domain) {
   at = @find_known(domain) else return
   @known[at].habit = if @known[at].habit.has_written() { :moved } else { :went_straight }
   @close_if_all_moved()
+}
+
+pub fn Alias.moved_domains(self) -> List<Domain> {
+  @known.filter(known => known.habit is :moved | :went_straight).map(known => known.domain)
 }
 
 // At least one has to have moved, as proof that the shop has the new address.

@@ -155,12 +155,17 @@ fn answer(edit state: State, edit tx: Tx, here: Site, envelope: Envelope) -> Ans
   }
 
   if not verdict.accepts {
-    if was_open { state.notices.add_leaked(edit tx, here, name, alias) }
+    if was_open {
+      state.notices.add_leaked(edit tx, here, name, alias)
+    } else if sender is some(address) and alias.would_miss(address.domain, is_firm) {
+      state.notices.add_turned_away(edit tx, here, name, alias, address.domain)
+    }
+
     return refusal(verdict)
   }
 
   if verdict != :own_mailbox and sender is some(address) {
-    note_moved(edit state, name, address.domain)
+    note_moved(edit state, edit tx, here, name, address.domain)
   }
 
   deliver_to = (mailbox else state.forwards.mailbox_of(name)).spelled()
@@ -204,7 +209,7 @@ spec fn is_untouched(was: State, now: State, name: Name) -> Bool {
 
 // Tells the aliases that `name` has replaced that `domain` now writes to it. There may be several,
 // as when a replacement leaked before everyone had moved to it.
-fn note_moved(edit state: State, name: Name, domain: Domain) {
+fn note_moved(edit state: State, edit tx: Tx, here: Site, name: Name, domain: Domain) {
   claim every other: Name {
     if has_replaced(old state, name, other, 20) {
       was_told(old state, state, other, domain)
@@ -233,8 +238,13 @@ fn note_moved(edit state: State, name: Name, domain: Domain) {
     some(some(older)) = state.aliases.read(newer, alias => alias.replaces) else return
     var alias = state.aliases.get(older) else panic("an alias is never removed")
     if alias.replaced_by != newer { return }  // Its owner has called that move off.
+    was_moving = alias.status == :moving
     alias.note_moved(domain)
     save(edit state, older, alias)
+    if was_moving and alias.status == :closed {
+      state.notices.add_closed(edit tx, here, older, alias)
+    }
+
     newer = older
   }
 }

@@ -3,7 +3,7 @@ import server/scenarios {
   TestClient, anonymous, becomes_true, day, move_clock, power_loss, set_disk_fault, start,
   stored_rows,
 }
-import ./scene { create, join, mail, mail_server, with_server }
+import ./scene { create, join, mail, mail_server, replace_alias, status_of, with_server }
 
 with scenarios
 
@@ -132,16 +132,6 @@ test "delivery firms set off no alarm, but don't get into an alias that has leak
     _ = ann.post("/aliases/boots/confine", "")
     expect mail(firms[0], "boots") == "refuse confined"
   })
-}
-
-// Confines and replaces an alias, and returns the new one's name.
-fn replace_alias(member: TestClient, name: Str) -> Text {
-  _ = member.post("/aliases/{name}/confine", "")
-  member.post("/aliases/{name}/replace", "").text_at("name")
-}
-
-fn status_of(member: TestClient, name: Str) -> Text {
-  member.get("/aliases/{name}").text_at("status")
 }
 
 test "senders may move straight to a replacement's replacement" {

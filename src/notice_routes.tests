@@ -2,7 +2,7 @@ import json { Json }
 import server/scenarios {
   TestClient, anonymous, becomes_true, set_disk_fault, day, kill, move_clock, start, stored_rows,
 }
-import ./scene { create, join, mail, mail_server, with_server }
+import ./scene { create, join, mail, mail_server, replace_alias, status_of, with_server }
 
 with scenarios
 
@@ -234,5 +234,92 @@ test "on a full disk, a leak is deferred along with its notice, and the outbox c
     set_disk_fault(:ok)
     expect mail("x@c.example", "hats") == "refuse confined"
     expect outbox() == [leak, leak.replace("boots", "hats")]
+  })
+}
+
+// Has three of Bo's aliases learn each of these, nine at a time.
+fn make_firms(bo: TestClient, firms: [Text]) {
+  for some_firms in firms.chunks(9) {
+    for shop in ["hats", "socks", "books"] {
+      name = scene.create_unnamed(bo, "{shop}.example").text_at("name")
+      for firm in some_firms { expect mail("x@{firm}", name) == "accept learned" }
+    }
+  }
+}
+
+test "a delivery firm that's turned away gets one notice, whichever host writes" {
+  with_server(() => {
+    ann = ann_with_boots()
+    make_firms(join("bo"), ["parcels.example"])
+    _ = ann.post("/aliases/boots/confine", "")
+    expect outbox().is_empty()
+    for domain in ["eu.parcels.example", "us.parcels.example", "spam.example"] {
+      expect mail("x@{domain}", "boots") == "refuse confined"
+    }
+
+    expect outbox() == ["turned_away boots parcels.example"]
+    _ = post_sent(oldest_unsent("id"))
+    expect mail("x@parcels.example", "boots") == "refuse confined"
+    expect outbox().is_empty() and notices_of(ann).size == 1
+
+    _ = ann.post("/aliases/boots/reopen", "")
+    _ = ann.post("/aliases/boots/confine", "")
+    _ = mail("x@parcels.example", "boots")
+    expect outbox() == ["turned_away boots parcels.example"]
+  })
+}
+
+test "a firm that's pinned, or that writes to a retired alias, makes no notice" {
+  with_server(() => {
+    ann = ann_with_boots()
+    make_firms(join("bo"), ["parcels.example"])
+    _ = ann.post("/aliases/boots/pin", `{"sender":"parcels.example"}`)
+    _ = ann.post("/aliases/boots/confine", "")
+    expect mail("x@parcels.example", "boots") == "accept pinned" and outbox().is_empty()
+    _ = ann.post("/aliases/boots/retire", "")
+    expect mail("x@parcels.example", "boots") == "refuse retired" and outbox().is_empty()
+  })
+}
+
+test "an owner hears that an alias has closed, and then that it turned its shop away" {
+  with_server(() => {
+    ann = ann_with_boots()
+    _ = mail("orders@boots.example", "boots")
+    _ = mail("x@accounts.boots.example", replace_alias(ann, "boots"))
+    for sender in ["x@orders.boots.example", "x@myboots.example"] {
+      expect mail(sender, "boots") == "refuse closed"
+    }
+
+    expect outbox() == ["closed boots boots.example", "turned_away boots boots.example"]
+    first = ann.get("/notices?limit=1")
+    expect in_words(first.body) == ["turned_away boots boots.example"]
+    expect in_words(ann.get("/notices?limit=1&from={first.text_at("next")}").body)
+      == ["closed boots boots.example"]
+  })
+}
+
+test "one mail that closes two aliases makes a notice for each, and later mail makes none" {
+  with_server(() => {
+    ann = ann_with_boots()
+    _ = mail("orders@boots.example", "boots")
+    second = replace_alias(ann, "boots")
+    third = replace_alias(ann, second)
+    for _ in 0..2 {
+      _ = mail("orders@boots.example", third)
+      expect outbox() == ["closed {second} boots.example", "closed boots boots.example"]
+    }
+  })
+}
+
+test "just ten firms get a notice, and a removal empties the outbox" {
+  with_server(() => {
+    ann = ann_with_boots()
+    firms = List.filled_by(11, i => "firm{i}.example")
+    make_firms(join("bo"), firms)
+    _ = ann.post("/aliases/boots/confine", "")
+    for firm in firms { expect mail("x@{firm}", "boots") == "refuse confined" }
+    expect outbox() == firms[..10].map(firm => "turned_away boots {firm}")
+    _ = scene.admin().delete("/members/ann")
+    expect becomes_true(10s, () => outbox().is_empty())
   })
 }

@@ -7,7 +7,7 @@ import ./domains { Domain }
 import ./names { Name }
 import ./site { Site }
 
-pub type Kind = leaked
+pub type Kind = leaked | turned_away | closed
 pub Kind is Json
 
 pub data Notice {
@@ -24,6 +24,8 @@ pub data Notice {
 pub type Slot = Int where 0 <= it < 13
 
 pub const leaked_slot: Slot = 0
+pub const closed_slot: Slot = 2
+const turned_away_slots: List<Slot> = [3, 4, 5, 6, 7, 8, 9, 10, 11, 12]
 
 pub data NoticeIndexes { owner_and_id: store.Index<(Text, Text)>, unsent_id: store.Index<Text> }
 
@@ -46,6 +48,26 @@ pub fn Notices.new() -> Notices { Notices {} }
 pub fn Notices.add_leaked(edit self, edit tx: Tx, here: Site, name: Name, alias: Alias) {
   bases = alias.recent_bases(tx.now).keys()
   @rows.insert((name, leaked_slot), new_notice(edit tx, here, name, alias, :leaked, bases))
+}
+
+pub fn Notices.add_closed(edit self, edit tx: Tx, here: Site, name: Name, alias: Alias) {
+  moved = alias.moved_domains()
+  @rows.insert((name, closed_slot), new_notice(edit tx, here, name, alias, :closed, moved))
+}
+
+// Does nothing if the alias has one for this sender's base already, or has ten.
+pub fn Notices.add_turned_away(
+  edit self,
+  edit tx: Tx,
+  here: Site,
+  name: Name,
+  alias: Alias,
+  sender: Domain,
+) {
+  bases: List<Domain> = [sender.base()]
+  if turned_away_slots.any(slot => @rows.get((name, slot))?.domains == bases) { return }
+  free = turned_away_slots.first_where(slot => not @rows.has((name, slot))) else return
+  @rows.insert((name, free), new_notice(edit tx, here, name, alias, :turned_away, bases))
 }
 
 fn new_notice(

@@ -59,3 +59,13 @@ pub fn mail(sender: Str, name: Str) -> Text {
   answer = check(sender, "{name}@alias.example")
   "{if answer.json_at("accept") == "true" { "accept" } else { "refuse" }} {answer.text_at("reason")}"
 }
+
+// Confines and replaces an alias, and returns the new one's name.
+pub fn replace_alias(member: TestClient, name: Str) -> Text {
+  _ = member.post("/aliases/{name}/confine", "")
+  member.post("/aliases/{name}/replace", "").text_at("name")
+}
+
+pub fn status_of(member: TestClient, name: Str) -> Text {
+  member.get("/aliases/{name}").text_at("status")
+}

@@ -6,6 +6,8 @@ import ./notices { Notice }
 pub fn subject(notice: Notice) -> Text {
   match notice.kind {
     :leaked => "Your address {notice.address} seems to have leaked"
+    :turned_away => "Your address {notice.address} refused mail that you may have wanted"
+    :closed => "Your old address {notice.address} is now closed"
   }
 }
 
@@ -23,6 +25,28 @@ pub fn text(notice: Notice, shop: Domain) -> Text {
 
       What you can do: replace the address, and give the new one to the shop.
       Or, if this was a false alarm, reopen the address to let everyone in again.
+      """
+    :turned_away => """
+      It refused mail that you may have wanted, such as a receipt or news of a
+      parcel. That mail wasn't kept. It came from:
+
+      {listed}
+
+      What you can do: if you want their mail, pin them (mark them as always
+      welcome), and ask them to send it again. If you have replaced this address,
+      make sure that the shop has the new one. Otherwise, you can ignore this.
+      """
+    :closed => """
+      You replaced it, and it's now closed, because these senders have started to
+      use your new address and there's nobody left to wait for:
+
+      {listed}
+
+      From now on it refuses all mail, except from senders that you have pinned
+      (marked as always welcome).
+
+      What you can do: nothing is needed. If someone still uses this address, pin
+      them or reopen it. To shut out everyone for good, retire it.
       """
   }
 
