@@ -10,6 +10,9 @@ import ./verdicts { Verdict }
 
 const opening_period = 336h  // 14 days
 
+// Its owner is told of a move that takes this long.
+const stall_period = 336h  // 14 days
+
 // No shop needs more. So if an alias leaks while it's new, it soon stops learning.
 const max_known = 10
 
@@ -39,6 +42,10 @@ pub data Known { domain: Domain, habit: Habit }
 
 pub data Stranger { domain: Domain, last_seen: Moment }
 
+// When a moving alias's owner is to be told that it has stalled. An earlier release's moves are
+// `untimed`, since it didn't store that.
+pub type Stall = untimed | due(Moment) | told
+
 // Why an owner can't do what they asked.
 pub type Refusal = is_retired | not_confined | too_many_pins
 
@@ -53,6 +60,7 @@ pub type Alias {
   pub readonly offer: Name? = none,  // the name for its replacement, while it's confined
   pub readonly replaced_by: Name? = none,
   pub readonly replaces: Name? = none,
+  pub readonly stall: Stall = :untimed,  // This only matters while it's moving.
 }
   // A leaked alias always has a replacement on offer, until its owner acts.
   claim (@offer is not none) == (@status == :confined)
@@ -392,6 +400,34 @@ fn Alias.find_known(self, domain: Domain) -> Size? {
   @known.find_where(known => domain.is_within(known.domain))
 }
 
+// ## A move that stalls
+
+pub fn Alias.awaited_domains(self) -> List<Domain> {
+  @known.filter(known => known.habit == :writes_here).map(known => known.domain)
+}
+
+// When its move next has to be looked at. One that's untimed has to be at once.
+pub fn Alias.next_stall_check(self) -> Moment? {
+  if @status != :moving { return none }
+  match @stall {
+    :untimed => Moment.epoch()
+    :due(due) => due
+    :told => none
+  }
+}
+
+// A move began when the replacement was made.
+pub fn Alias.time_move(edit self, replacement: Alias) {
+  @stall = :due(replacement.learns_until - opening_period + stall_period)
+}
+
+// Returns true if its owner is to be told now, which happens once in a move.
+pub fn Alias.stall_if_due(edit self, now: Moment) -> Bool {
+  is_due = @status == :moving and @stall is :due(due) and now >= due
+  if is_due { @stall = :told }
+  is_due
+}
+
 // ## What its owner can do
 
 pub fn Alias.pin(edit self, take pin: Pin) {
@@ -465,6 +501,7 @@ pub fn Alias.replace(edit self, name: Name, now: Moment) -> (Name, Alias) {
   @status = :moving
   @offer = none
   @replaced_by = new_name
+  @stall = :due(now + stall_period)
   replacement = Alias {
     owner: @owner,
     shop: @shop,

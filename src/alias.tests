@@ -1,4 +1,7 @@
+import server/saved_state
 import ./delivery_firms
+import ./site { Site }
+import ./stalls
 import ./state
 
 const day = 24h
@@ -364,4 +367,21 @@ test "strangers that were stored by host count by base too" (
   expect alias.mail("a@{host_of(spammer, host)}", day * 20).accepts == (spammers.size < 3)
   latest = Stranger { domain: Domain(host_of(spammer, 0)), last_seen: start + day * 20 }
   expect alias.strangers == others + [latest]
+}
+
+test "a move that an earlier release stored stalls 14 days after it was replaced" {
+  var alias = boots(), stored = state.State {}
+  (name, here) = (Name("boots"), Site { domain: Domain("alias.example") })
+  alias.confine(spare)
+  stored.aliases.insert(spare, alias.replace(name, start + day * 100).1)
+  stored.aliases.insert(name, Alias { ..alias, stall: :untimed })
+  expect stored.aliases.get(name)?.next_stall_check() == start
+
+  due = start + day * 114
+  for now in each([due - 1ms, due], [due, due + day]) {
+    var tx = saved_state.fake_tx(state.mail_server_id, now)
+    stalls.check_move(edit stored, edit tx, here, name)
+    expect stored.notices.rows.size() == if now < due { 0 } else { 1 }
+    expect stored.aliases.get(name)?.next_stall_check() == if now < due { due } else { none }
+  }
 }

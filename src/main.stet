@@ -15,6 +15,7 @@ import ./mail_routes
 import ./notice_routes
 import ./privacy
 import ./site
+import ./stalls
 import ./state { database }
 
 // Nothing but the owner's own request takes away a pin or a known domain.
@@ -35,6 +36,7 @@ fn add_routes(edit router: http.Router<Text>) {
   alias_routes.add_routes(edit router)
   mail_routes.add_routes(edit router)
   notice_routes.add_routes(edit router)
+  stalls.add_job(edit router)
   router.health("/healthz", () => true)
 }
 

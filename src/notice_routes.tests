@@ -1,6 +1,7 @@
 import json { Json }
 import server/scenarios {
-  TestClient, anonymous, becomes_true, set_disk_fault, day, kill, move_clock, start, stored_rows,
+  TestClient, anonymous, becomes_true, set_disk_fault, wait, consistently, day, kill, move_clock,
+  start, stored_rows,
 }
 import ./scene { create, join, mail, mail_server, replace_alias, status_of, with_server }
 
@@ -321,5 +322,77 @@ test "just ten firms get a notice, and a removal empties the outbox" {
     expect outbox() == firms[..10].map(firm => "turned_away boots {firm}")
     _ = scene.admin().delete("/members/ann")
     expect becomes_true(10s, () => outbox().is_empty())
+  })
+}
+
+// Lets time pass, and gives the server a moment to notice.
+fn pass(gap: Duration) {
+  move_clock(gap)
+  wait(5s)
+}
+
+test "a move that's still waiting after 14 days gets one notice" {
+  with_server(() => {
+    ann = ann_with_boots()
+    for sender in ["orders@boots.example", "x@parcels.example"] { _ = mail(sender, "boots") }
+    _ = mail("orders@boots.example", replace_alias(ann, "boots"))
+    pass(day * 13)
+    expect outbox().is_empty()
+    pass(day * 2)
+    expect outbox() == ["stalled boots parcels.example"]
+    shown = mail_server().get("/outbox").body
+    pass(day * 25)
+    expect mail_server().get("/outbox").body == shown
+
+    forgotten = scene.log_in("ann").post("/aliases/boots/forget", `{"domain":"parcels.example"}`)
+    expect forgotten.text_at("status") == "closed"
+    expect mail_server().get("/outbox").body == shown
+  })
+}
+
+test "a move stalls while the server is down, though it's waiting for nobody" {
+  with_server(() => {
+    _ = replace_alias(ann_with_boots(), "boots")
+    kill()
+    move_clock(day * 14)
+    start([])
+    expect becomes_true(10s, () => outbox() == ["stalled boots"])
+    _ = post_sent(oldest_unsent("id"))
+    kill()
+    start([])
+    expect consistently(10s, () => outbox().is_empty())
+  })
+}
+
+test "a move's 14 days count from when it was replaced, and afresh after reopening" {
+  with_server(() => {
+    _ = ann_with_boots().post("/aliases/boots/confine", "")
+    pass(day * 5)
+    for _ in 0..2 {
+      ann = scene.log_in("ann")
+      _ = replace_alias(ann, "boots")
+      pass(day * 14 - 1m)
+      expect outbox().is_empty()
+      pass(1m)
+      expect outbox() == ["stalled boots"]
+      _ = ann.post("/aliases/boots/reopen", "")
+    }
+  })
+}
+
+test "a move that has ended doesn't stall" {
+  with_server(() => {
+    ann = ann_with_boots()
+    second = replace_alias(ann, "boots")
+    action = each("reopen", "retire", "move")
+    _ = if action == "move" {
+      scene.check("x@boots.example", "{second}@alias.example")
+    } else {
+      ann.post("/aliases/boots/{action}", "")
+    }
+
+    shown = outbox()
+    pass(day * 15)
+    expect outbox() == shown
   })
 }

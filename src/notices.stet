@@ -7,7 +7,7 @@ import ./domains { Domain }
 import ./names { Name }
 import ./site { Site }
 
-pub type Kind = leaked | turned_away | closed
+pub type Kind = leaked | turned_away | stalled | closed
 pub Kind is Json
 
 pub data Notice {
@@ -24,6 +24,7 @@ pub data Notice {
 pub type Slot = Int where 0 <= it < 13
 
 pub const leaked_slot: Slot = 0
+pub const stalled_slot: Slot = 1
 pub const closed_slot: Slot = 2
 const turned_away_slots: List<Slot> = [3, 4, 5, 6, 7, 8, 9, 10, 11, 12]
 
@@ -48,6 +49,11 @@ pub fn Notices.new() -> Notices { Notices {} }
 pub fn Notices.add_leaked(edit self, edit tx: Tx, here: Site, name: Name, alias: Alias) {
   bases = alias.recent_bases(tx.now).keys()
   @rows.insert((name, leaked_slot), new_notice(edit tx, here, name, alias, :leaked, bases))
+}
+
+pub fn Notices.add_stalled(edit self, edit tx: Tx, here: Site, name: Name, alias: Alias) {
+  awaited = alias.awaited_domains()
+  @rows.insert((name, stalled_slot), new_notice(edit tx, here, name, alias, :stalled, awaited))
 }
 
 pub fn Notices.add_closed(edit self, edit tx: Tx, here: Site, name: Name, alias: Alias) {

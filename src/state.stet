@@ -9,7 +9,7 @@ import ./forwarding { Forwards }
 import ./names { Name }
 import ./notices { Notices }
 
-// Who a change is for when the mail server makes it. No member has this id.
+// Who a change is for when the mail server makes it, or a move stalls. No member has this id.
 pub const mail_server_id = "mail:server"
 
 pub data AliasIndexes {
@@ -17,6 +17,7 @@ pub data AliasIndexes {
   owner_and_status: store.Index<(Text, Text)>,
   sender_and_shop: store.Index<(Domain, Domain)>,
   offer: store.Index<Name>,
+  stalls: store.Due,
 }
 
 pub AliasIndexes is store.Indexes<Name, Alias> {
@@ -25,6 +26,7 @@ pub AliasIndexes is store.Indexes<Name, Alias> {
     @owner_and_status.add((alias.owner, alias.status.name))
     for sender in delivery_firms.witnessed_by(alias) { @sender_and_shop.add((sender, alias.shop)) }
     if alias.offer is some(offered) { @offer.add(offered) }
+    @stalls.add(alias.next_stall_check())
   }
 }
 

@@ -7,6 +7,7 @@ pub fn subject(notice: Notice) -> Text {
   match notice.kind {
     :leaked => "Your address {notice.address} seems to have leaked"
     :turned_away => "Your address {notice.address} refused mail that you may have wanted"
+    :stalled => "Your old address {notice.address} is still waiting to close"
     :closed => "Your old address {notice.address} is now closed"
   }
 }
@@ -35,6 +36,22 @@ pub fn text(notice: Notice, shop: Domain) -> Text {
       What you can do: if you want their mail, pin them (mark them as always
       welcome), and ask them to send it again. If you have replaced this address,
       make sure that the shop has the new one. Otherwise, you can ignore this.
+      """
+    :stalled if notice.domains.is_empty() => """
+      You replaced it at least 14 days ago, but it can't close yet, because none of
+      the senders that it knows has been seen to use your new address.
+
+      What you can do: make sure that the shop has the new address. Or, if you
+      don't need the old one any more, retire it, which shuts out everyone for good.
+      """
+    :stalled => """
+      You replaced it at least 14 days ago, but it can't close yet, because it's
+      still waiting for these senders to use your new address:
+
+      {listed}
+
+      What you can do: give them the new address. If you don't expect to hear from
+      one again, tell the old address to forget it, and it will stop waiting.
       """
     :closed => """
       You replaced it, and it's now closed, because these senders have started to
