@@ -116,6 +116,50 @@ fn compare_lists(plain: Service, family: [TestClient]) {
   }
 }
 
+data SeenNotice { kind: Text, address: Text, domains: List<Text>, sent: Bool }
+data SeenNotices is Json { notices: List<SeenNotice> }
+
+data SeenLetter { id: Text, kind: Text, address: Text, deliver_to: Text, subject: Text, text: Text }
+data SeenOutbox is Json { notices: List<SeenLetter> }
+
+fn outbox() -> List<SeenLetter> {
+  json.decode<SeenOutbox>(scene.mail_server().get("/outbox").body).notices
+}
+
+// This goes alias by alias, since moves that stall together may be told of in any order.
+fn compare_notices(plain: Service, family: [TestClient]) {
+  lists = family.map(client => json.decode<SeenNotices>(client.get("/notices?limit=200").body))
+  all_letters = outbox()
+  for name, alias in plain.aliases {
+    address = "{name}@alias.example"
+    expected = alias.notices.reversed().map(told => {
+      SeenNotice { kind: told.kind, address, domains: told.domains, sent: told.is_sent }
+    })
+
+    for member, list in lists {
+      expect list.notices.filter(notice => notice.address == address)
+        == if member == alias.owner { expected } else { [] }
+    }
+
+    letters = all_letters.filter(letter => letter.address == address)
+    unsent = alias.notices.filter(told => not told.is_sent)
+    expect letters.map(letter => letter.kind) == unsent.map(told => told.kind)
+    for i, letter in letters {
+      expect letter.deliver_to == plain.mailbox_of(name)
+      expect ([address, alias.shop] + unsent[i].domains).all(word => letter.text.contains(word))
+      expect (letter.subject + letter.text.replace("\n", "")).bytes.all(byte => byte is ' '..='~')
+    }
+  }
+}
+
+fn send_oldest_notice(edit plain: Service, name: Str) {
+  letters = outbox()
+  letter = letters.first_where(letter => letter.address == "{name}@alias.example") else return
+  expect scene.mail_server().post("/outbox/{letter.id}/sent", "").status() == 204
+  edit told = plain.aliases[name].notices.first_where(told => not told.is_sent) else return
+  told.is_sent = true
+}
+
 // The plain version is sent lower case, and the server has to do the same for any other.
 fn in_any_case(edit rng: random.Rng, text: Str) -> Text {
   at = rng.below(text.size + 1)
@@ -196,7 +240,8 @@ test "the server agrees with a plain version, through mail, owners' acts and pow
         1..=3 => {
           gap = [13h, 24h * 14][rng.below(2)]
           move_clock(gap)
-          plain.now += gap
+          wait(5s)  // for moves to stall
+          plain.pass(gap)
           family = [log_in("ann"), log_in("bo")]  // A session lasts 30 days.
         }
         4..=14 => compare_action(edit plain, edit rng, family, name)
@@ -208,7 +253,9 @@ test "the server agrees with a plain version, through mail, owners' acts and pow
         }
       }
 
+      if rng.below(8) == 0 { send_oldest_notice(edit plain, name) }
       compare_lists(plain, family)
+      compare_notices(plain, family)
     }
 
     // Removing Ann retires all of her aliases, and Bo's carry on.
@@ -218,5 +265,7 @@ test "the server agrees with a plain version, through mail, owners' acts and pow
     for name in plain.aliases.keys() {
       compare_mail(edit plain, edit rng, "gran@mailer.example", name)
     }
+
+    compare_notices(plain, [scene.admin(), family[1]])  // The admin has none, as Ann now hasn't.
   })
 }

@@ -4,6 +4,8 @@
 
 pub data Entry { domain: Text, has_written: Bool = false, has_moved: Bool = false }
 
+pub data Told { kind: Text, domains: List<Text>, is_sent: Bool = false }
+
 pub data Plain {
   owner: Int,
   shop: Text,
@@ -14,6 +16,7 @@ pub data Plain {
   pins: List<Text> = [],
   strangers: List<(Text, Duration)> = [],  // every mail, and not just each base's latest
   replaced_by: Text? = none,
+  notices: List<Told> = [],  // the oldest first
 }
 
 pub data Service { aliases: Map<Text, Plain> = Map(), now: Duration = 0s }
@@ -52,6 +55,26 @@ fn Plain.close_if_done(edit self) {
   }
 }
 
+fn Plain.tell(edit self, kind: Str, domains: [Text]) {
+  @notices.push(Told { kind, domains: domains.sorted() })
+}
+
+fn Plain.domains_where(self, test: fn(Entry) -> Bool) -> List<Text> {
+  @known.filter(test).map(entry => entry.domain)
+}
+
+pub fn Service.pass(edit self, gap: Duration) {
+  @now += gap
+  for name in @aliases.keys() {
+    newer = @aliases[name].replaced_by else continue
+    is_late = @now - @aliases[newer].made_at >= 24h * 14
+    edit alias = @aliases[name]
+    if alias.status == "moving" and is_late and alias.notices.all(told => told.kind != "stalled") {
+      alias.tell("stalled", alias.domains_where(entry => entry.has_written and not entry.has_moved))
+    }
+  }
+}
+
 fn Service.is_firm(self, domain: Str) -> Bool {
   var shops_of = Map<Text, Set<Text>>()
   for _, alias in @aliases {
@@ -77,6 +100,14 @@ fn Service.judge(edit self, sender: Str, name: Str) -> Text {
 
   if alias.pins.any(pin => pin == sender or is_within(domain, pin)) { return "pinned" }
   if entry is not none { return "known" }
+  if alias.status is "confined" | "moving" | "closed" {
+    earlier = alias.notices.filter(told => told.kind == "turned_away")
+    is_wanted = is_firm or (alias.status == "closed" and alias.entry_for(domain) is not none)
+    if is_wanted and earlier.size < 10 and earlier.all(told => told.domains != [base_of(domain)]) {
+      alias.tell("turned_away", [base_of(domain)])
+    }
+  }
+
   if alias.status == "moving" { return "confined" }
   if alias.status != "open" { return alias.status }
   if is_own { return "own_mailbox" }
@@ -91,6 +122,7 @@ fn Service.judge(edit self, sender: Str, name: Str) -> Text {
   recent = alias.strangers.filter(((_, at)) => now - at < 24h).map(((who, _)) => who)
   if Set.of(recent).size < 3 { return "stranger" }
   alias.status = "confined"
+  alias.tell("leaked", Set.of(recent).keys())
   "confined"
 }
 
@@ -100,7 +132,7 @@ fn Service.chain(self, name: Str) -> List<Text> {
   [Text(name)] + @chain(next)
 }
 
-fn Service.mailbox_of(self, name: Str) -> Text {
+pub fn Service.mailbox_of(self, name: Str) -> Text {
   chain = @chain(name)
   @aliases[chain[chain.size - 1]].forward_to
 }
@@ -116,6 +148,9 @@ pub fn Service.mail(edit self, sender: Str, name: Str) -> (Text, Text?) {
     if alias.status == "moving" and alias.entry_for(sender.cut('@').1 else "") is some(at) {
       alias.known[at].has_moved = true
       alias.close_if_done()
+      if alias.status == "closed" {
+        alias.tell("closed", alias.domains_where(entry => entry.has_moved))
+      }
     }
 
     newer = older
@@ -154,13 +189,13 @@ pub fn Service.act(edit self, member: Int, name: Str, action: Str, value: Str) -
     }
     "confine" => if alias.status == "open" { alias.status = "confined" }
     "reopen" => {
-      alias = Plain { ..alias, status: "open", strangers: [], replaced_by: none }
+      alias = Plain { ..alias, status: "open", strangers: [], replaced_by: none, notices: [] }
       for edit entry in alias.known { entry.has_moved = false }
     }
-    "retire" => alias = Plain { ..alias, status: "retired", known: [], pins: [] }
+    "retire" => alias = Plain { ..alias, status: "retired", known: [], pins: [], notices: [] }
     "replace" => {
       known = alias.known.map(entry => Entry { domain: entry.domain })
-      new = Plain { ..alias, status: "open", made_at: now, known, strangers: [] }
+      new = Plain { ..alias, status: "open", made_at: now, known, strangers: [], notices: [] }
       alias = Plain { ..alias, status: "moving", replaced_by: value }
       @aliases[value] = new
       return 201
