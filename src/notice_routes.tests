@@ -1,4 +1,5 @@
 import json { Json }
+import tasks
 import server/scenarios {
   TestClient, anonymous, becomes_true, set_disk_fault, wait, consistently, day, kill, move_clock,
   start, stored_rows,
@@ -394,5 +395,80 @@ test "a move that has ended doesn't stall" {
     shown = outbox()
     pass(day * 15)
     expect outbox() == shown
+  })
+}
+
+test "many mails at once make one notice of each thing that happened" {
+  with_server(() => {
+    ann = ann_with_boots()
+    _ = create(ann, "hats")
+    _ = mail("x@hats.example", "hats")
+    new_hats = replace_alias(ann, "hats")
+    move_clock(day * 13)
+    senders = ["x@co.uk", "x@org.uk", "x@com.au"]  // Endings are strangers from the start.
+    simulate(only: [], () => {
+      _ = tasks.map_index(8, i => {
+        if i < 6 { mail(senders[i % 3], "boots") } else { mail("x@hats.example", new_hats) }
+      })
+
+      _ = tasks.map_index(2, _ => mail("x@hats.example", "hats"))
+    })
+
+    expect outbox().sorted() == [
+      "closed hats hats.example",
+      "leaked boots co.uk com.au org.uk",
+      "turned_away hats hats.example",
+    ]
+  })
+}
+
+test "marking an old notice sent, during a reopening and a new leak, never hides the new one" {
+  with_server(() => {
+    ann = ann_with_a_leak()
+    old_id = oldest_unsent("id")
+    simulate(only: [], () => {
+      _ = tasks.all(
+        () => post_sent(old_id),
+        () => {
+          _ = ann.post("/aliases/boots/reopen", "")
+          send_burst("boots")
+        },
+      )
+    })
+
+    expect outbox() == [leak] and notices_of(ann) == [leak]
+  })
+}
+
+test "whatever fails, an alias has a notice just when mail has confined or closed it" {
+  set_time_limit(120s)
+  with_server(() => {
+    ann = ann_with_boots()
+    move_clock(day * 15)
+    for sender in ["x@a.example", "x@b.example"] { _ = mail(sender, "boots") }
+    _ = create(ann, "hats")
+    new_hats = replace_alias(ann, "hats")
+    mails = [("x@c.example", "boots"), ("x@hats.example", new_hats)]
+    simulate(() => {
+      for (sender, name) in mails { _ = scene.check(sender, "{name}@alias.example") }
+    })
+
+    closing = "closed hats hats.example"
+    expect outbox().count(notice => notice == leak) == Int(status_of(ann, "boots") == "confined")
+    expect outbox().count(notice => notice == closing) == Int(status_of(ann, "hats") == "closed")
+
+    // The mail server tries again.
+    for (sender, name) in mails { _ = mail(sender, name) }
+    expect outbox().sorted() == [closing, leak]
+  })
+}
+
+test "whatever fails, a move that stalls gets one notice" {
+  set_time_limit(120s)
+  with_server(() => {
+    _ = replace_alias(ann_with_boots(), "boots")
+    simulate(() => pass(day * 14))
+    expect becomes_true(5m, () => not outbox().is_empty())
+    expect outbox() == ["stalled boots"]
   })
 }
