@@ -6,4 +6,4 @@ script=$(cd "$(dirname "$0")/../test" && pwd)/largest.py
 folder=$(mktemp -d)
 trap 'tail -n 5 "$folder/server.log"; rm -rf "$folder"' EXIT
 cd "$folder"
-REPLACEMENTS=9990 "$script"
+REPLACEMENTS=9990 LEAKS=10000 "$script"

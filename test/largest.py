@@ -1,7 +1,7 @@
 #!/usr/bin/env python3
 """Runs the built server at its limits, on real sockets and files.
 
-REPLACEMENTS can be raised for a longer run, as slow/largest.sh does.
+REPLACEMENTS and LEAKS can be raised for a longer run, as slow/largest.sh does.
 """
 import contextlib
 import http.client
@@ -13,6 +13,7 @@ import time
 MAX_ALIASES = 10_000
 MAX_PINS = 100
 REPLACEMENTS = int(os.environ.get("REPLACEMENTS", 100))
+LEAKS = int(os.environ.get("LEAKS", 500))
 MAIL_TOKEN = "the-mail-server-s-long-token"
 PASSWORD = "a long password"
 SETTINGS = {
@@ -86,6 +87,15 @@ def make_line_of_replacements(token, name="first", pins=MAX_PINS, replacements=R
     return name
 
 
+def leak(name):
+    for ending in ["co.uk", "org.uk", "com.au"]:  # These are strangers even to a new alias.
+        check(f"a@{ending}", name)
+
+
+def outbox():
+    return call(MAIL_TOKEN, "GET", "/outbox")["notices"]
+
+
 def are_retired(names):
     return all(check("a@shop.example", name)["reason"] == "retired" for name in names)
 
@@ -121,16 +131,66 @@ def run_at_the_limits():
     assert call(ann, "PUT", f"/aliases/{newest}/forward", loop, 409)["error"] == "would_loop"
     assert create(ann, "extra", "ann@home.example", 409)["error"] == "too_many_aliases"
 
+    # The notices that fill a page of the outbox each have nearly all of that chain to follow.
+    for name in links[:-1][:101]:
+        leak(name)
+
     server.kill()
     server.wait()
     start()
     assert check("a@shop.example", links[0])["deliver_to"] == "ann@home.example"
+    mailboxes = [notice["deliver_to"] for notice in outbox()]
+    assert mailboxes == ["ann@home.example"] * min(100, len(links) - 1)
 
     call(admin, "DELETE", "/members/ann", status=204)
     wait_until(lambda: are_retired(["first", links[0], newest]),
                "a removed member's aliases still take mail")
+    wait_until(lambda: not outbox(), "a removed member's notices are still in the outbox")
     assert create(admin, "first", "admin@home.example", 409)["error"] == "name_taken"
 
+    server.terminate()
+    assert server.wait(30) == 0
+
+
+def seconds_per_check(sender, name):
+    """The fastest of many, since other tests share the machine."""
+    times = []
+    for _ in range(300):
+        began = time.perf_counter()
+        check(sender, name)
+        times.append(time.perf_counter() - began)
+    return min(times)
+
+
+def run_with_a_long_outbox():
+    start(DATA="long-outbox")
+    admin = log_in("admin")
+    ann = join(admin, "ann")
+    firms = [f"a@{longest_domain(i)}" for i in range(11)]
+    for shop in ["a.example", "b.example", "c.example"]:
+        for some_firms in [firms[:9], firms[9:]]:
+            alias = {"shop": shop, "forward_to": "admin@home.example"}
+            name = call(admin, "POST", "/aliases", alias, 201)["name"]
+            for firm in some_firms:
+                assert check(firm, name)["reason"] == "learned"
+
+    before = seconds_per_check(firms[-1], name)
+    for i in range(LEAKS):
+        create(ann, f"a{i}", "ann@home.example")
+        leak(f"a{i}")
+        for firm in firms:
+            check(firm, f"a{i}")
+    assert seconds_per_check(firms[-1], name) < 3 * before
+
+    assert len(outbox()) == 100
+    count, cursor = 0, ""
+    while cursor is not None:
+        page = call(ann, "GET", f"/notices?limit=200&from={cursor}")
+        count, cursor = count + len(page["notices"]), page["next"]
+    assert count == 11 * LEAKS
+
+    call(admin, "DELETE", "/members/ann", status=204)
+    wait_until(lambda: not outbox(), "a removed member's notices are still in the outbox")
     server.terminate()
     assert server.wait(30) == 0
 
@@ -147,7 +207,12 @@ def remove_members_from_a_full_server(memory, pins):
     admin = log_in("admin")
     ann, bo = join(admin, "ann"), join(admin, "bo")
     newest = make_line_of_replacements(bo, "small", pins=0, replacements=2000)
+    create(ann, "leaked", "ann@home.example")
+    leak("leaked")
     fill_memory(ann, "large", pins)
+    [notice] = outbox()
+    call(MAIL_TOKEN, "POST", f"/outbox/{notice['id']}/sent", status=204)
+    assert not outbox()
     for member, names in [("bo", ["small", newest]), ("ann", ["large"])]:
         call(admin, "DELETE", f"/members/{member}", status=204)
         wait_until(lambda: are_retired(names), "a removed member's aliases still take mail")
@@ -159,6 +224,7 @@ def remove_members_from_a_full_server(memory, pins):
 
 try:
     run_at_the_limits()
+    run_with_a_long_outbox()
     for memory, pins in [("64M", 20), ("64M", MAX_PINS), ("128M", MAX_PINS)]:
         remove_members_from_a_full_server(memory, pins)
 finally:
