@@ -9,8 +9,9 @@ import ./alias { Alias }
 import ./delivery_firms
 import ./domains { Domain }
 import ./names { Name }
+import ./notices { Slot, closed_slot, leaked_slot }
 import ./site { Site }
-import ./state { database, mail_server_id, State }
+import ./state { database, mail_server_id, tells_of, State }
 import ./verdicts { Verdict }
 
 // How many replacements back one mail is counted. This bounds the work of a check, and an alias
@@ -137,6 +138,8 @@ fn answer(edit state: State, edit tx: Tx, here: Site, envelope: Envelope) -> Ans
     keeps_owners_choices((old state).aliases.row(name), state.aliases.row(name))
   }
 
+  claim adds_only_news(old state, state), tells_every_change(old state, state)
+
   recipient = addresses.parse(envelope.recipient) else return refusal(:other_domain)
   if recipient.domain != here.domain { return refusal(:other_domain) }
   name = names.parse(addresses.unquoted(recipient.local)) else return refusal(:no_such_alias)
@@ -218,8 +221,11 @@ fn note_moved(edit state: State, edit tx: Tx, here: Site, name: Name, domain: Do
     }
   }
 
+  claim only_closes(old state, state)
+
   var newer = name
   for done in 0..max_generations {
+    invariant only_closes(old state, state)
     invariant every other: Name {
       is_due = has_replaced(old state, name, other, max_generations)
       is_to_come = has_replaced(old state, newer, other, max_generations - done)
@@ -236,16 +242,47 @@ fn note_moved(edit state: State, edit tx: Tx, here: Site, name: Name, domain: Do
     }
 
     some(some(older)) = state.aliases.read(newer, alias => alias.replaces) else return
-    var alias = state.aliases.get(older) else panic("an alias is never removed")
+    alias = state.aliases.get(older) else panic("an alias is never removed")
     if alias.replaced_by != newer { return }  // Its owner has called that move off.
-    was_moving = alias.status == :moving
-    alias.note_moved(domain)
-    save(edit state, older, alias)
-    if was_moving and alias.status == :closed {
-      state.notices.add_closed(edit tx, here, older, alias)
-    }
-
+    note_one_moved(edit state, edit tx, here, older, alias, domain)
     newer = older
+  }
+}
+
+fn note_one_moved(
+  edit state: State,
+  edit tx: Tx,
+  here: Site,
+  name: Name,
+  take alias: Alias,
+  domain: Domain,
+) {
+  proved require identical(state.aliases.row(name), some(alias))
+  claim was_told(old state, state, name, domain)
+  claim state.aliases.differs_only_at(old state.aliases, name)
+  claim only_closes(old state, state)
+
+  was_moving = alias.status == :moving
+  alias.note_moved(domain)
+  save(edit state, name, alias)
+  if was_moving and alias.status == :closed { state.notices.add_closed(edit tx, here, name, alias) }
+}
+
+// The only statuses that change are of moves that close, and the only new notices are of those.
+spec fn only_closes(was: State, now: State) -> Bool {
+  every key: (Name, Slot) {
+    (earlier, later) = (was.aliases.row(key.0), now.aliases.row(key.0))
+    has_closed = earlier?.status == :moving and later?.status == :closed
+    (has_closed or earlier?.status == later?.status)
+      and if has_closed and key.1 == closed_slot {
+        was.notices.rows.row(key) is none
+          and now.notices.rows.row(key) is some(notice)
+          and notice.kind == :closed
+          and notice.owner == earlier?.owner
+          and not notice.is_sent
+      } else {
+        identical(was.notices.rows.row(key), now.notices.rows.row(key))
+      }
   }
 }
 
@@ -254,6 +291,28 @@ spec fn keeps_owners_choices(was: Alias?, now: Alias?) -> Bool {
     and was?.pins == now?.pins
     and was?.replaces == now?.replaces
     and (was?.status == :retired) == (now?.status == :retired)
+}
+
+// No notice is changed or dropped, and each new one tells of what happened to its alias.
+spec fn adds_only_news(was: State, now: State) -> Bool {
+  every key: (Name, Slot) {
+    identical(was.notices.rows.row(key), now.notices.rows.row(key))
+      or (was.notices.rows.row(key) is none
+        and now.notices.rows.row(key) is some(notice)
+        and tells_of(notice, key.1, was.aliases.row(key.0)?.status, now.aliases.row(key.0)?.status)
+        and notice.owner == now.aliases.row(key.0)?.owner)
+  }
+}
+
+// Each alias whose status has changed has a new notice of that.
+spec fn tells_every_change(was: State, now: State) -> Bool {
+  every name: Name {
+    (earlier, later) = (was.aliases.row(name)?.status, now.aliases.row(name)?.status)
+    slot = if later == :closed { closed_slot } else { leaked_slot }
+    earlier == later
+      or (was.notices.rows.row((name, slot)) is none
+        and now.notices.rows.row((name, slot)) is not none)
+  }
 }
 
 // Most mail changes nothing, and then needn't wait for the disk.

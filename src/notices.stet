@@ -24,9 +24,16 @@ pub data Notice {
 pub type Slot = Int where 0 <= it < 13
 
 pub const leaked_slot: Slot = 0
-pub const stalled_slot: Slot = 1
+const stalled_slot: Slot = 1
 pub const closed_slot: Slot = 2
 const turned_away_slots: List<Slot> = [3, 4, 5, 6, 7, 8, 9, 10, 11, 12]
+
+pub table kind_in(slot: Slot) -> Kind {
+  0    => :leaked
+  1    => :stalled
+  2    => :closed
+  else => :turned_away
+}
 
 pub data NoticeIndexes { owner_and_id: store.Index<(Text, Text)>, unsent_id: store.Index<Text> }
 

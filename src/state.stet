@@ -7,7 +7,7 @@ import ./delivery_firms
 import ./domains { Domain }
 import ./forwarding { Forwards }
 import ./names { Name }
-import ./notices { Notices }
+import ./notices { Notice, Notices, Slot, closed_slot, kind_in, leaked_slot }
 
 // Who a change is for when the mail server makes it, or a move stalls. No member has this id.
 pub const mail_server_id = "mail:server"
@@ -70,6 +70,16 @@ fn State.retire_some(edit self, member_id: Str) -> Bool {
       identical(was, now) or (is_retired and was?.replaces == now?.replaces)
     }
 
+    invariant every other: Name {
+      identical((old @aliases).row(other), @aliases.row(other))
+        or @notices.rows.count_in(:under(other)) == 0
+    }
+
+    invariant every key: (Name, Slot) {
+      identical(@notices.rows.row(key), (old @notices).rows.row(key))
+        or (@notices.rows.row(key) is none and @aliases.row(key.0)?.status == :retired)
+    }
+
     var alias = @aliases.get(name) else panic("the index has just found it")
     if alias.owner != member_id { panic("the index is by owner") }
     alias.retire()
@@ -102,11 +112,23 @@ fn State.drop_some_forwards(edit self, member_id: Str) -> Bool {
   not batch.is_empty()
 }
 
+// Whether a change that takes an alias from `was` to `now` may put this new notice in this slot.
+pub fn tells_of(notice: Notice, slot: Slot, was: Status?, now: Status?) -> Bool {
+  has_happened = match notice.kind {
+    :leaked => was == :open and now == :confined
+    :turned_away => was is some(:confined | :moving | :closed) and now == was
+    :stalled => was == :moving and now == :moving
+    :closed => was == :moving and now == :closed
+  }
+
+  has_happened and notice.kind == kind_in(slot) and not notice.is_sent
+}
+
 pub State is saved_state.Stored {
   keeps_members = true
 
   fn rules(before: State, after: State, edit tx: Tx) {
-    State { aliases, forwards, notices: _ } = after
+    State { aliases, forwards, notices } = after
 
     same_owner = aliases.all_changes(before.aliases, (_, was, now) => {
       now?.owner == (was?.owner else tx.user_id)
@@ -185,6 +207,53 @@ pub State is saved_state.Stored {
     )
 
     proved require kept_own_forwards
+
+    is_news = notices.rows.all_changes(before.notices.rows, ((name, slot), was, now) => {
+      was is not none
+        or (tx.user_id == mail_server_id
+          and now is some(notice)
+          and notice.owner == aliases.get(name)?.owner
+          and tells_of(notice, slot, before.aliases.get(name)?.status, aliases.get(name)?.status))
+    })
+
+    kept_is_news = tx.keeps_rule("a new notice tells an alias's owner what happened", is_news)
+    proved require kept_is_news
+
+    is_told = aliases.all_changes(before.aliases, (name, was, now) => {
+      slot = if now?.status == :closed { closed_slot } else { leaked_slot }
+      now?.owner == tx.user_id
+        or now?.status == was?.status
+        or (notices.rows.has((name, slot)) and not before.notices.rows.has((name, slot)))
+    })
+
+    kept_is_told = tx.keeps_rule("mail confines or closes no alias without a notice", is_told)
+    proved require kept_is_told
+
+    notices_last = notices.rows.all_changes(before.notices.rows, ((name, _), was, now) => {
+      match (was, now) {
+        (none, _) => true
+        (some(earlier), some(later)) => tx.user_id == mail_server_id
+          and later == Notice { ..earlier, is_sent: true }
+        (some(_), none) => aliases.get(name)?.status is some(:open | :retired)
+      }
+    })
+
+    kept_notices_last = tx.keeps_rule(
+      "a notice is only marked sent, by the mail server, until its alias is reopened or retired",
+      notices_last,
+    )
+
+    proved require kept_notices_last
+
+    notices_go = aliases.all_changes(before.aliases, (name, was, now) => {
+      was is none
+        or now?.status == was?.status
+        or now?.status is not some(:open | :retired)
+        or notices.rows.count_under(name) == 0
+    })
+
+    kept_notices_go = tx.keeps_rule("reopening or retiring an alias drops its notices", notices_go)
+    proved require kept_notices_go
 
     if not tx.skips_proof {
       proved require if before.forwards.has_no_loop() { forwards.has_no_loop() }

@@ -2,6 +2,8 @@
 // would notice if a rule were weakened or removed.
 import ./addresses
 import ./domains { Domain }
+import ./notices { Kind }
+import ./site { Site }
 
 const boots = Name("boots")
 const pinned = Name("pinned")
@@ -69,6 +71,7 @@ test "the mail server may confine an alias, and another member may not" {
   user_id = each("ann", "bo", mail_server_id)
   is_confined = is_allowed(user_id, state => {
     _ = state.aliases.update(boots, alias => alias.confine(Name("spare")))
+    if user_id == mail_server_id { tell(edit state, :leaked) }
   })
 
   expect is_confined == (user_id != "bo")
@@ -146,10 +149,15 @@ test "a removal retires all of a member's aliases, and strands no mail between i
   for i, name in names {
     state.aliases.insert(name, alias_at("ann", Status.all[i % 5]))
     state.forwards.set(name, if i == 0 { home } else { :alias(names[0]) })
+    if Status.all[i % 5] == :confined { tell(edit state, :leaked, name) }
   }
 
   while state.remove_member(edit tx, "ann") {
     for name in names.filter(name => state.aliases.get(name)?.status != :retired) {
+      expect state.forwards.mailbox_of(name).domain == bank
+    }
+
+    for (name, _) in state.notices.rows.all().keys() {
       expect state.forwards.mailbox_of(name).domain == bank
     }
   }
@@ -157,4 +165,85 @@ test "a removal retires all of a member's aliases, and strands no mail between i
   expect names.all(name => state.aliases.get(name)?.status == :retired)
   expect state.forwards.targets.all().keys() == [boots]
   expect state.aliases.get(boots) == alias_of("bo")
+  expect state.notices.rows.size() == 0
+}
+
+// ## Notices
+
+// Adds a notice for `owner`, whatever the alias is like.
+fn tell(
+  edit state: State,
+  kind: Kind,
+  name: Name = boots,
+  owner: Str = "ann",
+  after: Duration = 0s,
+) {
+  var tx = saved_state.fake_tx(mail_server_id, Moment.epoch() + after)
+  (here, alias) = (Site { domain: Domain("alias.example") }, alias_of(owner))
+  match kind {
+    :leaked => state.notices.add_leaked(edit tx, here, name, alias)
+    :turned_away => state.notices.add_turned_away(edit tx, here, name, alias, bank)
+    :stalled => state.notices.add_stalled(edit tx, here, name, alias)
+    :closed => state.notices.add_closed(edit tx, here, name, alias)
+  }
+}
+
+fn with_boots_at(status: Status) -> State {
+  var state = State {}
+  state.aliases.insert(boots, alias_at("ann", status))
+  state
+}
+
+// Returns whether the rules let `user_id` give `boots` this status, and make this edit.
+fn may_become(before: State, user_id: Str, status: Status, make_edit: fn(edit State)) -> Bool {
+  var after = copy before, tx = saved_state.fake_tx(user_id, Moment.epoch())
+  after.aliases.put(boots, alias_at("ann", status))
+  make_edit(edit after)
+  saved_state.run_rules(before, after, edit tx)
+  tx.broken_rule is none
+}
+
+test "a new notice tells an alias's owner what happened" {
+  (was, now, kind) = (each(Status.all), each(Status.all), each(Kind.all))
+  is_true = (was, now, kind) is (:open, :confined, :leaked)
+    | (:confined, :confined, :turned_away)
+    | (:moving, :moving, :turned_away | :stalled)
+    | (:closed, :closed, :turned_away)
+    | (:moving, :closed, :closed)
+  before = with_boots_at(was)
+  expect may_become(before, mail_server_id, now, state => tell(edit state, kind)) == is_true
+  expect not may_become(before, "ann", now, state => tell(edit state, kind))
+  expect not may_become(before, mail_server_id, now, state => tell(edit state, kind, boots, "bo"))
+}
+
+test "mail confines or closes no alias without a notice, though its owner may" {
+  (was, now) = each((Status.open, Status.confined), (Status.moving, Status.closed))
+  user_id = each("ann", mail_server_id)
+  expect may_become(with_boots_at(was), user_id, now, _ => {}) == (user_id == "ann")
+}
+
+fn with_a_notice() -> State {
+  var state = with_boots_at(:confined)
+  tell(edit state, :leaked)
+  state
+}
+
+test "only the mail server marks a notice sent, and nobody swaps it for another" {
+  (before, user_id) = (with_a_notice(), each("ann", "bo", mail_server_id))
+  id = before.notices.rows.all().values()[0].id
+  expect may_become(before, user_id, :confined, state => state.notices.mark_sent(id))
+    == (user_id == mail_server_id)
+  expect not may_become(before, user_id, :confined, state => {
+    state.notices.drop_all_of(boots)
+    tell(edit state, :leaked, after: 1s)
+  })
+}
+
+test "an alias's notices go just when its owner reopens or retires it" {
+  (before, status) = (with_a_notice(), each(Status.all))
+  must_go = status is :open | :retired
+  expect may_become(before, "ann", status, _ => {}) == not must_go
+  user_id = each("ann", "bo", mail_server_id)
+  expect may_become(before, user_id, status, state => state.notices.drop_all_of(boots))
+    == (must_go and user_id == "ann")
 }
