@@ -111,6 +111,9 @@ pub type Alias {
   // A move stays under way until its owner calls it off.
   claim every method except [replace, reopen] { @replaced_by == old @replaced_by }
 
+  // Nothing puts off the notice that it has stalled, or has it given again in the same move.
+  claim every method except [replace, time_move, stall_if_due] { @stall == old @stall }
+
   // A pinned sender stays pinned through everything else, and nothing else shuts it out.
   claim every method except [pin, unpin, retire] { @pins == old @pins }
   claim every method except [retire] { (@status == :retired) == (old @status == :retired) }
@@ -366,6 +369,12 @@ fn Alias.note_stranger(edit self, base: Domain, now: Moment) {
 
 // The bases of the strangers that count toward a burst.
 pub fn Alias.recent_bases(self, now: Moment) -> Set<Domain> {
+  claim every base: Domain {
+    result.has(base) == any stranger in @strangers {
+      stranger.domain.base() == base and now - stranger.last_seen < 24h
+    }
+  }
+
   recent = @strangers.filter(stranger => now - stranger.last_seen < burst_window)
   Set.of(recent.map(stranger => stranger.domain.base()))
 }
@@ -418,11 +427,16 @@ pub fn Alias.next_stall_check(self) -> Moment? {
 
 // A move began when the replacement was made.
 pub fn Alias.time_move(edit self, replacement: Alias) {
-  @stall = :due(replacement.learns_until - opening_period + stall_period)
+  claim @stall == :due(replacement.learns_until)
+
+  @stall = :due(replacement.learns_until + (stall_period - opening_period))
 }
 
 // Returns true if its owner is to be told now, which happens once in a move.
 pub fn Alias.stall_if_due(edit self, now: Moment) -> Bool {
+  claim result == (@status == :moving and old @stall is :due(due) and now >= due)
+  claim if result { @next_stall_check() is none } else { self == old self }
+
   is_due = @status == :moving and @stall is :due(due) and now >= due
   if is_due { @stall = :told }
   is_due
@@ -490,6 +504,7 @@ pub fn Alias.replace(edit self, name: Name, now: Moment) -> (Name, Alias) {
   }
 
   claim if succeeds { result.1.learns_until == now + 24h * 14 }
+  claim if succeeds { @next_stall_check() == now + 24h * 14 }
 
   // Each names the other, which is how mail to the new one finds the old one.
   claim if succeeds {

@@ -13,6 +13,7 @@ import ./alias
 import ./alias_routes
 import ./mail_routes
 import ./notice_routes
+import ./notices
 import ./privacy
 import ./site
 import ./stalls
@@ -30,6 +31,9 @@ claim never uses alias.Alias.pin except [alias_routes.pin]
 // Nothing but mail counts a sender as writing to an alias, or as moved.
 claim never uses alias.Alias.receive except [mail_routes.answer]
 claim never uses alias.Alias.note_moved except [mail_routes.answer]
+
+// Nothing but the mail server's word counts a notice as sent.
+claim never uses notices.Notices.mark_sent except [notice_routes.mark_sent]
 
 fn add_routes(edit router: http.Router<Text>) {
   accounts.add_routes(edit router)

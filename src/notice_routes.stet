@@ -5,7 +5,7 @@ import server/http { Request, Response, SignedIn }
 import server/verbs { Verbs }
 import ./alias_routes { PageSize }
 import ./names { Name }
-import ./notices { Kind, Notice }
+import ./notices { Kind, Notice, Notices, Slot }
 import ./state { database, mail_server_id, State }
 import ./wording
 
@@ -40,8 +40,22 @@ fn list(caller: SignedIn<Text>, request: Request, wanted: Wanted) -> NoticePage 
 }
 
 fn page_for(state: State, member_id: Str, wanted: Wanted) -> NoticePage {
+  claim if succeeds {
+    every shown in result.notices {
+      any key: (Name, Slot) {
+        state.notices.rows.row(key) is some(notice)
+          and notice.owner == member_id
+          and shown == view_of(notice)
+      }
+    }
+  }
+
   rows = state.notices.rows.all_by(it => it.owner_and_id).under(member_id).reversed()
-  page = rows.page(wanted.from, wanted.limit, (_, notice) => view_of(notice))
+  page = rows.page(wanted.from, wanted.limit, (_, notice) => {
+    if notice.owner != member_id { fail error.other("the index is by owner") }
+    view_of(notice)
+  })
+
   NoticePage { notices: page.items, next: page.next }
 }
 
@@ -74,6 +88,16 @@ data Outbox is Json { notices: List<Letter> }
 fn show_outbox(_: SignedIn<Text>, request: Request) -> Outbox { database.read(request, outbox_of) }
 
 fn outbox_of(state: State) -> Outbox {
+  claim every letter in result.notices {
+    any key: (Name, Slot) {
+      state.notices.rows.row(key) is some(notice)
+        and not notice.is_sent
+        and letter.id == notice.id
+        and letter.text == letter_for(state, key.0, notice).text
+        and letter.deliver_to == state.forwards.mailbox_of(key.0).spelled()
+    }
+  }
+
   oldest = state.notices.rows.all_by(it => it.unsent_id).limit(max_letters).to_list()
   Outbox { notices: oldest.map((((name, _), notice)) => letter_for(state, name, notice)) }
 }
@@ -93,6 +117,8 @@ fn letter_for(state: State, name: Name, notice: Notice) -> Letter {
 }
 
 fn mark_sent(caller: SignedIn<Text>, request: Request, id: Str) -> Response {
+  claim before Notices.mark_sent(_, given) { given == id }
+
   database.write(request, caller, (state, tx) => {
     // Only the mail server can sign in to this route. The proof of `State.rules` can't see that.
     if tx.user_id != mail_server_id { fail error.forbidden() }

@@ -2,7 +2,7 @@
 import json { Json }
 import server/saved_state { Tx }
 import server/store
-import ./alias { Alias }
+import ./alias { Alias, Known }
 import ./domains { Domain }
 import ./names { Name }
 import ./site { Site }
@@ -54,16 +54,32 @@ pub Notices is store.Tables
 pub fn Notices.new() -> Notices { Notices {} }
 
 pub fn Notices.add_leaked(edit self, edit tx: Tx, here: Site, name: Name, alias: Alias) {
+  claim @rows.row((name, leaked_slot)) is some(notice) and every domain: Domain {
+    notice.domains.has(domain) == any stranger in alias.strangers {
+      stranger.domain.base() == domain and notice.at - stranger.last_seen < 24h
+    }
+  }
+
   bases = alias.recent_bases(tx.now).keys()
   @rows.insert((name, leaked_slot), new_notice(edit tx, here, name, alias, :leaked, bases))
 }
 
 pub fn Notices.add_stalled(edit self, edit tx: Tx, here: Site, name: Name, alias: Alias) {
+  claim @rows.row((name, stalled_slot)) is some(notice) and every domain: Domain {
+    notice.domains.has(domain) == alias.known.has(Known { domain, habit: :writes_here })
+  }
+
   awaited = alias.awaited_domains()
   @rows.insert((name, stalled_slot), new_notice(edit tx, here, name, alias, :stalled, awaited))
 }
 
 pub fn Notices.add_closed(edit self, edit tx: Tx, here: Site, name: Name, alias: Alias) {
+  claim @rows.row((name, closed_slot)) is some(notice) and every domain: Domain {
+    notice.domains.has(domain) == any known in alias.known {
+      known.domain == domain and known.habit is :moved | :went_straight
+    }
+  }
+
   moved = alias.moved_domains()
   @rows.insert((name, closed_slot), new_notice(edit tx, here, name, alias, :closed, moved))
 }
@@ -77,6 +93,17 @@ pub fn Notices.add_turned_away(
   alias: Alias,
   sender: Domain,
 ) {
+  spec is_new = every slot in 3..13 { (old @rows).row((name, slot))?.domains != [sender.base()] }
+  spec has_room = any slot in 3..13 { (old @rows).row((name, slot)) is none }
+  claim if is_new and has_room {
+    any slot in 3..13 {
+      @rows.row((name, slot))?.domains == [sender.base()]
+        and @rows.differs_only_at(old @rows, (name, slot))
+    }
+  } else {
+    identical(self, old self)
+  }
+
   bases: List<Domain> = [sender.base()]
   if turned_away_slots.any(slot => @rows.get((name, slot))?.domains == bases) { return }
   free = turned_away_slots.first_where(slot => not @rows.has((name, slot))) else return
@@ -103,6 +130,10 @@ fn new_notice(
 
 // Does nothing if no unsent notice has this id.
 pub fn Notices.mark_sent(edit self, id: Str) {
+  claim every key: (Name, Slot) {
+    (old @rows).row(key)?.id == id or identical(@rows.row(key), (old @rows).row(key))
+  }
+
   [key] = @rows.all_with_key(it => it.unsent_id, id).keys() else return
   _ = @rows.update(key, notice => { notice.is_sent = true })
 }
