@@ -131,7 +131,7 @@ def run_at_the_limits():
     assert call(ann, "PUT", f"/aliases/{newest}/forward", loop, 409)["error"] == "would_loop"
     assert create(ann, "extra", "ann@home.example", 409)["error"] == "too_many_aliases"
 
-    # The notices that fill a page of the outbox each have nearly all of that chain to follow.
+    # Each of these aliases' notices has nearly all of that chain to follow.
     for name in links[:-1][:101]:
         leak(name)
 
@@ -139,8 +139,11 @@ def run_at_the_limits():
     server.wait()
     start()
     assert check("a@shop.example", links[0])["deliver_to"] == "ann@home.example"
-    mailboxes = [notice["deliver_to"] for notice in outbox()]
-    assert mailboxes == ["ann@home.example"] * min(100, len(links) - 1)
+
+    # The first mail to the newest alias closed the 20 before it.
+    kinds = (["closed"] * 20 + ["leaked"] * (len(links) - 1))[:100]
+    assert [(notice["kind"], notice["deliver_to"]) for notice in outbox()] == [
+        (kind, "ann@home.example") for kind in kinds]
 
     call(admin, "DELETE", "/members/ann", status=204)
     wait_until(lambda: are_retired(["first", links[0], newest]),
@@ -162,25 +165,37 @@ def seconds_per_check(sender, name):
     return min(times)
 
 
+FIRMS = [f"a@{longest_domain(i)}" for i in range(11)]
+
+
+def make_firms(token):
+    """Returns the name of an alias that knows the last of them."""
+    for shop in ["a.example", "b.example", "c.example"]:
+        for some_firms in [FIRMS[:9], FIRMS[9:]]:
+            alias = {"shop": shop, "forward_to": "me@home.example"}
+            name = call(token, "POST", "/aliases", alias, 201)["name"]
+            for firm in some_firms:
+                assert check(firm, name)["reason"] == "learned"
+    return name
+
+
+def make_notices(token, aliases):
+    """Each alias gets `leaked`, and ten of `turned_away`."""
+    for i in range(aliases):
+        create(token, f"a{i}", "ann@home.example")
+        leak(f"a{i}")
+        for firm in FIRMS:
+            check(firm, f"a{i}")
+
+
 def run_with_a_long_outbox():
     start(DATA="long-outbox")
     admin = log_in("admin")
     ann = join(admin, "ann")
-    firms = [f"a@{longest_domain(i)}" for i in range(11)]
-    for shop in ["a.example", "b.example", "c.example"]:
-        for some_firms in [firms[:9], firms[9:]]:
-            alias = {"shop": shop, "forward_to": "admin@home.example"}
-            name = call(admin, "POST", "/aliases", alias, 201)["name"]
-            for firm in some_firms:
-                assert check(firm, name)["reason"] == "learned"
-
-    before = seconds_per_check(firms[-1], name)
-    for i in range(LEAKS):
-        create(ann, f"a{i}", "ann@home.example")
-        leak(f"a{i}")
-        for firm in firms:
-            check(firm, f"a{i}")
-    assert seconds_per_check(firms[-1], name) < 3 * before
+    name = make_firms(admin)
+    before = seconds_per_check(FIRMS[-1], name)
+    make_notices(ann, LEAKS)
+    assert seconds_per_check(FIRMS[-1], name) < 3 * before
 
     assert len(outbox()) == 100
     count, cursor = 0, ""
@@ -207,15 +222,16 @@ def remove_members_from_a_full_server(memory, pins):
     admin = log_in("admin")
     ann, bo = join(admin, "ann"), join(admin, "bo")
     newest = make_line_of_replacements(bo, "small", pins=0, replacements=2000)
-    create(ann, "leaked", "ann@home.example")
-    leak("leaked")
+    make_firms(admin)
+    make_notices(bo, 30)
     fill_memory(ann, "large", pins)
-    [notice] = outbox()
-    call(MAIL_TOKEN, "POST", f"/outbox/{notice['id']}/sent", status=204)
-    assert not outbox()
+    for notice in outbox():
+        call(MAIL_TOKEN, "POST", f"/outbox/{notice['id']}/sent", status=204)
+    assert outbox()[0]["address"] == "a9@alias.example"
     for member, names in [("bo", ["small", newest]), ("ann", ["large"])]:
         call(admin, "DELETE", f"/members/{member}", status=204)
         wait_until(lambda: are_retired(names), "a removed member's aliases still take mail")
+    wait_until(lambda: not outbox(), "a removed member's notices are still in the outbox")
     wait_until(lambda: make_line_of_replacements(admin, f"t{time.time_ns()}", replacements=50),
                "the server is still full")
     server.terminate()
