@@ -94,4 +94,4 @@ None.
   else that happened under an earlier release gets a notice.
 - A notice keeps the `address` that its alias had when it was made, even if `ALIAS_DOMAIN` changes.
 - When one mail closes several aliases, the newest one's notice is made first.
-- A mail that calls for a notice gets 507 if there's no room to save it.
+- If there's no room to save a notice, its mail gets 507, and `stalled` waits until there is.

@@ -3,7 +3,7 @@
 An HTTP service for a family's disposable email aliases. Each shop gets its own alias, and the mail
 server asks the service whether to take each mail. The service learns who normally writes to an
 alias, notices when it leaks, confines it, offers a replacement, and closes the old one once its
-senders have moved.
+senders have moved. It keeps notices of what happened, for the mail server to send to the owner.
 
 ## Running it
 
@@ -15,7 +15,7 @@ It listens on `HOST` and `PORT` (127.0.0.1:8080), and keeps its data in the fold
 If it's reached by a name, list that in `HOSTS`. `GET /healthz` says whether it's up.
 
 The aliases are kept in memory. One with 100 of the longest pins takes 60 KB, so a member can use
-600 MB. When memory or the disk is full, a request that has something to save gets 507.
+600 MB, and about 200 MB more for notices. When memory or the disk is full, a request that has something to save gets 507.
 
 Log in, make an alias, and ask about a mail as the mail server would:
 
@@ -59,6 +59,42 @@ No rule can always tell where a firm's name starts, and this one has limits:
 - A firm whose own name looks like an ending, as `me.de` would, has each subdomain counted apart,
   and is never learned as a whole. Pin it instead.
 
+## Notices
+
+| `kind` | When | `domains` |
+|-|-|-|
+| `leaked` | A mail confines the alias | The bases that made the burst |
+| `turned_away` | It's confined, moving or closed, and refuses a delivery firm. Or it's closed, and refuses a sender that it knows | That sender's base |
+| `stalled` | It's still moving 14 days after it was replaced | The known domains that it's waiting for, if any |
+| `closed` | A mail completes its move | The known domains that have moved |
+
+A notice has `id`, `kind`, `address`, `at` and `domains`, which never change. Until it's reopened, an
+alias gets `turned_away` once for each base and ten times at most, and each other kind once.
+Reopening or retiring it drops its notices, and so does removing its owner.
+
+The service sends no mail itself. Run this on the mail server every few minutes, with `MAIL_TOKEN`
+and `ALIAS_DOMAIN` set, and one run at a time. It marks a notice only after `sendmail` has taken it,
+so a crash may repeat a notice, but can't lose one.
+
+```python
+import json, os, subprocess, urllib.request
+from email.message import EmailMessage
+
+def call(method, path):
+    headers = {"Authorization": "Bearer " + os.environ["MAIL_TOKEN"]}
+    request = urllib.request.Request("http://127.0.0.1:8080" + path, None, headers, method=method)
+    return urllib.request.urlopen(request, timeout=60).read()
+
+for notice in json.loads(call("GET", "/outbox"))["notices"]:
+    to = notice["deliver_to"]
+    mail = EmailMessage()
+    mail["From"] = "postmaster@" + os.environ["ALIAS_DOMAIN"]
+    mail["To"], mail["Subject"] = to, notice["subject"]
+    mail.set_content(notice["text"])
+    if subprocess.run(["sendmail", "-i", "--", to], input=bytes(mail)).returncode == 0:
+        call("POST", f"/outbox/{notice['id']}/sent")
+```
+
 ## Routes
 
 Bodies are JSON, and a token is sent as `Authorization: Bearer TOKEN`. An error looks like
@@ -77,6 +113,12 @@ A member can test an open alias from the mailbox that it delivers to. Unless tha
 or known, the reason is `own_mailbox`, and it isn't learned or counted as a stranger. An alias that
 isn't open treats it as any other sender.
 
+It also has two routes for notices:
+- `GET /outbox` answers `{"notices":[…]}` with the family's 100 oldest unsent ones, oldest first.
+  Each also has a `subject` and a `text` in plain ASCII, and the mailbox to `deliver_to`, which is
+  where its alias leads now.
+- `POST /outbox/:id/sent` takes one out of the outbox. It answers 204 even if it isn't there.
+
 **A member** looks after their own aliases. The routes under `/aliases/:name` answer with the alias.
 
 | Route | Body | What it does |
@@ -89,6 +131,7 @@ isn't open treats it as any other sender.
 | `POST /aliases/:name/forget` | `domain` | Stops knowing a domain, and so stops waiting for it to move |
 | `POST /aliases/:name/confine`, `/reopen`, `/retire` | | Changes its status |
 | `POST /aliases/:name/replace` | | Takes up the offer, and answers with the new alias |
+| `GET /notices` | | Lists their aliases' notices, newest first, each with whether it's `sent`. It takes `limit` and `from` too |
 | `POST /login` | `name`, `password` | Answers with a `token`, which `POST /logout` ends |
 | `POST /password` | `old_password`, `password` | Changes the member's password |
 
@@ -110,6 +153,11 @@ also checked as each change is saved.
   on offer.
 - Only the admin makes an alias with a reserved name.
 - The stored forwards never make a loop.
+- A change that confines or closes an alias, unless it's the owner's own, saves a new notice of
+  that. `leaked` and `closed` are made at no other time, and no member's request makes any notice.
+- A notice belongs to its alias's owner. It changes only by the mail server's marking it sent. It's
+  dropped only if its alias is open or retired, and reopening or retiring drops them all.
+- An alias has room for just 13 notices: ten of `turned_away`, and one of each other kind.
 
 Setting a forward is proved to store just that forward, and to refuse only a target that leads back
 to the alias (src/forwarding.stet).
@@ -131,11 +179,15 @@ to the alias (src/forwarding.stet).
   completes the move closes it.
 - It's a witness for a delivery firm only while it's open, and only for the known domains, other
   than its shop's, that have written to it (src/delivery_firms.stet).
+- Replacing it sets its move to stall 14 days later. It's found to have stalled only from then on,
+  while it's moving, and once.
+- Each kind of notice lists just the domains in the table above, and `turned_away` is added just
+  when that base has none and there's room (src/notices.stet).
 
 The compiler checks that only `/pin` pins, only `/unpin` unpins, only `/forget` forgets, only
-`/reopen` reopens, only `/retire` and removing a member retire, and only `/check` records a mail or
-a move. `/pin`, `/unpin` and `/forget` are proved to pass on the sender that they read from the
-request.
+`/reopen` reopens, only `/retire` and removing a member retire, only `/check` records a mail or a
+move, and only `/sent` marks a notice. `/pin`, `/unpin` and `/forget` are proved to pass on the
+sender that they read from the request, and `/sent` to mark no notice but the one that it names.
 
 **Proved of `POST /check`** (src/mail_routes.stet), for whatever is stored:
 - It accepts a pinned sender unless the alias is retired. A confined or moving alias accepts just
@@ -155,7 +207,9 @@ request.
 - The route judges the envelope that it was sent, and responds with that answer.
 
 **Proved of privacy** (src/privacy.stet): the view of an alias that a member asks for, or the
-refusal, doesn't depend on anyone else's aliases or forwards.
+refusal, doesn't depend on anyone else's aliases or forwards. Each notice in the outbox is an unsent
+one, addressed to the mailbox at the end of its own alias's forwards (src/notice_routes.stet). That
+a member's list has only their own notices is checked on every call.
 
 **Where the proofs stop.** They're about requests that finish, so that none panics or times out is
 only tested. They trust the server library to sign callers in, read and write JSON, and store rows,
@@ -173,6 +227,8 @@ and they start from addresses and domains that have been read.
 - That a forward to `ALIAS_DOMAIN` is never stored as a mailbox, and that a member can't give one
   that begins with `|`, `/` or `-`. Only the function that reads it is proved.
 - That lists and other refusals give away nothing of another member's, beyond what NOTES.md says.
+- Which refusals call for `turned_away`, that `stalled` comes on time, and that a notice is made
+  from the right alias and sender. So are the wording, and the order and length of both lists.
 - That what was acknowledged survives crashes and requests made at once.
 
 src/main.tests compares the whole server with a plain version, src/plain_service.tests, on random
