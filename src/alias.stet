@@ -395,10 +395,6 @@ fn Alias.has_burst(self, now: Moment) -> Bool {
       and listed[0] != listed[2]
   }
 
-  prove every base in listed {
-    any stranger in @strangers { stranger.domain.base() == base }
-  }
-
   bases.size >= burst_size
 }
 

@@ -138,7 +138,9 @@ fn answer(edit state: State, edit tx: Tx, here: Site, envelope: Envelope) -> Ans
     keeps_owners_choices((old state).aliases.row(name), state.aliases.row(name))
   }
 
-  claim adds_only_news(old state, state), tells_every_change(old state, state)
+  // `State.rules` needs these too.
+  claim adds_only_news(old state, state)
+  claim tells_every_change(old state, state)
 
   recipient = addresses.parse(envelope.recipient) else return refusal(:other_domain)
   if recipient.domain != here.domain { return refusal(:other_domain) }
@@ -164,12 +166,17 @@ fn answer(edit state: State, edit tx: Tx, here: Site, envelope: Envelope) -> Ans
       state.notices.add_turned_away(edit tx, here, name, alias, address.domain)
     }
 
+    // A refusal touches just this alias, and adds at most its one notice.
+    prove adds_only_news(old state, state)
     return refusal(verdict)
   }
 
   if verdict != :own_mailbox and sender is some(address) {
     note_moved(edit state, edit tx, here, name, address.domain)
   }
+
+  // Mail that's accepted leaves its own alias's status as it was, so only moves can make notices.
+  proof closings_are_news(old state, state)
 
   deliver_to = (mailbox else state.forwards.mailbox_of(name)).spelled()
   Answer { accept: true, reason: verdict, deliver_to }
@@ -225,6 +232,7 @@ fn note_moved(edit state: State, edit tx: Tx, here: Site, name: Name, domain: Do
 
   var newer = name
   for done in 0..max_generations {
+    // Each step may close one alias, and then adds that one's notice.
     invariant only_closes(old state, state)
     invariant every other: Name {
       is_due = has_replaced(old state, name, other, max_generations)
@@ -313,6 +321,12 @@ spec fn tells_every_change(was: State, now: State) -> Bool {
       or (was.notices.rows.row((name, slot)) is none
         and now.notices.rows.row((name, slot)) is not none)
   }
+}
+
+proof fn closings_are_news(was: State, now: State) {
+  require only_closes(was, now)
+  require every name: Name { was.aliases.row(name)?.owner == now.aliases.row(name)?.owner }
+  claim adds_only_news(was, now), tells_every_change(was, now)
 }
 
 // Most mail changes nothing, and then needn't wait for the disk.
