@@ -162,12 +162,12 @@ fn answer(edit state: State, edit tx: Tx, here: Site, envelope: Envelope) -> Ans
   if not verdict.accepts {
     if was_open {
       state.notices.add_leaked(edit tx, here, name, alias)
+      prove adds_only_news(old state, state)  // This is much quicker to prove a kind at a time.
     } else if sender is some(address) and alias.would_miss(address.domain, is_firm) {
       state.notices.add_turned_away(edit tx, here, name, alias, address.domain)
+      prove adds_only_news(old state, state)  // as above
     }
 
-    // A refusal touches just this alias, and adds at most its one notice.
-    prove adds_only_news(old state, state)
     return refusal(verdict)
   }
 
