@@ -1,15 +1,18 @@
 # Notes
 
 ## Open questions
-None.
+- Should a block override a pin? The ticket for blocks refuses a blocked domain's mail and doesn't
+  mention pins, but rule 1 says that a pinned sender gets through. Rule 1 is kept, so a member who
+  pins a blocked sender still gets its mail at that alias, and the admin can't stop that.
 
 ## Rules that must always hold
 1. A sender that I pinned gets through, until I unpin it or retire the alias myself.
 2. A domain that merely looks like one that I trust gains nothing: only whole labels match.
 3. An address that was mine is never given to anyone else, and once retired it stays retired.
 4. Mail never goes round in a circle between aliases.
-5. A leaked alias still takes the senders that it knows, and no strangers.
-6. My old alias isn't closed while a known sender is still writing to it.
+5. A leaked alias still takes the senders that it knows, unless they're blocked, and no strangers.
+6. My old alias isn't closed while a known sender is still writing to it. Mail that's refused as
+   `blocked` doesn't count as writing.
 7. Nobody else can see or change my aliases, short of the admin resetting my password.
 8. However many hosts of one base write to my alias, they count as one stranger at most.
 9. No mail teaches my alias an ending, such as `co.uk`.
@@ -22,6 +25,8 @@ None.
 14. No other member sees my notices, and each goes only to the mailbox that its alias delivers to.
 15. However much mail comes, an alias gets 13 notices at most until I reopen it.
 16. Nothing of a sender but its domain gets into a notice.
+17. Only the admin changes the list of blocked domains.
+18. Mail that's refused as `blocked` changes no alias, and makes no notice.
 
 ## Other rules
 - The opening period is 14 days, a burst is 3 strangers in 24 hours, and a delivery firm needs 3
@@ -35,7 +40,7 @@ None.
   the opening period, so an alias that leaks while it's new is still confined.
 - A leak in the opening period isn't undone. The spammers that were learned stay known, to the
   replacement too, until the owner forgets them. One that's forgotten while the alias is still
-  learning is learned again at its next mail.
+  learning is learned again at its next mail, unless it's blocked.
 - A known domain that an earlier release stored as a host, such as `a.mailer.com`, says nothing
   about `b.mailer.com`, for an alias or as a delivery firm. An ending that it stored covers every
   firm under it, in a replacement too, until the owner forgets it.
@@ -95,3 +100,12 @@ None.
 - A notice keeps the `address` that its alias had when it was made, even if `ALIAS_DOMAIN` changes.
 - When one mail closes several aliases, the newest one's notice is made first.
 - If there's no room to save a notice, its mail gets 507, and `stalled` waits until there is.
+- Mail from a blocked domain or its subdomains is refused as `blocked` by any alias that isn't
+  retired, unless that alias has pinned the sender. That goes for a delivery firm, a known domain,
+  the shop's, and a test from the alias's own mailbox.
+- A pinned sender's mail is treated as if nothing were blocked, so it can count as writing or moved.
+- Blocking and unblocking change no alias and no notice. A move still waits for a blocked domain
+  that had written, until its owner forgets it. It doesn't wait for one whose only mail was blocked.
+- The list holds 1,000 domains, each as it was given and not cut to its base. A subdomain of a
+  blocked one is an entry of its own, and unblocking either leaves the other. An ending can't be
+  blocked, and unblocking one gets 204.
