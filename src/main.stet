@@ -11,6 +11,7 @@ import server/saved_state
 import ./accounts
 import ./alias
 import ./alias_routes
+import ./block_routes
 import ./mail_routes
 import ./notice_routes
 import ./notices
@@ -38,6 +39,7 @@ claim never uses notices.Notices.mark_sent except [notice_routes.mark_sent]
 fn add_routes(edit router: http.Router<Text>) {
   accounts.add_routes(edit router)
   alias_routes.add_routes(edit router)
+  block_routes.add_routes(edit router)
   mail_routes.add_routes(edit router)
   notice_routes.add_routes(edit router)
   stalls.add_job(edit router)

@@ -28,10 +28,14 @@ fn set_up_member(name: Str) -> Customer {
   // Endings are never learned, so these are a burst even for a new alias, which makes a notice.
   _ = scene.create(owner, "{name}-leaked")
   for ending in ["co.uk", "org.uk", "com.au"] { _ = scene.mail("x@{ending}", "{name}-leaked") }
+
+  // Every member may see the list, so these have nobody's name in them.
+  for domain in ["spam.example", "junk.example"] { _ = scene.block(scene.admin(), domain) }
+  _ = scene.unblock(scene.admin(), "junk.example")
   Customer {
     people: [owner],
     staff: [scene.admin(), scene.mail_server()],
-    staff_only: ["/members/*", "/check", "/outbox/*"],
+    staff_only: ["/members/*", "/check", "/outbox/*", "POST /blocks", "DELETE /blocks/*"],
     leavers: [(spare, spare.new_request("POST", "/logout", ""))],
   }
 }

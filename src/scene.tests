@@ -69,3 +69,9 @@ pub fn replace_alias(member: TestClient, name: Str) -> Text {
 pub fn status_of(member: TestClient, name: Str) -> Text {
   member.get("/aliases/{name}").text_at("status")
 }
+
+pub fn block(client: TestClient, domain: Str) -> Reply {
+  client.post("/blocks", json.object().put("domain", domain).finish())
+}
+
+pub fn unblock(client: TestClient, domain: Str) -> Reply { client.delete("/blocks/{domain}") }

@@ -3,6 +3,7 @@ import server/saved_state { Tx }
 import server/store
 import ./accounts
 import ./alias { Alias, Status }
+import ./blocks { Blocks }
 import ./delivery_firms
 import ./domains { Domain }
 import ./forwarding { Forwards }
@@ -35,6 +36,7 @@ pub type State {
   pub aliases: store.Table<Name, Alias, store.InMemory, AliasIndexes> = store.Table(),
   pub forwards: Forwards = Forwards(),
   pub notices: Notices = Notices(),
+  pub blocks: Blocks = Blocks(),
 }
 
 pub State is store.Tables
@@ -50,7 +52,7 @@ const forwards_per_batch = 500
 // calls it as that member, again and again until it returns false.
 pub fn State.remove_member(edit self, edit tx: Tx, _member_id: Str) -> Bool {
   // A new table won't compile until it's listed here.
-  State { aliases: _, forwards: _, notices: _ } = self
+  State { aliases: _, forwards: _, notices: _, blocks: _ } = self
 
   // The forwards go last, since an alias that still has mail or notices may lead through any.
   @retire_some(tx.user_id) or @drop_some_forwards(tx.user_id)
@@ -128,7 +130,7 @@ pub State is saved_state.Stored {
   keeps_members = true
 
   fn rules(before: State, after: State, edit tx: Tx) {
-    State { aliases, forwards, notices } = after
+    State { aliases, forwards, notices, blocks } = after
 
     same_owner = aliases.all_changes(before.aliases, (_, was, now) => {
       now?.owner == (was?.owner else tx.user_id)
@@ -254,6 +256,13 @@ pub State is saved_state.Stored {
 
     kept_notices_go = tx.keeps_rule("reopening or retiring an alias drops its notices", notices_go)
     proved require kept_notices_go
+
+    by_admin = blocks.domains.all_changes(before.blocks.domains, (_, _, _) => {
+      tx.role >= accounts.admin_role
+    })
+
+    kept_by_admin = tx.keeps_rule("only the admin changes the list of blocked domains", by_admin)
+    proved require kept_by_admin
 
     if not tx.skips_proof {
       proved require if before.forwards.has_no_loop() { forwards.has_no_loop() }

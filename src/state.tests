@@ -247,3 +247,15 @@ test "an alias's notices go just when its owner reopens or retires it" {
   expect may_become(before, user_id, status, state => state.notices.drop_all_of(boots))
     == (must_go and user_id == "ann")
 }
+
+// ## Blocks
+
+test "only the admin changes the list of blocked domains" {
+  (user_id, role) = each(("ann", 0), (mail_server_id, 0), ("", 0), ("boss", accounts.admin_role))
+  var before = State {}, tx = saved_state.fake_tx(user_id, Moment.epoch(), role)
+  before.blocks.block(bank)
+  var after = copy before
+  if each(false, true) { after.blocks.block(school) } else { after.blocks.unblock(bank) }
+  saved_state.run_rules(before, after, edit tx)
+  expect (tx.broken_rule is none) == (user_id == "boss")
+}

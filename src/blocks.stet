@@ -1,0 +1,22 @@
+// The domains that the admin has shut out for the whole family. Only this module can change them.
+import server/store
+import ./domains { Domain }
+
+const max_blocks = 1_000
+
+pub type Blocks { pub readonly domains: store.Table<Domain, ()> = store.Table() }
+pub Blocks is store.Tables
+
+pub fn Blocks.new() -> Blocks { Blocks {} }
+
+// Why a domain can't be blocked.
+pub type Refusal = is_ending | too_many_blocks
+
+pub fn Blocks.block(edit self, domain: Domain) {
+  if domain.is_ending() { fail Refusal.is_ending }
+  if @domains.has(domain) { return }
+  if @domains.size() >= max_blocks { fail Refusal.too_many_blocks }
+  @domains.insert(domain, ())
+}
+
+pub fn Blocks.unblock(edit self, domain: Domain) { @domains.remove(domain) }
