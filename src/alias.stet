@@ -272,7 +272,7 @@ pub fn Alias.receive(
   if known_at is some(at) { @known[at].habit = :writes_here }
 
   // A pinned sender isn't learned, or one friend would vouch for all of their provider's users.
-  if @pins.any(pin => pin.covers(address)) { return :pinned }
+  if @is_pinned(address) { return :pinned }
   if known_at is not none { return :known }
   if @status == :open and mailbox is some(own) and pins.of_address(own).covers(address) {
     return :own_mailbox
@@ -288,6 +288,14 @@ pub fn Alias.receive(
   @note_stranger(base, now)
   if @status == :open and @has_burst(now) { @confine(spare_name) }
   @if_open(:stranger)
+}
+
+fn Alias.is_pinned(self, sender: Address) -> Bool { @pins.any(pin => pin.covers(sender)) }
+
+// Returns whether it refuses this sender as `blocked`, if their domain is on the family's list. Its
+// owner's pin outranks the list, and a retired alias has its own reason.
+pub fn Alias.heeds_block_of(self, sender: Address) -> Bool {
+  @status != :retired and not @is_pinned(sender)
 }
 
 // Returns whether its owner would want to hear that it has refused this sender.

@@ -1,5 +1,9 @@
-import server/scenarios { TestClient, anonymous, kill, start, wait }
-import ./scene { admin, block, join, mail_server, unblock, with_server }
+import server/scenarios {
+  TestClient, anonymous, day, kill, move_clock, set_disk_fault, start, stored_rows, wait,
+}
+import ./scene {
+  admin, block, create, join, mail, mail_server, replace_alias, status_of, unblock, with_server,
+}
 
 with scenarios
 
@@ -94,5 +98,198 @@ test "the list holds 1,000 domains" {
     expect unblock(boss, "s7.example").status() == 204
     expect block(boss, "other.example").status() == 204
     expect block(boss, "s7.example").status() == 409
+  })
+}
+
+// ## Mail
+
+fn ann_with_boots() -> TestClient {
+  ann = join("ann")
+  expect create(ann, "boots", "ann@home.example").status() == 201
+  ann
+}
+
+fn admin_blocks(domain: Str) { expect block(admin(), domain).status() == 204 }
+
+fn admin_unblocks(domain: Str) { expect unblock(admin(), domain).status() == 204 }
+
+fn outbox_size() -> Int { mail_server().get("/outbox").int_at("notices.size") }
+
+test "a blocked domain and its subdomains are refused, and a look-alike isn't" {
+  with_server(() => {
+    ann = ann_with_boots()
+    shown = ann.get("/aliases/boots").body
+    for domain in ["Spam.Example.", "spam.example"] { admin_blocks(domain) }
+    for sender in ["x@spam.example", "x@mail.spam.example", `<"a@b"@MAIL.Spam.Example.>`] {
+      expect scene.check(sender, "boots@alias.example").body
+        == `{"accept":false,"reason":"blocked"}`
+    }
+
+    expect ann.get("/aliases/boots").body == shown
+    expect mail("x@myspam.example", "boots") == "accept learned"
+    expect mail("spam.example@spam.example.org", "boots") == "accept learned"
+    for sender in ["", "spam.example", "x@a..spam.example"] {
+      expect mail(sender, "boots") == "accept no_domain"
+    }
+
+    kill()
+    start([])
+    expect mail("x@spam.example", "boots") == "refuse blocked"
+  })
+}
+
+test "a known domain is blocked, stays known, and gets in again once it's unblocked" {
+  with_server(() => {
+    ann = ann_with_boots()
+    expect mail("x@spam.example", "boots") == "accept learned"
+    _ = ann.post("/aliases/boots/confine", "")
+    admin_blocks("spam.example")
+    expect mail("x@spam.example", "boots") == "refuse blocked"
+    expect ann.get("/aliases/boots").text_at("known.1.domain") == "spam.example"
+    for _ in 0..2 { admin_unblocks("spam.example") }
+    expect mail("x@spam.example", "boots") == "accept known"
+  })
+}
+
+test "blocked domains aren't strangers, and make no burst" {
+  with_server(() => {
+    ann = ann_with_boots()
+    for domain in ["c.example", "a.example", "b.example"] { admin_blocks(domain) }
+    expect blocks_seen_by(ann) == ["a.example", "b.example", "c.example"]
+    move_clock(day * 15)
+    for domain in blocks_seen_by(ann) { expect mail("x@{domain}", "boots") == "refuse blocked" }
+    expect mail("x@d.example", "boots") == "accept stranger"
+    boots = ann.get("/aliases/boots")
+    expect boots.text_at("status") == "open" and boots.int_at("strangers.size") == 1
+    expect boots.text_at("strangers.0.domain") == "d.example" and outbox_size() == 0
+  })
+}
+
+test "a blocked delivery firm is refused without a notice" {
+  with_server(() => {
+    (ann, bo) = (ann_with_boots(), join("bo"))
+    for name in ["hats", "socks", "coats"] {
+      _ = create(bo, name)
+      expect mail("x@parcels.example", name) == "accept learned"
+    }
+
+    _ = ann.post("/aliases/boots/confine", "")
+    admin_blocks("parcels.example")
+    for name in ["boots", "hats"] { expect mail("x@parcels.example", name) == "refuse blocked" }
+    expect outbox_size() == 0
+
+    admin_unblocks("parcels.example")
+    expect mail("x@parcels.example", "boots") == "refuse confined"
+    expect outbox_size() == 1
+    expect mail_server().get("/outbox").text_at("notices.0.kind") == "turned_away"
+
+    // A notice that's been made stays.
+    outbox = mail_server().get("/outbox").body
+    admin_blocks("parcels.example")
+    expect mail_server().get("/outbox").body == outbox
+  })
+}
+
+test "a move waits for a blocked domain until it's forgotten" {
+  with_server(() => {
+    ann = ann_with_boots()
+    for sender in ["orders@boots.example", "x@spam.example"] { _ = mail(sender, "boots") }
+    new = replace_alias(ann, "boots")
+    admin_blocks("spam.example")
+    expect mail("orders@boots.example", new) == "accept known"
+    for name in [new, "boots"] { expect mail("x@spam.example", name) == "refuse blocked" }
+    boots = ann.get("/aliases/boots")
+    expect boots.text_at("status") == "moving"
+    expect boots.json_at("known.1") == `{"domain":"spam.example","habit":"writes_here"}`
+
+    _ = ann.post("/aliases/boots/forget", `{"domain":"spam.example"}`)
+    expect status_of(ann, "boots") == "closed"
+    expect mail("x@spam.example", "boots") == "refuse blocked"
+
+    _ = ann.post("/aliases/boots/retire", "")
+    expect mail("x@spam.example", "boots") == "refuse retired"
+    expect mail("x@spam.example", "nobody") == "refuse no_such_alias"
+    expect scene.check("x@spam.example", "boots@other.example").text_at("reason") == "other_domain"
+  })
+}
+
+test "blocked mail to an old alias doesn't undo a move" {
+  with_server(() => {
+    ann = ann_with_boots()
+    for sender in ["orders@boots.example", "x@spam.example"] { _ = mail(sender, "boots") }
+    new = replace_alias(ann, "boots")
+    expect mail("x@spam.example", new) == "accept known"
+    admin_blocks("spam.example")
+    expect mail("x@spam.example", "boots") == "refuse blocked"
+    expect mail("orders@boots.example", new) == "accept known"
+    expect status_of(ann, "boots") == "closed"
+
+    // It's still known, which would otherwise call for `turned_away`.
+    expect mail("x@spam.example", "boots") == "refuse blocked"
+    expect outbox_size() == 1
+  })
+}
+
+test "a shop or one of its subdomains can be blocked, each by its own entry" {
+  with_server(() => {
+    _ = ann_with_boots()
+    admin_blocks("ads.boots.example")
+    expect mail("x@ads.boots.example", "boots") == "refuse blocked"
+    expect mail("orders@boots.example", "boots") == "accept known"
+    admin_blocks("boots.example")
+    expect mail("orders@boots.example", "boots") == "refuse blocked"
+    admin_unblocks("boots.example")
+    expect mail("orders@boots.example", "boots") == "accept known"
+    expect mail("x@ads.boots.example", "boots") == "refuse blocked"
+  })
+}
+
+test "a pinned sender gets through a block, at just the alias that pinned it" {
+  with_server(() => {
+    ann = ann_with_boots()
+    _ = create(ann, "hats", "boots@alias.example")
+    status = each("open", "confined", "moving", "closed")
+    if status == "confined" { _ = ann.post("/aliases/boots/confine", "") }
+    if status is "moving" | "closed" {
+      new = replace_alias(ann, "boots")
+      if status == "closed" { _ = mail("x@boots.example", new) }
+    }
+
+    expect status_of(ann, "boots") == status
+    admin_blocks("spam.example")
+    _ = ann.post("/aliases/boots/pin", `{"sender":"gran@spam.example"}`)
+    _ = ann.post("/aliases/boots/pin", `{"sender":"bank.example"}`)
+    admin_blocks("ads.bank.example")
+    for sender in ["gran@spam.example", "x@ads.bank.example"] {
+      expect mail(sender, "boots") == "accept pinned"
+      expect mail(sender, "hats") == "refuse blocked"
+    }
+
+    expect mail("x@spam.example", "boots") == "refuse blocked"
+    _ = ann.post("/aliases/boots/unpin", `{"sender":"gran@spam.example"}`)
+    expect mail("gran@spam.example", "boots") == "refuse blocked"
+  })
+}
+
+test "a test mail from a blocked domain is refused too" {
+  with_server(() => {
+    _ = ann_with_boots()
+    admin_blocks("home.example")
+    expect mail("ann@home.example", "boots") == "refuse blocked"
+    expect scene.check("x@boots.example", "boots@alias.example").text_at("deliver_to")
+      == "ann@home.example"
+  })
+}
+
+test "with a full disk, blocked mail is still refused, and the list stays as it was" {
+  with_server(() => {
+    (ann, boss) = (ann_with_boots(), admin())
+    admin_blocks("spam.example")
+    set_disk_fault(:full)
+    expect mail("x@spam.example", "boots") == "refuse blocked"
+    expect block(boss, "spam.example").status() == 204
+    expect unblock(boss, "other.example").status() == 204
+    expect block(boss, "other.example").status() == 507
+    expect blocks_seen_by(ann) == ["spam.example"]
   })
 }

@@ -20,3 +20,9 @@ pub fn Blocks.block(edit self, domain: Domain) {
 }
 
 pub fn Blocks.unblock(edit self, domain: Domain) { @domains.remove(domain) }
+
+// Returns whether this domain is blocked, or is a subdomain of one that is. It looks up each
+// parent, so a long list takes hardly longer than a short one.
+pub fn Blocks.covers(self, sender: Domain) -> Bool {
+  sender.with_parents().any(domain => @domains.has(domain))
+}

@@ -147,6 +147,12 @@ fn answer(edit state: State, edit tx: Tx, here: Site, envelope: Envelope) -> Ans
   name = names.parse(addresses.unquoted(recipient.local)) else return refusal(:no_such_alias)
   var alias = state.aliases.get(name) else return refusal(:no_such_alias)
   sender = addresses.parse(envelope.sender)
+  if sender is some(address)
+      and state.blocks.covers(address.domain)
+      and alias.heeds_block_of(address) {
+    return refusal(:blocked)
+  }
+
   is_firm = sender is some(address) and delivery_firms.is_firm(state, address.domain)
   was_open = alias.status == :open
   mailbox = if was_open { state.forwards.mailbox_of(name) } else { none }

@@ -9,6 +9,7 @@ pub table Verdict | accepts: Bool {
   delivery_firm   | true
   no_domain       | true
   stranger        | true
+  blocked         | false
   confined        | false
   closed          | false
   retired         | false
