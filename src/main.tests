@@ -222,6 +222,22 @@ fn compare_action(edit plain: Service, edit rng: random.Rng, family: [TestClient
   expect reply.status() == plain.act(member, name, action, value)
 }
 
+data SeenBlocks is Json { domains: List<Text> }
+
+fn compare_block(edit plain: Service, edit rng: random.Rng, member: TestClient) {
+  is_admin = rng.below(10) != 0
+  client = if is_admin { scene.admin() } else { member }
+
+  // The list is kept short, or little mail would get through.
+  is_blocked = rng.below(3) >= plain.blocked.size
+  choices = if is_blocked { domains + ["home.example", "post.co.uk"] } else { plain.blocked }
+  domain = one_of(edit rng, choices)
+  sent = in_any_case(edit rng, domain)
+  reply = if is_blocked { scene.block(client, sent) } else { scene.unblock(client, sent) }
+  expect reply.status() == plain.set_blocked(is_admin, domain, is_blocked)
+  expect json.decode<SeenBlocks>(member.get("/blocks").body).domains == plain.blocked.sorted()
+}
+
 test "the server agrees with a plain version, through mail, owners' acts and power cuts" (
   seed: u64,
 ) {
@@ -258,6 +274,7 @@ test "the server agrees with a plain version, through mail, owners' acts and pow
       }
 
       if rng.below(8) == 0 { send_oldest_notice(edit plain, name) }
+      if rng.below(12) == 0 { compare_block(edit plain, edit rng, family[0]) }
       compare_lists(plain, family)
       compare_notices(plain, family)
     }

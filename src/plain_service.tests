@@ -1,6 +1,7 @@
 // A slow, plain version of the service, written from README.md and NOTES.md. It shares no code with
 // the real one, and main.tests compares the two. It takes only well-formed input in lower case, and
-// leaves out reserved names, and the limits on pins, strangers shown, aliases and replacements.
+// leaves out reserved names, and the limits on pins, strangers shown, aliases, replacements and
+// blocks.
 
 pub data Entry { domain: Text, has_written: Bool = false, has_moved: Bool = false }
 
@@ -19,7 +20,7 @@ pub data Plain {
   notices: List<Told> = [],  // the oldest first
 }
 
-pub data Service { aliases: Map<Text, Plain> = Map(), now: Duration = 0s }
+pub data Service { aliases: Map<Text, Plain> = Map(), blocked: List<Text> = [], now: Duration = 0s }
 
 fn is_within(domain: Str, parent: Str) -> Bool {
   labels = parent.split('.').list()
@@ -92,13 +93,16 @@ fn Service.is_firm(self, domain: Str) -> Bool {
 fn Service.judge(edit self, sender: Str, name: Str) -> Text {
   (domain, now) = (sender.cut('@').1 else "", @now)
   (is_firm, is_own) = (@is_firm(domain), sender == @mailbox_of(name))
+  is_listed = @blocked.any(listed => is_within(domain, listed))
   edit alias = @aliases[name]
+  is_pinned = alias.pins.any(pin => pin == sender or is_within(domain, pin))
+  if is_listed and not is_pinned and alias.status != "retired" { return "blocked" }
   entry = if alias.status == "closed" { none } else { alias.entry_for(domain) }
   if entry is some(at) {
     alias.known[at] = Entry { domain: alias.known[at].domain, has_written: true }
   }
 
-  if alias.pins.any(pin => pin == sender or is_within(domain, pin)) { return "pinned" }
+  if is_pinned { return "pinned" }
   if entry is not none { return "known" }
   if alias.status is "confined" | "moving" | "closed" {
     earlier = alias.notices.filter(told => told.kind == "turned_away")
@@ -140,7 +144,7 @@ pub fn Service.mailbox_of(self, name: Str) -> Text {
 // Returns the reason for the answer, and the mailbox if the mail is accepted.
 pub fn Service.mail(edit self, sender: Str, name: Str) -> (Text, Text?) {
   reason = @judge(sender, name)
-  if reason is "confined" | "closed" | "retired" { return (reason, none) }
+  if reason is "blocked" | "confined" | "closed" | "retired" { return (reason, none) }
   if reason == "own_mailbox" { return (reason, @mailbox_of(name)) }
   var newer = Text(name)
   while @aliases.keys().filter(other => @aliases[other].replaced_by == newer) is [older] {
@@ -204,4 +208,13 @@ pub fn Service.act(edit self, member: Int, name: Str, action: Str, value: Str) -
   }
 
   200
+}
+
+// Returns the HTTP status.
+pub fn Service.set_blocked(edit self, is_admin: Bool, domain: Str, is_blocked: Bool) -> Int {
+  if not is_admin { return 403 }
+  if is_blocked and is_ending(domain) { return 400 }
+  @blocked.retain(listed => listed != domain)
+  if is_blocked { @blocked.push(domain) }
+  204
 }
