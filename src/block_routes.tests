@@ -1,5 +1,6 @@
+import tasks
 import server/scenarios {
-  TestClient, anonymous, day, kill, move_clock, set_disk_fault, start, stored_rows, wait,
+  TestClient, anonymous, day, kill, move_clock, power_loss, set_disk_fault, start, wait,
 }
 import ./scene {
   admin, block, create, join, mail, mail_server, replace_alias, status_of, unblock, with_server,
@@ -291,5 +292,61 @@ test "with a full disk, blocked mail is still refused, and the list stays as it 
     expect unblock(boss, "other.example").status() == 204
     expect block(boss, "other.example").status() == 507
     expect blocks_seen_by(ann) == ["spam.example"]
+  })
+}
+
+// ## Failures, and requests made at once
+
+test "of several blocks made at once, just one gets the last place" {
+  set_time_limit(120s)
+  with_server(() => {
+    boss = admin()
+    for i in 0..999 { _ = block(boss, "s{i}.example") }
+    statuses = tasks.map_index(4, i => block(boss, "last{i}.example").status())
+    expect statuses.sorted() == [204, 409, 409, 409]
+    expect blocks_seen_by(boss).size == 1000
+  })
+}
+
+test "mail that comes during a block is learned or blocked, and mail after it is blocked" {
+  with_server(() => {
+    (ann, boss) = (ann_with_boots(), admin())
+    simulate(only: [], () => {
+      (during, after) = tasks.all(
+        () => mail("x@spam.example", "boots"),
+        () => {
+          expect block(boss, "spam.example").status() == 204
+          mail("x@spam.example", "boots")
+        },
+      )
+
+      is_known = ann.get("/aliases/boots").contains("spam.example")
+      expect during == if is_known { "accept learned" } else { "refuse blocked" }
+      expect after == "refuse blocked"
+    })
+  })
+}
+
+test "whatever fails, a change to the list that was acknowledged lasts" {
+  set_time_limit(120s)
+  with_server(() => {
+    (ann, boss) = (ann_with_boots(), admin())
+    admin_blocks("old.example")
+    (was_blocked, was_unblocked) = simulate(() => {
+      (
+        block(boss, "new.example").end is :status(204),
+        unblock(boss, "old.example").end is :status(204),
+      )
+    })
+
+    power_loss()
+    start([])
+    listed = blocks_seen_by(ann)
+    if was_blocked { expect listed.has("new.example") }
+    if was_unblocked { expect not listed.has("old.example") }
+    for domain in ["old.example", "new.example"] {
+      expect mail("x@{domain}", "boots")
+        == if listed.has(domain) { "refuse blocked" } else { "accept learned" }
+    }
   })
 }
