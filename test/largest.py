@@ -12,6 +12,7 @@ import time
 
 MAX_ALIASES = 10_000
 MAX_PINS = 100
+MAX_BLOCKS = 1000
 REPLACEMENTS = int(os.environ.get("REPLACEMENTS", 100))
 LEAKS = int(os.environ.get("LEAKS", 500))
 MAIL_TOKEN = "the-mail-server-s-long-token"
@@ -210,6 +211,35 @@ def run_with_a_long_outbox():
     assert server.wait(30) == 0
 
 
+def run_with_a_full_block_list():
+    start(DATA="blocks")
+    admin = log_in("admin")
+    create(admin, "boots", "me@home.example")
+
+    # The last has as many parents to look up as a domain can.
+    senders = ["a@shop.example", f"a@{longest_domain(MAX_BLOCKS)}", "a@" + "d." * 126 + "d"]
+    before = [seconds_per_check(sender, "boots") for sender in senders]
+    blocked = [longest_domain(i) for i in range(MAX_BLOCKS)]
+    for domain in reversed(blocked):
+        call(admin, "POST", "/blocks", {"domain": domain}, 204)
+    for sender, seconds in zip(senders, before):
+        wait_until(lambda: seconds_per_check(sender, "boots") < 2 * seconds,
+                   "a full list of blocks slows /check")
+    extra = {"domain": "spam.example"}
+    assert call(admin, "POST", "/blocks", extra, 409)["error"] == "too_many_blocks"
+
+    server.kill()
+    server.wait()
+    start(DATA="blocks")
+    assert call(admin, "GET", "/blocks")["domains"] == blocked
+    for domain in blocked:
+        assert check(f"a@{domain}", "boots")["reason"] == "blocked"
+        call(admin, "DELETE", f"/blocks/{domain}", status=204)
+    assert call(admin, "GET", "/blocks")["domains"] == []
+    server.terminate()
+    assert server.wait(30) == 0
+
+
 def fill_memory(token, name, pins):
     with contextlib.suppress(Full):
         make_line_of_replacements(token, name, pins, MAX_ALIASES - 1)
@@ -225,6 +255,9 @@ def remove_members_from_a_full_server(memory, pins):
     make_firms(admin)
     make_notices(bo, 30)
     fill_memory(ann, "large", pins)
+    call(admin, "POST", "/blocks", {"domain": "spam.example"}, 204)
+    assert check("a@spam.example", "large")["reason"] == "blocked"
+    call(admin, "DELETE", "/blocks/spam.example", status=204)
     for notice in outbox():
         call(MAIL_TOKEN, "POST", f"/outbox/{notice['id']}/sent", status=204)
     assert outbox()[0]["address"] == "a9@alias.example"
@@ -241,6 +274,7 @@ def remove_members_from_a_full_server(memory, pins):
 try:
     run_at_the_limits()
     run_with_a_long_outbox()
+    run_with_a_full_block_list()
     for memory, pins in [("64M", 20), ("64M", MAX_PINS), ("128M", MAX_PINS)]:
         remove_members_from_a_full_server(memory, pins)
 finally:
