@@ -233,6 +233,9 @@ pub fn Alias.receive(
     @status == old @status
   }
 
+  // Blocked mail is refused before it gets here, so that nothing is learned from it.
+  claim result != :blocked
+
   // Its owner's test mail is just passed on.
   claim (result == :own_mailbox)
     == (old @status == :open

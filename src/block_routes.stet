@@ -4,9 +4,9 @@ import json { Json }
 import server/http { Request, Response, SignedIn, Staff, WithSlashes }
 import server/verbs { Verbs }
 import ./accounts
-import ./blocks { Refusal }
+import ./blocks { Blocks, Refusal }
 import ./domains { Domain }
-import ./state { database }
+import ./state { database, State }
 
 pub fn add_routes(edit router: http.Router<Text>) {
   router.read("GET /blocks", list)
@@ -27,8 +27,12 @@ fn list(_: SignedIn<Text>, request: Request) -> BlockList {
 data NewBlock is Json { domain: Text }
 
 fn add_block(admin: Staff<Text>, request: Request, new: NewBlock) -> Response {
+  claim before Blocks.block(_, given) { domains.parse(new.domain) == given }
+
   domain = chosen_domain(new.domain)
   database.write(request, admin, (state, tx) => {
+    claim identical(state, State { ..old state, blocks: state.blocks })
+
     require_admin(tx.role)
     state.blocks.block(domain) catch refusal { fail error_for(refusal) }
     http.empty(204)
@@ -36,8 +40,12 @@ fn add_block(admin: Staff<Text>, request: Request, new: NewBlock) -> Response {
 }
 
 fn remove_block(admin: Staff<Text>, request: Request, domain: WithSlashes) -> Response {
+  claim before Blocks.unblock(_, given) { domains.parse(domain.text) == given }
+
   entry = chosen_domain(domain.text)
   database.write(request, admin, (state, tx) => {
+    claim identical(state, State { ..old state, blocks: state.blocks })
+
     require_admin(tx.role)
     state.blocks.unblock(entry)
     http.empty(204)

@@ -53,10 +53,16 @@ pub fn Domain.is_within(self, parent: Domain) -> Bool {
 
 // Returns every domain that this one is within, starting with itself.
 pub fn Domain.with_parents(self) -> List<Domain> {
-  var found = List<Domain>(), rest = Str(self)
-  while Domain.of(rest) is some(domain) {
-    found.push(domain)
-    rest = rest.cut('.').1 else panic("a domain has a dot")
+  claim every parent: Domain { result.has(parent) == @is_within(parent) }
+
+  text = Str(self)
+  var found: List<Domain> = [self]
+  for at in 0..text.size {
+    invariant every parent: Domain {
+      found.has(parent) == (@is_within(parent) and Str(parent).size >= text.size - at)
+    }
+
+    if text[at] == '.' and Domain.of(text[at + 1..]) is some(parent) { found.push(parent) }
   }
 
   found

@@ -68,9 +68,12 @@ fn answer(edit state: State, edit tx: Tx, here: Site, envelope: Envelope) -> Ans
   spec from = addresses.parse(envelope.sender)
   spec to = addressee(here, addresses.parse(envelope.recipient))
 
+  spec is_listed = from is some(address) and (old state).blocks.lists(address.domain)
+
   claim if to is some(name) and (old state).aliases.row(name) is some(was) {
     is_trusted = was.has_pinned(from) or was.knows(from)
     match was.status {
+      _ if is_listed and not was.has_pinned(from) => not result.accept
       :open if is_trusted => result.accept
       :open => result.accept == (state.aliases.row(name)?.status == :open)
       :confined | :moving => result.accept == is_trusted
@@ -80,6 +83,15 @@ fn answer(edit state: State, edit tx: Tx, here: Site, envelope: Envelope) -> Ans
   } else {
     not result.accept
   }
+
+  // A block never shuts out a pinned sender, and mail that it refuses changes nothing at all.
+  claim (result.reason == :blocked)
+    == (is_listed
+      and to is some(name)
+      and (old state).aliases.row(name) is some(was)
+      and was.status != :retired
+      and not was.has_pinned(from))
+  claim if result.reason == :blocked { identical(state, old state) }
 
   // Nobody becomes known once the opening period is over, or while the alias isn't open.
   claim if to is some(name)
@@ -93,7 +105,7 @@ fn answer(edit state: State, edit tx: Tx, here: Site, envelope: Envelope) -> Ans
     == (to is some(name)
       and (old state).aliases.row(name) is some(was)
       and was.status == :open
-      and not (was.has_pinned(from) or was.knows(from))
+      and not (was.has_pinned(from) or was.knows(from) or is_listed)
       and from is some(address)
       and address.domain == state.forwards.mailbox_of(name).domain
       and addresses.unquoted(address.local.lower_ascii())
@@ -125,7 +137,8 @@ fn answer(edit state: State, edit tx: Tx, here: Site, envelope: Envelope) -> Ans
 
   // A known sender that still uses an alias is saved as doing so, and no other mark is undone.
   // (`State.rules` sees to it that an alias never replaces itself.)
-  claim if to is some(name)
+  claim if result.reason != :blocked
+      and to is some(name)
       and (old state).aliases.row(name) is some(was)
       and not has_replaced(old state, name, name, 20) {
     state.aliases.row(name) is some(saved)

@@ -12,6 +12,7 @@ import ./accounts
 import ./alias
 import ./alias_routes
 import ./block_routes
+import ./blocks
 import ./mail_routes
 import ./notice_routes
 import ./notices
@@ -35,6 +36,10 @@ claim never uses alias.Alias.note_moved except [mail_routes.answer]
 
 // Nothing but the mail server's word counts a notice as sent.
 claim never uses notices.Notices.mark_sent except [notice_routes.mark_sent]
+
+// Nothing but the admin's request for it blocks or unblocks a domain.
+claim never uses blocks.Blocks.block except [block_routes.add_block]
+claim never uses blocks.Blocks.unblock except [block_routes.remove_block]
 
 fn add_routes(edit router: http.Router<Text>) {
   accounts.add_routes(edit router)
