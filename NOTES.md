@@ -90,7 +90,8 @@
 - An alias gets a `leaked` notice when a mail confines it, and `closed` when a mail completes its
   move. It gets `stalled` if it's still moving 14 days after it was replaced, within an hour of that
   or of the server's next start. It gets `turned_away` when it refuses a delivery firm while it's
-  confined, moving or closed, or refuses a sender that it knows while it's closed.
+  confined, moving or closed, or refuses a sender that it knows while it's closed, unless
+  that mail is `blocked`.
 - Until it's reopened, an alias gets `stalled` once at most, and `turned_away` once for each base
   and ten times at most, sent or not. Nothing that an owner does makes a notice on the spot.
 - Reopening or retiring an alias drops its notices, sent or not, and so does removing its owner,

@@ -39,7 +39,8 @@ The last prints `{"accept":true,"reason":"known","deliver_to":"ann@home.example"
 | `retired` | Nobody | Its owner retires it, or is removed. This is final |
 
 A known or pinned domain covers its subdomains. A *delivery firm* is a domain that open aliases for
-three different shops have learned. It doesn't count toward a burst of strangers.
+three different shops have learned. It doesn't count toward a burst of strangers. In every status,
+a sender that's blocked is refused unless it's pinned (see Blocked domains).
 
 ### A sender's base
 
@@ -58,6 +59,18 @@ No rule can always tell where a firm's name starts, and this one has limits:
   just one, forget the base and pin that one.
 - A firm whose own name looks like an ending, as `me.de` would, has each subdomain counted apart,
   and is never learned as a whole. Pin it instead.
+
+## Blocked domains
+
+The admin can block up to 1,000 domains for the whole family. Any alias that isn't retired refuses
+mail from one, or from its subdomains, as `blocked`. That goes for a delivery firm, a known domain
+and the shop's own. Such mail changes no alias, and makes no notice.
+
+**A pin outranks a block.** An alias still takes the senders that its owner has pinned.
+
+Blocking and unblocking take effect with the next mail, and change no alias or notice. So a move
+still waits for a blocked domain until its owner forgets it, and an alias that knew a domain takes
+it again once it's unblocked.
 
 ## Notices
 
@@ -106,12 +119,12 @@ service believes the sender that it's given, so ask after checking SPF.
 
 - Accepted: `pinned`, `known`, `own_mailbox`, `learned`, `delivery_firm`, `stranger`, or `no_domain`
   as for a bounce.
-- Refused: `confined`, `closed`, `retired`, `no_such_alias`, or `other_domain` for a recipient that
-  isn't at `ALIAS_DOMAIN`.
+- Refused: `blocked`, `confined`, `closed`, `retired`, `no_such_alias`, or `other_domain` for a
+  recipient that isn't at `ALIAS_DOMAIN`.
 
-A member can test an open alias from the mailbox that it delivers to. Unless that sender is pinned
-or known, the reason is `own_mailbox`, and it isn't learned or counted as a stranger. An alias that
-isn't open treats it as any other sender.
+A member can test an open alias from the mailbox that it delivers to. Unless that sender is pinned,
+known or blocked, the reason is `own_mailbox`, and it isn't learned or counted as a stranger. An
+alias that isn't open treats it as any other sender.
 
 It also has two routes for notices:
 - `GET /outbox` answers `{"notices":[…]}` with the family's 100 oldest unsent ones, oldest first.
@@ -132,6 +145,7 @@ It also has two routes for notices:
 | `POST /aliases/:name/confine`, `/reopen`, `/retire` | | Changes its status |
 | `POST /aliases/:name/replace` | | Takes up the offer, and answers with the new alias |
 | `GET /notices` | | Lists their aliases' notices, newest first, each with whether it's `sent`. It takes `limit` and `from` too |
+| `GET /blocks` | | Answers `{"domains":[…]}` with the family's blocked domains, sorted |
 | `POST /login` | `name`, `password` | Answers with a `token`, which `POST /logout` ends |
 | `POST /password` | `old_password`, `password` | Changes the member's password |
 
@@ -139,6 +153,10 @@ It also has two routes for notices:
 `PUT /members/:name/password` (`password`) and `DELETE /members/:name`. Only the admin may make an
 alias named `abuse`, `admin`, `administrator`, `hostmaster`, `postmaster` or `webmaster`. Anyone
 else gets 403 `name_reserved`, even if the name is taken.
+
+The admin blocks a domain with `POST /blocks` (`domain`), and unblocks just that entry with
+`DELETE /blocks/:domain`. Each answers 204, even if there's nothing to do. An unreadable domain gets
+400, and so does blocking an ending. Blocking a 1,001st gets 409 `too_many_blocks`.
 
 ## What's proved, and what's tested
 
@@ -152,6 +170,7 @@ also checked as each change is saved.
 - An alias replaces only an older one with the same owner, and no new alias has a name that's still
   on offer.
 - Only the admin makes an alias with a reserved name.
+- Only the admin changes the list of blocked domains.
 - The stored forwards never make a loop.
 - A change that confines or closes an alias, unless it's the owner's own, saves a new notice of
   that. `leaked` and `closed` are made at no other time, and no member's request makes any notice.
@@ -161,6 +180,10 @@ also checked as each change is saved.
 
 Setting a forward is proved to store just that forward, and to refuse only a target that leads back
 to the alias (src/forwarding.stet).
+
+Blocking is proved to add just the domain that was read from the request, and to refuse only an
+ending, or a new domain once there are 1,000. Unblocking drops just that entry. Neither changes an
+alias, a forward or a notice (src/blocks.stet, src/block_routes.stet).
 
 **Proved of one alias** (src/alias.stet), for each thing that can be done to it:
 - Only pinning, unpinning and retiring change its pins. Pinning adds just the named sender, and
@@ -186,13 +209,17 @@ to the alias (src/forwarding.stet).
 
 The compiler checks that only `/pin` pins, only `/unpin` unpins, only `/forget` forgets, only
 `/reopen` reopens, only `/retire` and removing a member retire, only `/check` records a mail or a
-move, and only `/sent` marks a notice. `/pin`, `/unpin` and `/forget` are proved to pass on the
-sender that they read from the request, and `/sent` to mark no notice but the one that it names.
+move, only `/sent` marks a notice, and only `/blocks` blocks or unblocks. `/pin`, `/unpin` and
+`/forget` are proved to pass on the sender that they read from the request, and `/sent` to mark no
+notice but the one that it names.
 
 **Proved of `POST /check`** (src/mail_routes.stet), for whatever is stored:
-- It accepts a pinned sender unless the alias is retired. A confined or moving alias accepts just
-  its known and pinned senders, a closed one just its pinned senders, and a retired one nobody. An
-  open one refuses only the mail that confines it.
+- It accepts a pinned sender, blocked or not, unless the alias is retired.
+- It refuses mail as `blocked` just when the sender's domain is within one on the list, and the
+  alias isn't retired and hasn't pinned that sender. Then no alias, forward, notice or block
+  changes. The rest of this list is about other mail.
+- A confined or moving alias accepts just its known and pinned senders, a closed one just its pinned
+  senders, and a retired one nobody. An open one refuses only the mail that confines it.
 - The recipient gains no known domain after its opening period, or while it isn't open.
 - One domain matches another only if it's the same, or ends with a dot and the other
   (src/domains.stet).
@@ -221,7 +248,8 @@ and they start from addresses and domains that have been read.
 - Which names are reserved, which domains are endings, which labels make a base, and that a shop
   does lose its `www.`. A base is only proved to cover its domain.
 - Noticing a burst, which newcomers are learned, counting a delivery firm's shops, and any `reason`
-  but `own_mailbox`.
+  but `own_mailbox` and `blocked`.
+- What the `/blocks` routes answer, the list's order, and that a full list doesn't slow `/check`.
 - That forgetting the last straggler closes an alias, and that removing a member retires all of
   their aliases, even on a full server.
 - That a forward to `ALIAS_DOMAIN` is never stored as a mailbox, and that a member can't give one
