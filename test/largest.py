@@ -157,9 +157,14 @@ def run_at_the_limits():
 
 
 def seconds_per_check(sender, name):
-    """The fastest of many, since other tests share the machine."""
+    """The fastest of many, over half a second.
+
+    A shared machine has spells in which waking any process is several times as slow. Most are
+    shorter than this. One may not be, so read again before blaming the server.
+    """
     times = []
-    for _ in range(300):
+    until = time.monotonic() + 0.5
+    while len(times) < 300 or time.monotonic() < until:
         began = time.perf_counter()
         check(sender, name)
         times.append(time.perf_counter() - began)
@@ -196,7 +201,8 @@ def run_with_a_long_outbox():
     name = make_firms(admin)
     before = seconds_per_check(FIRMS[-1], name)
     make_notices(ann, LEAKS)
-    assert seconds_per_check(FIRMS[-1], name) < 3 * before
+    wait_until(lambda: seconds_per_check(FIRMS[-1], name) < 3 * before,
+               "a long outbox slows /check")
 
     assert len(outbox()) == 100
     count, cursor = 0, ""
