@@ -178,14 +178,13 @@ also checked as each change is saved.
   dropped only if its alias is open or retired, and reopening or retiring drops them all.
 - An alias has room for just 13 notices: ten of `turned_away`, and one of each other kind.
 
-Setting a forward is proved to store just that forward, and to refuse only a target that leads back
-to the alias (src/forwarding.stet).
+**Proved of forwards and blocks** (src/forwarding.stet, src/blocks.stet, src/block_routes.stet):
+- Setting a forward changes no other. It's refused as a loop only if it leads back to the alias.
+- Blocking adds just the named domain. The list refuses only an ending, or a new domain once there
+  are 1,000. Unblocking drops just that entry. Neither changes an alias, a forward or a notice.
 
-Blocking is proved to add just the domain that was read from the request, and to refuse only an
-ending, or a new domain once there are 1,000. Unblocking drops just that entry. Neither changes an
-alias, a forward or a notice (src/blocks.stet, src/block_routes.stet).
-
-**Proved of one alias** (src/alias.stet), for each thing that can be done to it:
+**Proved of one alias** (src/alias.stet), for each thing that can be done to it. Mail that's refused
+as `blocked` never reaches it.
 - Only pinning, unpinning and retiring change its pins. Pinning adds just the named sender, and
   unpinning removes just that one. A replacement starts with the same shop, pins and known domains.
 - A new alias knows just its shop, which covers the domain that was given. At most a `www.` is
@@ -194,24 +193,24 @@ alias, a forward or a notice (src/blocks.stet, src/block_routes.stet).
   sender's own base, never an ending, and nothing after the opening period or while it's confined.
 - Mail confines it only if its strangers have three different bases.
 - Its opening period ends 14 days after it's made, and nothing prolongs that.
-- Mail from a known sender, a pinned one or a delivery firm never confines it. Once it's confined,
-  only reopening makes it open again.
+- Mail from a known sender, a pinned one or a delivery firm never confines it. What they sent while
+  they were strangers can still count toward a burst.
+- Once it's confined, only reopening makes it open again.
 - A mail counts for the narrowest known domain that covers its sender. Once a domain has written, it
   is waited for until it moves or is forgotten, or the alias is retired.
 - Only a moving alias closes, once some domain has moved and none is waited for. The mail that
   completes the move closes it.
-- It's a witness for a delivery firm only while it's open, and only for the known domains, other
-  than its shop's, that have written to it (src/delivery_firms.stet).
-- Replacing it sets its move to stall 14 days later. It's found to have stalled only from then on,
-  while it's moving, and once.
-- Each kind of notice lists just the domains in the table above, and `turned_away` is added just
-  when that base has none and there's room (src/notices.stet).
+- It helps make a domain a delivery firm only while it's open, and only if that domain is known, has
+  written to it and isn't its shop's (src/delivery_firms.stet).
+- Its move stalls once at most, and only if it's still moving 14 days after it was replaced.
+- Each kind of notice lists just the domains in the table above. When a refusal calls for
+  `turned_away`, one is made unless that base has one already or the alias has ten
+  (src/notices.stet).
 
 The compiler checks that only `/pin` pins, only `/unpin` unpins, only `/forget` forgets, only
 `/reopen` reopens, only `/retire` and removing a member retire, only `/check` records a mail or a
-move, only `/sent` marks a notice, and only `/blocks` blocks or unblocks. `/pin`, `/unpin` and
-`/forget` are proved to pass on the sender that they read from the request, and `/sent` to mark no
-notice but the one that it names.
+move, only `/sent` marks a notice, and only `/blocks` blocks or unblocks. `/pin`, `/unpin`,
+`/forget` and `/sent` are proved to act on no sender or notice but the one that the request names.
 
 **Proved of `POST /check`** (src/mail_routes.stet), for whatever is stored:
 - It accepts a pinned sender, blocked or not, unless the alias is retired.
@@ -224,31 +223,39 @@ notice but the one that it names.
 - One domain matches another only if it's the same, or ends with a dot and the other
   (src/domains.stet).
 - Accepted mail goes to the mailbox at the end of the alias's forwards.
-- An open alias accepts mail from that mailbox. Just when that sender is neither pinned nor known,
-  the reason is `own_mailbox`, and then no alias changes.
-- A known sender's mail is stored as having come to that alias, unless it's closed or retired. This
-  takes it that no alias replaces itself, which follows from its replacing only an older one.
+- An open alias accepts mail from that mailbox. The reason is `own_mailbox` unless that sender is
+  pinned or known, and `own_mailbox` mail changes no alias.
+- An alias that isn't closed or retired records that a known sender has written to it. The proof
+  assumes that no alias replaces itself, which follows from its replacing only an older one.
 - Accepted mail, unless it's `own_mailbox`, counts as a move for just the aliases that its recipient
   has replaced, up to 20 back, and not for one whose move was called off. No other alias changes,
   besides the recipient.
 - The route judges the envelope that it was sent, and responds with that answer.
 
-**Proved of privacy** (src/privacy.stet): the view of an alias that a member asks for, or the
-refusal, doesn't depend on anyone else's aliases or forwards. Each notice in the outbox is an unsent
-one, addressed to the mailbox at the end of its own alias's forwards (src/notice_routes.stet). That
-a member's list has only their own notices is checked on every call.
+**Proved of privacy** (src/privacy.stet, src/notice_routes.stet):
+- The view of an alias that's made for a member, or the refusal, doesn't depend on anyone else's
+  aliases or forwards.
+- Each notice in the outbox is unsent, and is addressed to the mailbox that its own alias leads to.
 
-**Where the proofs stop.** They're about requests that finish, so that none panics or times out is
-only tested. They trust the server library to sign callers in, read and write JSON, and store rows,
-and they start from addresses and domains that have been read.
+That a list of notices is all one member's is checked on every call.
+
+**Where the proofs stop.**
+- They're about requests that finish. That none panics or times out is only tested. On a full
+  server, any mail that has something to save may get 507, even a pinned sender's.
+- They trust the server library to sign callers in, read and write JSON, and store rows.
+- They start from addresses that have been read. A sender whose domain can't be read, such as
+  `x@a+b.spam.example`, is never pinned, known or blocked.
 
 **Only tested:**
-- Reading and spelling addresses, which spellings are the same mailbox, and that a member's route
-  acts on the alias in its path.
-- Which names are reserved, which domains are endings, which labels make a base, and that a shop
-  does lose its `www.`. A base is only proved to cover its domain.
-- Noticing a burst, which newcomers are learned, counting a delivery firm's shops, and any `reason`
-  but `own_mailbox` and `blocked`.
+- That a route other than `/check` does make and save the change that it's asked for, on the alias
+  in its path. A route that did nothing would pass the proofs.
+- That the alias or notices shown are the caller's own, and that only the mail server can read the
+  outbox.
+- Reading and spelling addresses, and which spellings are the same mailbox.
+- Which names are reserved or on offer, which domains are endings, which labels make a base, and
+  that a shop does lose its `www.`. A base is only proved to cover its domain.
+- Noticing a burst and timing its 24 hours, which newcomers are learned, recognizing a delivery
+  firm, and any `reason` but `own_mailbox` and `blocked`.
 - What the `/blocks` routes answer, the list's order, and that a full list doesn't slow `/check`.
 - That forgetting the last straggler closes an alias, and that removing a member retires all of
   their aliases, even on a full server.
@@ -256,7 +263,9 @@ and they start from addresses and domains that have been read.
   that begins with `|`, `/` or `-`. Only the function that reads it is proved.
 - That lists and other refusals give away nothing of another member's, beyond what NOTES.md says.
 - Which refusals call for `turned_away`, that `stalled` comes on time, and that a notice is made
-  from the right alias and sender. So are the wording, and the order and length of both lists.
+  from the right alias and sender.
+- A notice's wording, that it does appear in the outbox and its owner's list, and the order and
+  length of both.
 - That what was acknowledged survives crashes and requests made at once.
 
 src/main.tests compares the whole server with a plain version, src/plain_service.tests, on random
