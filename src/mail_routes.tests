@@ -1,6 +1,6 @@
 import tasks
 import server/scenarios {
-  TestClient, anonymous, becomes_true, day, move_clock, power_loss, set_disk_fault, start,
+  TestClient, anonymous, becomes_true, day, kill, move_clock, power_loss, set_disk_fault, start,
   stored_rows,
 }
 import ./scene { create, join, mail, mail_server, replace_alias, status_of, with_server }
@@ -415,6 +415,69 @@ test "an owner's test of a replacement is a move if their provider is known" {
     _ = create(ann, "boots", "ann@home.example")
     expect mail("bo@home.example", "boots") == "accept learned"
     expect mail("ann@home.example", replace_alias(ann, "boots")) == "accept known"
+    expect status_of(ann, "boots") == "closed"
+  })
+}
+
+// Each known domain in words, as in "boots.example expected".
+fn habits_of(member: TestClient, name: Str) -> List<Text> {
+  shown = member.get("/aliases/{name}")
+  List.filled_by(Size(shown.int_at("known.size")), i => {
+    "{shown.text_at("known.{i}.domain")} {shown.text_at("known.{i}.habit")}"
+  })
+}
+
+// Has `boots` close before its shop has written to it.
+fn close_without_shop(ann: TestClient) {
+  expect mail("x@parcels.example", "boots") == "accept learned"
+  expect mail("x@parcels.example", replace_alias(ann, "boots")) == "accept known"
+  expect status_of(ann, "boots") == "closed"
+}
+
+test "a second move waits for a shop that first wrote while the alias was closed" {
+  with_server(() => {
+    (ann, is_pinned) = (join("ann"), each(true, false))
+    _ = create(ann, "boots", "ann@home.example")
+    if is_pinned {
+      _ = ann.post("/aliases/boots/pin", `{"sender":"orders@boots.example"}`)
+    }
+
+    close_without_shop(ann)
+    expect mail("orders@boots.example", "boots")
+      == if is_pinned { "accept pinned" } else { "refuse closed" }
+    expect status_of(ann, "boots") == "closed"
+    expect habits_of(ann, "boots") == ["boots.example expected", "parcels.example moved"]
+    notices = ann.get("/notices")
+    expect notices.int_at("notices.size") == if is_pinned { 1 } else { 2 }
+    expect notices.text_at("notices.0.kind") == if is_pinned { "closed" } else { "turned_away" }
+
+    kill()
+    start([])
+    _ = ann.post("/aliases/boots/reopen", "")
+    expect habits_of(ann, "boots") == ["boots.example writes_here", "parcels.example writes_here"]
+    third = replace_alias(ann, "boots")
+    _ = mail("x@parcels.example", third)
+    expect status_of(ann, "boots") == "moving"
+    expect mail("news@boots.example", "boots") == "accept known"
+    _ = mail("news@boots.example", third)
+    expect status_of(ann, "boots") == "closed"
+  })
+}
+
+test "a second move doesn't wait for a shop whose only mail was blocked" {
+  with_server(() => {
+    ann = join("ann")
+    _ = create(ann, "boots", "ann@home.example")
+    close_without_shop(ann)
+    _ = scene.block(scene.admin(), "boots.example")
+    expect mail("orders@boots.example", "boots") == "refuse blocked"
+    _ = scene.unblock(scene.admin(), "boots.example")
+
+    kill()
+    start([])
+    _ = ann.post("/aliases/boots/reopen", "")
+    expect habits_of(ann, "boots") == ["boots.example expected", "parcels.example writes_here"]
+    _ = mail("x@parcels.example", replace_alias(ann, "boots"))
     expect status_of(ann, "boots") == "closed"
   })
 }
