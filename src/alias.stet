@@ -178,12 +178,20 @@ pub proof fn mail_counts_for_narrowest(alias: Alias, sender: Domain) {
   }
 }
 
-// This knows all that `was` did, with `sender` marked as writing here unless it had closed.
+// This knows all that `was` did, with `sender` marked as having written here. If it had closed, the
+// mail neither makes nor undoes a move.
 pub spec fn Alias.has_noted_mail(self, was: Alias, sender: Address?) -> Bool {
-  is_live = was.status != :closed and was.status != :retired
   every i, known in was.known {
-    is_its_mail = is_live and sender is some(from) and was.entry_for(from.domain) == i
-    @known.get(i) == if is_its_mail { Known { ..known, habit: :writes_here } } else { known }
+    is_its_mail =
+      was.status != :retired and sender is some(from) and was.entry_for(from.domain) == i
+    if is_its_mail and was.status == :closed {
+      @known.get(i) is some(now)
+        and now.domain == known.domain
+        and now.habit.has_written()
+        and (now.habit is :moved | :went_straight) == (known.habit is :moved | :went_straight)
+    } else {
+      @known.get(i) == if is_its_mail { Known { ..known, habit: :writes_here } } else { known }
+    }
   }
 }
 
@@ -544,6 +552,11 @@ pub fn Alias.reopen(edit self) {
     @status == :open
       and @replaced_by is none
       and every known in @known { known.habit is :expected | :writes_here }
+  }
+
+  // A later move waits for just the domains that have written.
+  claim if succeeds {
+    every i, was in old @known { (@known[i].habit == :writes_here) == was.habit.has_written() }
   }
 
   if @status == :retired { fail Refusal.is_retired }

@@ -324,6 +324,40 @@ test "after a move is called off, the next one doesn't wait for a domain that ne
   expect alias.status == :closed
 }
 
+type Writer = Int where 0 <= it < 3
+
+// In each move, some senders write to the old address or to the new one, in this order.
+data MoveMail { writer: Writer, is_to_new: Bool }
+
+test "through any moves, an alias closes just when all who have ever written to it have moved" (
+  moves: List<List<MoveMail>>,
+  pinned: Set<Writer>,
+) {
+  known = List.filled_by(3, i => Known { domain: Domain("d{i}.example"), habit: :expected })
+  var alias = Alias { ..boots(), known }, have_written = Set<Writer>()
+  for writer in pinned { alias.pin(pin_of("a@d{writer}.example")) }
+  for mails in moves {
+    alias.confine(spare)
+    _ = alias.replace(Name("boots"), start)
+    var have_moved = Set<Writer>(), is_over = false
+    for MoveMail { writer, is_to_new } in mails {
+      if is_to_new {
+        alias.note_moved(known[writer].domain)
+        have_moved.add(writer)
+        if have_moved.has_all(have_written) { is_over = true }
+      } else {
+        expect alias.mail("a@d{writer}.example", day).accepts == (not is_over or pinned.has(writer))
+        have_written.add(writer)
+        _ = have_moved.swap_remove(writer)
+      }
+
+      expect alias.status == if is_over { :closed } else { :moving }
+    }
+
+    alias.reopen()
+  }
+}
+
 type Spammer = Int where 0 <= it < 5
 type Host = Int where 0 <= it < 4
 type HalfDays = Int where 0 <= it <= 2

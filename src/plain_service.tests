@@ -16,6 +16,7 @@ pub data Plain {
   status: Text = "open",
   pins: List<Text> = [],
   strangers: List<(Text, Duration)> = [],  // every mail, and not just each base's latest
+  wrote_while_closed: List<Text> = [],     // known domains, which count once it's reopened
   replaced_by: Text? = none,
   notices: List<Told> = [],  // the oldest first
 }
@@ -97,16 +98,20 @@ fn Service.judge(edit self, sender: Str, name: Str) -> Text {
   edit alias = @aliases[name]
   is_pinned = alias.pins.any(pin => pin == sender or is_within(domain, pin))
   if is_listed and not is_pinned and alias.status != "retired" { return "blocked" }
-  entry = if alias.status == "closed" { none } else { alias.entry_for(domain) }
+  entry = alias.entry_for(domain)
   if entry is some(at) {
-    alias.known[at] = Entry { domain: alias.known[at].domain, has_written: true }
+    if alias.status == "closed" {
+      alias.wrote_while_closed.push(alias.known[at].domain)
+    } else {
+      alias.known[at] = Entry { domain: alias.known[at].domain, has_written: true }
+    }
   }
 
   if is_pinned { return "pinned" }
-  if entry is not none { return "known" }
+  if entry is not none and alias.status != "closed" { return "known" }
   if alias.status is "confined" | "moving" | "closed" {
     earlier = alias.notices.filter(told => told.kind == "turned_away")
-    is_wanted = is_firm or (alias.status == "closed" and alias.entry_for(domain) is not none)
+    is_wanted = is_firm or entry is not none
     if is_wanted and earlier.size < 10 and earlier.all(told => told.domains != [base_of(domain)]) {
       alias.tell("turned_away", [base_of(domain)])
     }
@@ -194,7 +199,11 @@ pub fn Service.act(edit self, member: Int, name: Str, action: Str, value: Str) -
     "confine" => if alias.status == "open" { alias.status = "confined" }
     "reopen" => {
       alias = Plain { ..alias, status: "open", strangers: [], replaced_by: none, notices: [] }
-      for edit entry in alias.known { entry.has_moved = false }
+      late = replace(edit alias.wrote_while_closed, [])
+      for edit entry in alias.known {
+        entry.has_moved = false
+        if late.has(entry.domain) { entry.has_written = true }
+      }
     }
     "retire" => alias = Plain { ..alias, status: "retired", known: [], pins: [], notices: [] }
     "replace" => {
