@@ -11,8 +11,9 @@
 3. An address that was mine is never given to anyone else, and once retired it stays retired.
 4. Mail never goes round in a circle between aliases.
 5. A leaked alias still takes the senders that it knows, unless they're blocked, and no strangers.
-6. My old alias isn't closed while a known sender is still writing to it. Mail that's refused as
-   `blocked` doesn't count as writing.
+6. My old alias isn't closed while a known sender is still writing to it. A move waits for every
+   known domain that has written to it, even while it was closed. Mail that's refused as `blocked`
+   doesn't count as writing.
 7. Nobody else can see or change my aliases, short of the admin resetting my password.
 8. However many hosts of one base write to my alias, they count as one stranger at most.
 9. No mail teaches my alias an ending, such as `co.uk`.
@@ -65,6 +66,9 @@
   is, and clears the strangers. It doesn't start a new opening period. In a later move, it waits
   again for each domain that had ever written to it, and not for one that wrote only to the
   replacement.
+- A known domain's mail to a closed alias counts as writing, whether it's `pinned` or refused as
+  `closed`. The domain's `habit` is shown as it was until the alias is reopened, and then as
+  `writes_here`. An earlier release didn't record such mail, so none from then counts.
 - Only the alias that a mail is addressed to judges it. One that it's forwarded through just passes
   it on, even if that one is retired.
 - An address at `ALIAS_DOMAIN` is never a mailbox, and the server won't start at a domain where an

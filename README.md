@@ -42,6 +42,9 @@ A known or pinned domain covers its subdomains. A *delivery firm* is a domain th
 three different shops have learned. It doesn't count toward a burst of strangers. In every status,
 a sender that's blocked is refused unless it's pinned (see Blocked domains).
 
+A known domain that writes to a closed alias has written to it, whether its mail is `pinned` or
+refused as `closed`. So if the alias is reopened, a later move waits for that domain.
+
 ### A sender's base
 
 Senders are learned, and strangers are shown and counted, by their *base*. That's a domain's last
@@ -197,7 +200,8 @@ as `blocked` never reaches it.
   they were strangers can still count toward a burst.
 - Once it's confined, only reopening makes it open again.
 - A mail counts for the narrowest known domain that covers its sender. Once a domain has written, it
-  is waited for until it moves or is forgotten, or the alias is retired.
+  is waited for until it moves or is forgotten, or the alias is retired. If it wrote while the alias
+  was closed, that starts at the reopening, after which just those that have written are waited for.
 - Only a moving alias closes, once some domain has moved and none is waited for. The mail that
   completes the move closes it.
 - It helps make a domain a delivery firm only while it's open, and only if that domain is known, has
@@ -225,8 +229,9 @@ move, only `/sent` marks a notice, and only `/blocks` blocks or unblocks. `/pin`
 - Accepted mail goes to the mailbox at the end of the alias's forwards.
 - An open alias accepts mail from that mailbox. The reason is `own_mailbox` unless that sender is
   pinned or known, and `own_mailbox` mail changes no alias.
-- An alias that isn't closed or retired records that a known sender has written to it. The proof
-  assumes that no alias replaces itself, which follows from its replacing only an older one.
+- An alias that isn't retired records that a known sender has written to it, even if it's closed.
+  The proof assumes that no alias replaces itself, which follows from its replacing only an older
+  one.
 - Accepted mail, unless it's `own_mailbox`, counts as a move for just the aliases that its recipient
   has replaced, up to 20 back, and not for one whose move was called off. No other alias changes,
   besides the recipient.

@@ -30,12 +30,21 @@ const max_pins = 100
 pub type Status = open | confined | moving | closed | retired
 pub Status is Json
 
-// `expected` is trusted, but hasn't written to this alias. `moved` did, and last wrote to its
-// replacement. `went_straight` has written only to the replacement.
-pub type Habit = expected | writes_here | moved | went_straight
+// `expected` is trusted, but hasn't written to this alias. `moved` has, and is no longer waited for
+// since it wrote to the replacement. `went_straight` has written only to the replacement.
+// `came_late` has written only since this alias closed.
+pub type Habit = expected | writes_here | moved | went_straight | came_late
 pub Habit is Json
 
-pub fn Habit.has_written(self) -> Bool { self is :writes_here | :moved }
+pub fn Habit.has_written(self) -> Bool { self is :writes_here | :moved | :came_late }
+
+// What a domain's habit becomes when it writes to an alias. A closed one's move is over, so that
+// just keeps the fact, in case it's reopened.
+table habit_after_mail(habit: Habit, is_closed: Bool) -> Habit {
+  _                        | false => :writes_here
+  :moved or :went_straight | true  => :moved
+  _                        | true  => :came_late
+}
 
 // A known domain covers its subdomains.
 pub data Known { domain: Domain, habit: Habit }
@@ -70,6 +79,11 @@ pub type Alias {
     every known in @known { known.habit != :writes_here }
   }
 
+  // Mail that came late is waited for as soon as the alias is reopened.
+  claim if @status != :closed {
+    every known in @known { known.habit != :came_late }
+  }
+
   // No domain is listed twice, or after one that covers it. So the first that covers a sender is
   // the narrowest.
   // allow(slow-guard): an alias learns at most `max_known` domains.
@@ -92,7 +106,7 @@ pub type Alias {
     every i, was in old @known {
       @known.get(i) is some(now)
         and (was.habit != :writes_here or now.habit == :writes_here)
-        and (now.habit is not (:moved | :went_straight) or now.habit == was.habit)
+        and (now.habit is not (:moved | :went_straight) or was.habit is :moved | :went_straight)
     }
   }
 
@@ -100,7 +114,7 @@ pub type Alias {
   claim every method except [receive, forget, retire] {
     every i, was in old @known {
       @known.get(i) is some(now)
-        and (now.habit is :writes_here | :moved) == (was.habit is :writes_here | :moved)
+        and (now.habit is :expected | :went_straight) == (was.habit is :expected | :went_straight)
     }
   }
 
@@ -280,11 +294,13 @@ pub fn Alias.receive(
   address = sender else return @if_open(:no_domain)
   domain = address.domain
   known_at = @find_known(domain)
-  if known_at is some(at) { @known[at].habit = :writes_here }
+  if known_at is some(at) {
+    @known[at].habit = habit_after_mail(@known[at].habit, @status == :closed)
+  }
 
   // A pinned sender isn't learned, or one friend would vouch for all of their provider's users.
   if @is_pinned(address) { return :pinned }
-  if known_at is not none { return :known }
+  if known_at is not none and @status != :closed { return :known }
   if @status == :open and mailbox is some(own) and pins.of_address(own).covers(address) {
     return :own_mailbox
   }
@@ -420,7 +436,6 @@ fn Alias.has_burst(self, now: Moment) -> Bool {
 // Finds the known domain that covers this one. If several do, the first is the narrowest,
 // since a domain is only learned when no earlier one covers it.
 fn Alias.find_known(self, domain: Domain) -> Size? {
-  if @status == :closed { return none }  // It no longer knows anyone.
   @known.find_where(known => domain.is_within(known.domain))
 }
 

@@ -45,8 +45,12 @@ pub fn of_alias(state: State, here: Site, member_id: Str, name: Name) -> AliasVi
   }
 }
 
-// To its owner, a domain that writes to the replacement has moved, wherever it wrote before.
 fn of_known(known: Known) -> KnownView {
-  habit: Habit = if known.habit == :went_straight { :moved } else { known.habit }
+  habit: Habit = match known.habit {
+    :went_straight => :moved  // To its owner it has moved, wherever it wrote before.
+    :came_late => :expected   // Its mail shows once the alias is reopened.
+    :expected | :writes_here | :moved => known.habit
+  }
+
   KnownView { domain: Text(known.domain), habit }
 }
