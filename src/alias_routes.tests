@@ -208,3 +208,45 @@ test "only the admin can have postmaster" {
     expect scene.create(ann, "postmaster2").status() == 201
   })
 }
+
+test "a pin that's a pattern, a link or a list is refused, and an odd address isn't" {
+  with_server(() => {
+    ann = join("ann")
+    _ = scene.create(ann, "boots", "ann@home.example")
+    _ = ann.post("/aliases/boots/confine", "")
+    bad = [
+      "*@bank.example",
+      "orders-*@bank.example",
+      "mailto:gran@h.example",
+      "a@b.example,c@d.example",
+      "a@b.example;c@d.example",
+      "a@b.example, c@d.example",
+      `"a"@b.example,"c"@d.example`,
+      "@relay.example:*@h.example",
+      "@b.example,@d.example",
+    ]
+
+    for sender in bad {
+      reply = scene.pin(ann, "boots", sender)
+      expect reply.status() == 400 and reply.text_at("field") == "sender"
+      expect reply.contains("one address, or just the domain for everyone there")
+    }
+
+    expect ann.get("/aliases/boots").json_at("pins") == "[]"
+    good = [
+      "@bank.example",
+      "o'neil+x=y@h.example",
+      `"*"@h.example`,
+      "@relay.example:gran@h.example",
+    ]
+
+    for sender in good { expect scene.pin(ann, "boots", sender).status() == 200 }
+    for sender in ["x@bank.example", "*@h.example", "gran@h.example"] {
+      expect scene.mail(sender, "boots") == "accept pinned"
+    }
+
+    for sender in ["eve@h.example", "gran+x@h.example"] {
+      expect scene.mail(sender, "boots") == "refuse confined"
+    }
+  })
+}

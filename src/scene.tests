@@ -45,6 +45,10 @@ pub fn forward(member: TestClient, name: Str, to: Str) -> Reply {
   member.put("/aliases/{name}/forward", json.object().put("forward_to", to).finish())
 }
 
+pub fn pin(member: TestClient, name: Str, sender: Str) -> Reply {
+  member.post("/aliases/{name}/pin", json.object().put("sender", sender).finish())
+}
+
 pub fn mail_server() -> TestClient {
   as_user("mail server").with_header("authorization", "Bearer {mail_token}")
 }
