@@ -250,3 +250,49 @@ test "a pin that's a pattern, a link or a list is refused, and an odd address is
     }
   })
 }
+
+// Pieces of what a member may paste before an address's last @. Only some belong in a bare mailbox.
+table Piece | text: Str     | is_plain: Bool {
+  word      | "gran"        | true
+  dot       | "."           | true
+  tag       | "+x=y"        | true
+  signs     | "'!#$%&/?^~-" | true
+  star      | "*"           | false
+  colon     | ":"           | false
+  comma     | ","           | false
+  semicolon | ";"           | false
+  at        | "@b.example"  | false
+}
+
+// How the pieces are put in quotes. `escaped` is one string that has a quote inside it, and
+// `unclosed` escapes its last.
+type Quotes = bare | whole | escaped | unclosed | twice
+
+data Paste { pieces: List<Piece>, quotes: Quotes, has_route: Bool, has_brackets: Bool }
+
+test "a pin is taken just when it's one mailbox, which then gets in" (pastes: List<Paste>) {
+  with_server(() => {
+    ann = join("ann")
+    _ = scene.create(ann, "boots")
+    _ = ann.post("/aliases/boots/confine", "")
+    for i, paste in pastes.first_items(100) {  // An alias has 100 pins, each of 256 bytes at most.
+      pieces = [Piece.word] + paste.pieces.first_items(9)
+      inside = pieces.map(piece => piece.text).join("")
+      local: Text = match paste.quotes {
+        :bare => inside
+        :whole => "\"{inside}\""
+        :escaped => "\"{inside}\\\"\\\\\""
+        :unclosed => "\"{inside}\\\""
+        :twice => "\"{inside}\"\"{inside}\""
+      }
+
+      address = "{local}@d{i}.example"
+      path = if paste.has_route { "@one.example,@two.example:{address}" } else { address }
+      is_one = paste.quotes is :whole | :escaped or pieces.all(piece => piece.is_plain)
+      reply = scene.pin(ann, "boots", if paste.has_brackets { "<{path}>" } else { path })
+      expect reply.status() == if is_one { 200 } else { 400 }
+      expect scene.mail(address, "boots")
+        == if is_one { "accept pinned" } else { "refuse confined" }
+    }
+  })
+}
