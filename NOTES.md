@@ -28,6 +28,7 @@
 16. Nothing of a sender but its domain gets into a notice.
 17. Only the admin changes the list of blocked domains.
 18. Mail that's refused as `blocked` changes no alias, and makes no notice.
+19. Every stored pin lets in just the senders that it did before, and I can unpin it.
 
 ## Other rules
 - The opening period is 14 days, a burst is 3 strangers in 24 hours, and a delivery firm needs 3
@@ -85,6 +86,8 @@
 - Names, domains and pinned addresses ignore ASCII case. `boots+tag@` isn't the alias `boots`.
 - A mail's addresses are matched without their quotes or source route, so a pin for `gran@` covers
   `"gran"@`. A pin is shown and unpinned as it was written.
+- A pin that an earlier release stored, such as `*@bank.example`, stays even if it would now get
+  400, and a replacement still copies it. Pinning it again gets 400, even while it's there.
 - Retiring an alias drops its known senders, pins and strangers. A removed member's aliases are
   retired moments later, and where they forwarded to is dropped too.
 - Members share one set of names and the evidence for delivery firms, so one can find out that a

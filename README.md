@@ -152,6 +152,11 @@ It also has two routes for notices:
 | `POST /login` | `name`, `password` | Answers with a `token`, which `POST /logout` ends |
 | `POST /password` | `old_password`, `password` | Changes the member's password |
 
+**A pin** is one address, or a domain for everyone there. It has no wildcards, and a pin for `gran@`
+doesn't cover tagged forms such as `gran+x@`. Pinning an address gets 400 if the part before its
+last `@`, less any source route, holds `*`, `:`, `,`, `;` or `@`, unless that part is one quoted
+string. So for a whole bank, pin `bank.example` and not `*@bank.example`.
+
 **The admin** is a member who also has `POST /members` (`name`, `password`),
 `PUT /members/:name/password` (`password`) and `DELETE /members/:name`. Only the admin may make an
 alias named `abuse`, `admin`, `administrator`, `hostmaster`, `postmaster` or `webmaster`. Anyone
@@ -256,7 +261,7 @@ That a list of notices is all one member's is checked on every call.
   in its path. A route that did nothing would pass the proofs.
 - That the alias or notices shown are the caller's own, and that only the mail server can read the
   outbox.
-- Reading and spelling addresses, and which spellings are the same mailbox.
+- Reading and spelling addresses, which spellings are the same mailbox, and which can be pinned.
 - Which names are reserved or on offer, which domains are endings, which labels make a base, and
   that a shop does lose its `www.`. A base is only proved to cover its domain.
 - Noticing a burst and timing its 24 hours, which newcomers are learned, recognizing a delivery
@@ -274,4 +279,5 @@ That a list of notices is all one member's is checked on every call.
 - That what was acknowledged survives crashes and requests made at once.
 
 src/main.tests compares the whole server with a plain version, src/plain_service.tests, on random
-walks. test/largest.py and slow/largest.sh run the built server at its limits.
+walks. test/largest.py and slow/largest.sh run the built server at its limits, and test/old_data.py
+runs it on data that an earlier release wrote.

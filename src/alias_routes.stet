@@ -5,6 +5,7 @@ import server/http { Created, Request, Response, SignedIn }
 import server/verbs { Verbs }
 import ./access
 import ./accounts
+import ./addresses
 import ./alias { Alias, Status, Refusal }
 import ./domains
 import ./forwarding { Target }
@@ -141,6 +142,12 @@ fn PinnedSender.to_pin(self) -> Pin {
 
 fn pin(caller: SignedIn<Text>, request: Request, name: Str, body: PinnedSender) -> Response {
   claim before Alias.pin(_, given) { pins.parse(body.sender) == given }
+
+  // An earlier release stored such pins, so `to_pin` still has to read them for `unpin`.
+  if addresses.parse(body.sender) is some(address) and not address.is_one_mailbox() {
+    refusal = error.bad_request("give one address, or just the domain for everyone there")
+    fail error.with_field(refusal, "sender")
+  }
 
   sender = body.to_pin()
   change_alias(caller, request, name, alias => alias.pin(sender))
