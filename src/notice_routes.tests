@@ -351,6 +351,29 @@ test "a move that's still waiting after 14 days gets one notice" {
   })
 }
 
+test "a stalled move's notice warns of what forgetting its sender then does" {
+  with_server(() => {
+    ann = ann_with_boots()
+    _ = mail("orders@boots.example", "boots")
+    _ = replace_alias(ann, "boots")
+    pass(day * 15)
+    expect outbox() == ["stalled boots boots.example"]
+    text = oldest_unsent("text").words().list().join(" ")
+    expect text.is_ascii()
+    for warning in [
+      "The old address will refuse a forgotten sender, unless that sender is pinned",
+      "It closes only once some sender that it still knows has used the new address.",
+      "If none will, you can retire it, which shuts out everyone for good.",
+    ] {
+      expect text.contains(warning)
+    }
+
+    forgotten = ann.post("/aliases/boots/forget", `{"domain":"boots.example"}`)
+    expect forgotten.text_at("status") == "moving"
+    expect mail("orders@boots.example", "boots") == "refuse confined"
+  })
+}
+
 test "a move stalls while the server is down, though it's waiting for nobody" {
   with_server(() => {
     _ = replace_alias(ann_with_boots(), "boots")
