@@ -88,6 +88,11 @@ A notice has `id`, `kind`, `address`, `at` and `domains`, which never change. Un
 alias gets `turned_away` once for each base and ten times at most, and each other kind once.
 Reopening or retiring it drops its notices, and so does removing its owner.
 
+A `stalled` that lists domains suggests forgetting them, with two warnings. The old address will
+refuse a forgotten sender, unless that sender is pinned. And it closes only once some sender that it
+still knows has used the new address, so if none will, its owner can retire it, which shuts out
+everyone for good.
+
 The service sends no mail itself. Run this on the mail server every few minutes, with `MAIL_TOKEN`
 and `ALIAS_DOMAIN` set, and one run at a time. It marks a notice only after `sendmail` has taken it,
 so a crash may repeat a notice, but can't lose one.

@@ -51,7 +51,13 @@ pub fn text(notice: Notice, shop: Domain) -> Text {
       {listed}
 
       What you can do: give them the new address. If you don't expect to hear from
-      one again, tell the old address to forget it, and it will stop waiting.
+      one again, you can tell the old address to forget it, and so stop waiting for
+      it. But take care:
+
+      - The old address will refuse a forgotten sender, unless that sender is
+        pinned (marked as always welcome).
+      - It closes only once some sender that it still knows has used the new
+        address. If none will, you can retire it, which shuts out everyone for good.
       """
     :closed => """
       You replaced it, and it's now closed, because these senders have started to
