@@ -271,6 +271,57 @@ test "a delivery firm that's turned away gets one notice, whichever host writes"
   })
 }
 
+// After parcels.example has written to `boots` as a stranger, it still takes three others.
+fn expect_a_burst_without_parcels(ann: TestClient) {
+  for sender in ["x@s1.example", "x@s2.example"] {
+    expect mail(sender, "boots") == "accept stranger"
+  }
+
+  boots = ann.get("/aliases/boots")
+  expect boots.text_at("status") == "open" and outbox().is_empty()
+  expect List.filled_by(3, i => boots.text_at("strangers.{i}.domain"))
+    == ["parcels.example", "s1.example", "s2.example"]
+  expect mail("x@s3.example", "boots") == "refuse confined"
+  expect outbox() == ["leaked boots s1.example s2.example s3.example"]
+}
+
+test "a stranger that has since become a delivery firm is no part of a leak" {
+  with_server(() => {
+    ann = ann_with_boots()
+    move_clock(day * 15)
+    expect mail("x@parcels.example", "boots") == "accept stranger"
+    make_firms(join("bo"), ["parcels.example"])
+    if each(false, true) {
+      expect mail("x@parcels.example", "boots") == "accept delivery_firm"
+    }
+
+    expect_a_burst_without_parcels(ann)
+  })
+}
+
+test "a stranger that has since been learned is no part of a leak" {
+  with_server(() => {
+    ann = ann_with_boots()
+    for i in 0..9 { expect mail("x@d{i}.example", "boots") == "accept learned" }
+    expect mail("x@parcels.example", "boots") == "accept stranger"
+    _ = ann.post("/aliases/boots/forget", `{"domain":"d0.example"}`)
+    expect mail("x@parcels.example", "boots") == "accept learned"
+    expect_a_burst_without_parcels(ann)
+  })
+}
+
+test "a stranger that has since been blocked is still part of a leak" {
+  with_server(() => {
+    _ = ann_with_boots()
+    move_clock(day * 15)
+    expect mail("x@spam.example", "boots") == "accept stranger"
+    expect scene.block(scene.admin(), "spam.example").status() == 204
+    expect mail("x@s1.example", "boots") == "accept stranger"
+    expect mail("x@s2.example", "boots") == "refuse confined"
+    expect outbox() == ["leaked boots s1.example s2.example spam.example"]
+  })
+}
+
 test "a firm that's pinned, or that writes to a retired alias, makes no notice" {
   with_server(() => {
     ann = ann_with_boots()
