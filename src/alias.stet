@@ -169,7 +169,11 @@ pub spec fn Alias.has_pinned(self, sender: Address?) -> Bool {
 }
 
 pub spec fn Alias.knows(self, sender: Address?) -> Bool {
-  sender is some(address) and any known in @known { address.domain.is_within(known.domain) }
+  sender is some(address) and @knows_domain(address.domain)
+}
+
+pub spec fn Alias.knows_domain(self, domain: Domain) -> Bool {
+  any known in @known { domain.is_within(known.domain) }
 }
 
 spec fn Alias.knows_same_domains(self, other: Alias) -> Bool {

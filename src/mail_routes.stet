@@ -93,6 +93,19 @@ fn answer(edit state: State, edit tx: Tx, here: Site, envelope: Envelope) -> Ans
       and not was.has_pinned(from))
   claim if result.reason == :blocked { identical(state, old state) }
 
+  // Mail confines an alias only for three bases that it doesn't know and that aren't delivery
+  // firms, and its notice blames no others.
+  claim if to is some(name)
+      and (old state).aliases.row(name) is some(was)
+      and was.status == :open
+      and state.aliases.row(name)?.status != :open {
+    state.notices.rows.row((name, leaked_slot)) is some(notice)
+      and has_three(notice.domains)
+      and every base in notice.domains {
+        not was.knows_domain(base) and not delivery_firms.is_firm(old state, base)
+      }
+  }
+
   // Nobody becomes known once the opening period is over, or while the alias isn't open.
   claim if to is some(name)
       and (old state).aliases.row(name) is some(was)
@@ -199,6 +212,14 @@ fn answer(edit state: State, edit tx: Tx, here: Site, envelope: Envelope) -> Ans
 
   deliver_to = (mailbox else state.forwards.mailbox_of(name)).spelled()
   Answer { accept: true, reason: verdict, deliver_to }
+}
+
+spec fn has_three(bases: [Domain]) -> Bool {
+  any a in bases {
+    any b in bases {
+      any c in bases { a != b and b != c and a != c }
+    }
+  }
 }
 
 // Whether `newer` has taken the place of `older`, directly or through others. Each step needs both

@@ -290,3 +290,62 @@ test "the server agrees with a plain version, through mail, owners' acts and pow
     compare_notices(plain, [scene.admin(), family[1]])  // The admin has none, as Ann now hasn't.
   })
 }
+
+// Has Ann do something to an alias, in both versions.
+fn compare_act(edit plain: Service, ann: TestClient, name: Str, action: Str, domain: Str = "") {
+  body = if domain == "" { "" } else { json.object().put("domain", domain).finish() }
+  expect ann.post("/aliases/{name}/{action}", body).status() == plain.act(0, name, action, domain)
+}
+
+// The walk above seldom has a stranger change what it is within a day.
+test "the two agree on bursts, as strangers are learned, forgotten, blocked or found to be firms" (
+  seed: u64,
+) {
+  set_time_limit(120s)
+  with_server(() => {
+    (ann, witnesses) = (join("ann"), ["hats", "socks", "books"])
+    var plain = Service {}, rng = random.new(seed)
+    for name in ["boots", "hats", "socks", "books"] {
+      expect create(ann, name).status() == 201
+      plain.create(0, name, "{name}.example", "me@home.example")
+    }
+
+    // It's then full, so it learns a stranger only once it has forgotten another domain.
+    for i in 0..9 {
+      compare_mail(edit plain, edit rng, "x@d{i}.example", "boots")
+    }
+
+    for _ in 0..80 {
+      base = "d{rng.below(14)}.example"
+      known = plain.aliases["boots"].known.map(entry => entry.domain)
+      strangers = plain.aliases["boots"].strangers.map(((who, _)) => who)
+      stranger = strangers.last() else base
+      match rng.below(16) {
+        0 => {
+          move_clock(13h)
+          plain.pass(13h)
+        }
+        1 => {
+          is_blocked = not plain.blocked.has(stranger)
+          _ = if is_blocked {
+            scene.block(scene.admin(), stranger)
+          } else {
+            scene.unblock(scene.admin(), stranger)
+          }
+
+          _ = plain.set_blocked(true, stranger, is_blocked)
+        }
+        2 => for name in witnesses { compare_mail(edit plain, edit rng, "x@{stranger}", name) }
+        3 | 4 => compare_act(edit plain, ann, "hats", "forget", stranger)
+        5 | 6 => {
+          compare_act(edit plain, ann, "boots", "forget", one_of(edit rng, known))
+          compare_mail(edit plain, edit rng, "x@{stranger}", "boots")
+        }
+        else => compare_mail(edit plain, edit rng, "x@mail.{base}", "boots")
+      }
+
+      compare_notices(plain, [ann])
+      if plain.aliases["boots"].status != "open" { compare_act(edit plain, ann, "boots", "reopen") }
+    }
+  })
+}

@@ -94,6 +94,7 @@ fn Service.is_firm(self, domain: Str) -> Bool {
 fn Service.judge(edit self, sender: Str, name: Str) -> Text {
   (domain, now) = (sender.cut('@').1 else "", @now)
   (is_firm, is_own) = (@is_firm(domain), sender == @mailbox_of(name))
+  firms = @aliases[name].strangers.map(((who, _)) => who).filter(who => @is_firm(who))
   is_listed = @blocked.any(listed => is_within(domain, listed))
   edit alias = @aliases[name]
   is_pinned = alias.pins.any(pin => pin == sender or is_within(domain, pin))
@@ -129,9 +130,10 @@ fn Service.judge(edit self, sender: Str, name: Str) -> Text {
   if is_firm { return "delivery_firm" }
   alias.strangers.push((base_of(domain), now))
   recent = alias.strangers.filter(((_, at)) => now - at < 24h).map(((who, _)) => who)
-  if Set.of(recent).size < 3 { return "stranger" }
+  burst = Set.of(recent.filter(who => alias.entry_for(who) is none and not firms.has(who)))
+  if burst.size < 3 { return "stranger" }
   alias.status = "confined"
-  alias.tell("leaked", Set.of(recent).keys())
+  alias.tell("leaked", burst.keys())
   "confined"
 }
 
