@@ -29,6 +29,7 @@
 17. Only the admin changes the list of blocked domains.
 18. Mail that's refused as `blocked` changes no alias, and makes no notice.
 19. Every stored pin lets in just the senders that it did before, and I can unpin it.
+20. Mail confines my alias only for three bases that it doesn't know and that aren't delivery firms.
 
 ## Other rules
 - The opening period is 14 days, a burst is 3 strangers in 24 hours, and a delivery firm needs 3
@@ -38,6 +39,9 @@
 - A confined alias takes a delivery firm only if it's known or pinned.
 - The admin makes the accounts, and may reset a member's password.
 - The mail that completes a burst is refused.
+- A stranger that's now known or a delivery firm is left out of a burst even if it's blocked too. It
+  counts again if it's forgotten, or stops being a firm, within 24 hours of its mail as a stranger.
+  Knowing just one host, such as `shop.toys.example`, doesn't leave out that host's base.
 - An alias knows at most 10 domains, counting its shop's. Past that, newcomers are strangers even in
   the opening period, so an alias that leaks while it's new is still confined.
 - A leak in the opening period isn't undone. The spammers that were learned stay known, to the
@@ -93,7 +97,7 @@
 - Members share one set of names and the evidence for delivery firms, so one can find out that a
   name is taken, or that a domain writes for three shops.
 - A member may have 10,000 aliases, counting retired ones. An alias may have 100 pins, and shows its
-  20 latest strangers.
+  20 latest strangers. Only those can count toward a burst.
 - An alias gets a `leaked` notice when a mail confines it, and `closed` when a mail completes its
   move. It gets `stalled` if it's still moving 14 days after it was replaced, within an hour of that
   or of the server's next start. It gets `turned_away` when it refuses a delivery firm while it's

@@ -39,8 +39,12 @@ The last prints `{"accept":true,"reason":"known","deliver_to":"ann@home.example"
 | `retired` | Nobody | Its owner retires it, or is removed. This is final |
 
 A known or pinned domain covers its subdomains. A *delivery firm* is a domain that open aliases for
-three different shops have learned. It doesn't count toward a burst of strangers. In every status,
-a sender that's blocked is refused unless it's pinned (see Blocked domains).
+three different shops have learned. In every status, a sender that's blocked is refused unless it's
+pinned (see Blocked domains).
+
+When a stranger writes, the burst leaves out any base that the alias now knows, or that's now a
+delivery firm, though that's still shown among its strangers. A stranger that has since been blocked
+still counts.
 
 A known domain that writes to a closed alias has written to it, whether its mail is `pinned` or
 refused as `closed`. So if the alias is reopened, a later move waits for that domain.
@@ -204,10 +208,7 @@ as `blocked` never reaches it.
   dropped from that, and never so as to leave an ending.
 - It loses a known domain only by being retired, or by forgetting that very domain. It learns only a
   sender's own base, never an ending, and nothing after the opening period or while it's confined.
-- Mail confines it only if its strangers have three different bases.
 - Its opening period ends 14 days after it's made, and nothing prolongs that.
-- Mail from a known sender, a pinned one or a delivery firm never confines it. What they sent while
-  they were strangers can still count toward a burst.
 - Once it's confined, only reopening makes it open again.
 - A mail counts for the narrowest known domain that covers its sender. Once a domain has written, it
   is waited for until it moves or is forgotten, or the alias is retired. If it wrote while the alias
@@ -233,6 +234,9 @@ move, only `/sent` marks a notice, and only `/blocks` blocks or unblocks. `/pin`
   changes. The rest of this list is about other mail.
 - A confined or moving alias accepts just its known and pinned senders, a closed one just its pinned
   senders, and a retired one nobody. An open one refuses only the mail that confines it.
+- Mail from a known sender, a pinned one or a delivery firm never confines an alias.
+- Mail confines an alias only if it has strangers of the last 24 hours from three different bases
+  that it doesn't know and that aren't delivery firms. Its `leaked` notice lists only such bases.
 - The recipient gains no known domain after its opening period, or while it isn't open.
 - One domain matches another only if it's the same, or ends with a dot and the other
   (src/domains.stet).
@@ -269,7 +273,7 @@ That a list of notices is all one member's is checked on every call.
 - Reading and spelling addresses, which spellings are the same mailbox, and which can be pinned.
 - Which names are reserved or on offer, which domains are endings, which labels make a base, and
   that a shop does lose its `www.`. A base is only proved to cover its domain.
-- Noticing a burst and timing its 24 hours, which newcomers are learned, recognizing a delivery
+- Recording strangers, that a burst is noticed, which newcomers are learned, recognizing a delivery
   firm, and any `reason` but `own_mailbox` and `blocked`.
 - What the `/blocks` routes answer, the list's order, and that a full list doesn't slow `/check`.
 - That forgetting the last straggler closes an alias, and that removing a member retires all of
@@ -278,7 +282,7 @@ That a list of notices is all one member's is checked on every call.
   that begins with `|`, `/` or `-`. Only the function that reads it is proved.
 - That lists and other refusals give away nothing of another member's, beyond what NOTES.md says.
 - Which refusals call for `turned_away`, that `stalled` comes on time, and that a notice is made
-  from the right alias and sender.
+  from the right alias, sender and strangers.
 - A notice's wording, that it does appear in the outbox and its owner's list, and the order and
   length of both.
 - That what was acknowledged survives crashes and requests made at once.

@@ -218,45 +218,31 @@ pub spec fn Alias.has_just_learned(self, sender: Address?) -> Bool {
     and @known.last() == Known { domain: from.domain.base(), habit: :writes_here }
 }
 
-spec fn have_three_bases(strangers: [Stranger]) -> Bool {
-  any a in strangers {
-    any b in strangers {
-      any c in strangers {
-        (first, second, third) = (a.domain.base(), b.domain.base(), c.domain.base())
-        first != second and second != third and first != third
-      }
-    }
-  }
-}
-
 // Judges one mail, and learns from it. `sender` is none if it has no domain, as a bounce doesn't.
 // `mailbox` is where the mail would be delivered, which only an open alias needs to know.
-// `spare_name` is an unused name, to be offered if this mail confines the alias.
+// After a `stranger`, ask `find_burst` whether to confine the alias and refuse that mail instead.
 pub fn Alias.receive(
   edit self,
   sender: Address?,
   mailbox: Address?,
   is_firm: Bool,
   now: Moment,
-  spare_name: Name,
 ) -> Verdict {
   // A pinned sender is never blocked automatically: not now, and not by what this mail changes.
   claim if old @status != :retired and (old self).has_pinned(sender) { result.accepts }
-  claim @owner == old @owner and @pins == old @pins
-  claim (@status == :retired) == (old @status == :retired)
+  claim @owner == old @owner and @pins == old @pins and @status == old @status
 
   claim match old @status {
-    :open => result.accepts == (@status == :open)
+    :open => result.accepts
     :confined | :moving =>
       result.accepts == ((old self).has_pinned(sender) or (old self).knows(sender))
     :closed => result.accepts == (old self).has_pinned(sender)
     :retired => not result.accepts
   }
 
-  // Only a stranger confines an alias, and no stranger talks its way in afterward.
-  claim @status == old @status or (old @status == :open and @status == :confined)
-  claim if (old self).has_pinned(sender) or (old self).knows(sender) or is_firm {
-    @status == old @status
+  // Nobody that it trusts is taken for a stranger.
+  claim if result == :stranger {
+    @status == :open and not ((old self).has_pinned(sender) or (old self).knows(sender) or is_firm)
   }
 
   // Blocked mail is refused before it gets here, so that nothing is learned from it.
@@ -270,9 +256,6 @@ pub fn Alias.receive(
       and mailbox is some(own)
       and pins.of_address(own).covers(from))
   claim if result == :own_mailbox { self == old self }
-
-  // However many hosts a firm has, it takes three firms to confine an alias.
-  claim if @status != old @status { have_three_bases(@strangers) }
 
   claim if old @status != :open or now >= @learns_until { @knows_same_domains(old self) }
 
@@ -317,7 +300,6 @@ pub fn Alias.receive(
 
   if @status == :open and is_firm { return :delivery_firm }
   @note_stranger(base, now)
-  if @status == :open and @has_burst(now) { @confine(spare_name) }
   @if_open(:stranger)
 }
 
@@ -406,41 +388,58 @@ fn Alias.note_stranger(edit self, base: Domain, now: Moment) {
   @strangers.push(Stranger { domain: base, last_seen: now })
 }
 
-// The bases of the strangers that count toward a burst.
-pub fn Alias.recent_bases(self, now: Moment) -> Set<Domain> {
-  claim every base: Domain {
-    result.has(base) == any stranger in @strangers {
-      stranger.domain.base() == base and now - stranger.last_seen < 24h
+// Finds the known domain that covers this one. If several do, the first is the narrowest,
+// since a domain is only learned when no earlier one covers it.
+fn Alias.find_known(self, domain: Domain) -> Size? {
+  @known.find_where(known => domain.is_within(known.domain))
+}
+
+// ## A burst of strangers
+
+pub spec fn Alias.is_recent(self, base: Domain, now: Moment) -> Bool {
+  any stranger in @strangers {
+    stranger.domain.base() == base and now - stranger.last_seen < 24h
+  }
+}
+
+pub spec fn has_three(bases: [Domain]) -> Bool {
+  opaque
+
+  any a in bases {
+    any b in bases {
+      any c in bases { a != b and b != c and a != c }
     }
   }
+}
+
+// The bases of the strangers that have written within a burst's time.
+pub fn Alias.recent_bases(self, now: Moment) -> Set<Domain> {
+  claim every base: Domain { result.has(base) == @is_recent(base, now) }
 
   recent = @strangers.filter(stranger => now - stranger.last_seen < burst_window)
   Set.of(recent.map(stranger => stranger.domain.base()))
 }
 
-fn Alias.has_burst(self, now: Moment) -> Bool {
-  claim if result { have_three_bases(@strangers) }
-
-  bases = @recent_bases(now)
-
-  // The claim's three strangers are those that the set's first three bases came from.
-  spec listed = bases.keys()
-  prove if bases.size >= 3 {
-    bases.has(listed[0])
-      and bases.has(listed[1])
-      and bases.has(listed[2])
-      and listed[0] != listed[1]
-      and listed[1] != listed[2]
-      and listed[0] != listed[2]
+// Returns the bases that make a burst, if there is one. Since it wrote, a stranger may have become
+// known, or be among `firms`, which are those of its `recent_bases` that are delivery firms now.
+pub fn Alias.find_burst(self, firms: Set<Domain>, now: Moment) -> List<Domain>? {
+  // However many hosts a stranger has, it takes three strangers.
+  claim if result is some(found) { has_three(found) }
+  claim if result is some(found) {
+    every base: Domain {
+      found.has(base) == (@is_recent(base, now) and not @knows_domain(base) and not firms.has(base))
+    }
   }
 
-  bases.size >= burst_size
-}
+  bases = @recent_bases(now).filter(base => @find_known(base) is none and not firms.has(base))
+  prove every base: Domain {
+    bases.has(base) == (@is_recent(base, now) and not @knows_domain(base) and not firms.has(base))
+  }
 
-// Finds the known domain that covers this one. If several do, the first is the narrowest,
-// since a domain is only learned when no earlier one covers it.
-fn Alias.find_known(self, domain: Domain) -> Size? {
-  @known.find_where(known => domain.is_within(known.domain))
+  if bases.size < burst_size { return none }
+  burst = bases.keys()
+  prove burst[0] != burst[1] and burst[1] != burst[2] and burst[0] != burst[2]
+  burst
 }
 
 // ## A move that stalls

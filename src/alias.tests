@@ -10,15 +10,13 @@ const start = Moment.epoch()
 
 fn boots() -> Alias { Alias("ann", Domain("boots.example"), start) }
 
-// Mail from `sender` arrives this long after the alias was made.
+// Mail from `sender` arrives this long after the alias was made, in a family that knows no firms.
 fn Alias.mail(edit self, sender: Str, after: Duration) -> Verdict {
-  @receive(
-    addresses.parse(sender),
-    addresses.parse("ann@home.example"),
-    false,
-    start + after,
-    spare,
-  )
+  now = start + after
+  verdict = @receive(addresses.parse(sender), addresses.parse("ann@home.example"), false, now)
+  if verdict != :stranger or @find_burst(Set(), now) is none { return verdict }
+  @confine(spare)
+  :confined
 }
 
 test "the shop is known from the start, with its subdomains and no look-alikes" {
@@ -101,8 +99,8 @@ test "forgetting a domain leaves the others, even those inside it" {
 test "mail from an ending is judged as if the opening period were over" (is_firm: Bool) {
   sender = addresses.parse(each("a@co.uk", "a@COM.au.", "a@plc.zz"))
   var early = boots(), late = boots()
-  expect early.receive(sender, none, is_firm, start, spare)
-    == late.receive(sender, none, is_firm, start + day * 14, spare)
+  expect early.receive(sender, none, is_firm, start)
+    == late.receive(sender, none, is_firm, start + day * 14)
   expect early.known == late.known and early.strangers.size == late.strangers.size
 }
 

@@ -28,6 +28,13 @@ pub fn is_firm(state: State, sender: Domain) -> Bool {
   sender.with_parents().any(domain => serves_many_shops(state, domain))
 }
 
+// Returns those of these domains that are firms.
+pub fn among(state: State, domains: Set<Domain>) -> Set<Domain> {
+  claim every domain in domains { result.has(domain) == is_firm(state, domain) }
+
+  domains.filter(domain => is_firm(state, domain))
+}
+
 // Hops from each shop to the next, so it doesn't matter how many aliases a shop has.
 fn serves_many_shops(state: State, domain: Domain) -> Bool {
   var last: (Domain, Domain)? = none

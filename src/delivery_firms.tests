@@ -8,7 +8,7 @@ fn state_with(shops: [Str]) -> State {
   var state = State {}
   for i, shop in shops {
     var alias = Alias("member {i}", Domain(shop), Moment.epoch())
-    _ = alias.receive(addresses.parse("a@{parcels}"), none, false, Moment.epoch(), Name("spare"))
+    _ = alias.receive(addresses.parse("a@{parcels}"), none, false, Moment.epoch())
     state.aliases.insert(Name("a{i}"), alias)
   }
 
@@ -45,7 +45,7 @@ test "a replacement is a witness only once the domain has written to it" {
   replace_alias(edit state, Name("a1"), Name("second"))
   expect not is_firm(state, parcels)
   _ = state.aliases.update(Name("second"), alias => {
-    _ = alias.receive(addresses.parse("a@{parcels}"), none, false, Moment.epoch(), Name("spare"))
+    _ = alias.receive(addresses.parse("a@{parcels}"), none, false, Moment.epoch())
   })
 
   expect is_firm(state, parcels)
@@ -74,7 +74,7 @@ test "a firm is found just when a plain count of shops finds one" (
   for i, (shop, writer, has_leaked) in aliases {
     var alias = Alias("ann", Domain("shop{shop}.example"), Moment.epoch())
     sender = addresses.parse("a@{domains[Int(writer)]}")
-    _ = alias.receive(sender, none, false, Moment.epoch(), Name("spare"))
+    _ = alias.receive(sender, none, false, Moment.epoch())
     base = if writer == :myparcels { 1 } else { 0 }
     if has_leaked { alias.confine(Name("spare")) } else { shops[base].add(shop) }
     state.aliases.insert(Name("a{i}"), alias)

@@ -5,7 +5,7 @@ import server/http { Request, Response, SignedIn }
 import server/saved_state { Tx }
 import server/verbs { Verbs }
 import ./addresses { Address }
-import ./alias { Alias }
+import ./alias { Alias, has_three }
 import ./delivery_firms
 import ./domains { Domain }
 import ./names { Name }
@@ -72,9 +72,11 @@ fn answer(edit state: State, edit tx: Tx, here: Site, envelope: Envelope) -> Ans
 
   claim if to is some(name) and (old state).aliases.row(name) is some(was) {
     is_trusted = was.has_pinned(from) or was.knows(from)
+    is_from_firm = from is some(address) and delivery_firms.is_firm(old state, address.domain)
     match was.status {
       _ if is_listed and not was.has_pinned(from) => not result.accept
-      :open if is_trusted => result.accept
+      :open if is_trusted or is_from_firm =>
+        result.accept and state.aliases.row(name)?.status == :open
       :open => result.accept == (state.aliases.row(name)?.status == :open)
       :confined | :moving => result.accept == is_trusted
       :closed => result.accept == was.has_pinned(from)
@@ -98,11 +100,14 @@ fn answer(edit state: State, edit tx: Tx, here: Site, envelope: Envelope) -> Ans
   claim if to is some(name)
       and (old state).aliases.row(name) is some(was)
       and was.status == :open
-      and state.aliases.row(name)?.status != :open {
+      and state.aliases.row(name) is some(saved)
+      and saved.status != :open {
     state.notices.rows.row((name, leaked_slot)) is some(notice)
       and has_three(notice.domains)
       and every base in notice.domains {
-        not was.knows_domain(base) and not delivery_firms.is_firm(old state, base)
+        saved.is_recent(base, old tx.now)
+          and not was.knows_domain(base)
+          and not delivery_firms.is_firm(old state, base)
       }
   }
 
@@ -180,9 +185,11 @@ fn answer(edit state: State, edit tx: Tx, here: Site, envelope: Envelope) -> Ans
   }
 
   is_firm = sender is some(address) and delivery_firms.is_firm(state, address.domain)
-  was_open = alias.status == :open
-  mailbox = if was_open { state.forwards.mailbox_of(name) } else { none }
-  verdict = alias.receive(sender, mailbox, is_firm, tx.now, names.random_for(alias.shop))
+  mailbox = if alias.status == :open { state.forwards.mailbox_of(name) } else { none }
+  verdict = alias.receive(sender, mailbox, is_firm, tx.now)
+  if verdict == :stranger and confine_if_leaked(edit state, edit tx, here, name, alias) {
+    return refusal(:confined)
+  }
 
   save(edit state, name, alias)
   prove every other: Name {
@@ -192,12 +199,9 @@ fn answer(edit state: State, edit tx: Tx, here: Site, envelope: Envelope) -> Ans
   }
 
   if not verdict.accepts {
-    if was_open {
-      state.notices.add_leaked(edit tx, here, name, alias)
-      prove adds_only_news(old state, state)  // This is much quicker to prove a kind at a time.
-    } else if sender is some(address) and alias.would_miss(address.domain, is_firm) {
+    if sender is some(address) and alias.would_miss(address.domain, is_firm) {
       state.notices.add_turned_away(edit tx, here, name, alias, address.domain)
-      prove adds_only_news(old state, state)  // as above
+      prove adds_only_news(old state, state)  // This is much quicker to prove a kind at a time.
     }
 
     return refusal(verdict)
@@ -214,12 +218,52 @@ fn answer(edit state: State, edit tx: Tx, here: Site, envelope: Envelope) -> Ans
   Answer { accept: true, reason: verdict, deliver_to }
 }
 
-spec fn has_three(bases: [Domain]) -> Bool {
-  any a in bases {
-    any b in bases {
-      any c in bases { a != b and b != c and a != c }
-    }
+// If the stranger that has just written to `alias` makes a burst, saves it as confined, with its
+// notice, and returns true.
+fn confine_if_leaked(
+  edit state: State,
+  edit tx: Tx,
+  here: Site,
+  name: Name,
+  take alias: Alias,
+) -> Bool {
+  proved require alias.status == :open
+  proved require state.aliases.row(name) is some(was)
+    and was.status == :open
+    and was.owner == alias.owner
+    and was.known == alias.known
+  claim if not result { identical(state, old state) }
+  claim state.aliases.differs_only_at(old state.aliases, name)
+  claim if result {
+    state.aliases.row(name) is some(saved)
+      and saved.status == :confined
+      and saved.known == (old alias).known
+      and saved.strangers == (old alias).strangers
+      and keeps_owners_choices(old alias, saved)
   }
+
+  claim if result {
+    state.notices.rows.row((name, leaked_slot)) is some(notice)
+      and has_three(notice.domains)
+      and every base in notice.domains {
+        (old alias).is_recent(base, old tx.now)
+          and not (old alias).knows_domain(base)
+          and not delivery_firms.is_firm(old state, base)
+      }
+  }
+
+  claim adds_only_news(old state, state)
+  claim tells_every_change(old state, state)
+
+  recent = alias.recent_bases(tx.now)
+  firms = delivery_firms.among(state, recent)
+  burst = alias.find_burst(firms, tx.now) else return false
+  prove every base in burst { recent.has(base) and not firms.has(base) }
+  prove every base in burst { not delivery_firms.is_firm(state, base) }
+  alias.confine(names.random_for(alias.shop))
+  save(edit state, name, alias)
+  state.notices.add_leaked(edit tx, here, name, alias, burst)
+  true
 }
 
 // Whether `newer` has taken the place of `older`, directly or through others. Each step needs both

@@ -53,15 +53,18 @@ pub Notices is store.Tables
 
 pub fn Notices.new() -> Notices { Notices {} }
 
-pub fn Notices.add_leaked(edit self, edit tx: Tx, here: Site, name: Name, alias: Alias) {
-  claim @rows.row((name, leaked_slot)) is some(notice) and every domain: Domain {
-    notice.domains.has(domain) == any stranger in alias.strangers {
-      stranger.domain.base() == domain and notice.at - stranger.last_seen < 24h
-    }
-  }
+pub fn Notices.add_leaked(
+  edit self,
+  edit tx: Tx,
+  here: Site,
+  name: Name,
+  alias: Alias,
+  burst: [Domain],
+) {
+  claim @rows.row((name, leaked_slot)) is some(notice)
+    and every domain: Domain { notice.domains.has(domain) == burst.has(domain) }
 
-  bases = alias.recent_bases(tx.now).keys()
-  @rows.insert((name, leaked_slot), new_notice(edit tx, here, name, alias, :leaked, bases))
+  @rows.insert((name, leaked_slot), new_notice(edit tx, here, name, alias, :leaked, burst))
 }
 
 pub fn Notices.add_stalled(edit self, edit tx: Tx, here: Site, name: Name, alias: Alias) {
@@ -102,6 +105,17 @@ pub fn Notices.add_turned_away(
     }
   } else {
     identical(self, old self)
+  }
+
+  claim every key: (Name, Slot) {
+    identical(@rows.row(key), (old @rows).row(key))
+      or (key.0 == name
+        and (old @rows).row(key) is none
+        and @rows.row(key) is some(notice)
+        and notice.kind == :turned_away
+        and kind_in(key.1) == :turned_away
+        and notice.owner == alias.owner
+        and not notice.is_sent)
   }
 
   bases: List<Domain> = [sender.base()]

@@ -181,7 +181,7 @@ fn tell(
   var tx = saved_state.fake_tx(mail_server_id, Moment.epoch() + after)
   (here, alias) = (Site { domain: Domain("alias.example") }, alias_of(owner))
   match kind {
-    :leaked => state.notices.add_leaked(edit tx, here, name, alias)
+    :leaked => state.notices.add_leaked(edit tx, here, name, alias, [])
     :turned_away => state.notices.add_turned_away(edit tx, here, name, alias, bank)
     :stalled => state.notices.add_stalled(edit tx, here, name, alias)
     :closed => state.notices.add_closed(edit tx, here, name, alias)
