@@ -259,7 +259,6 @@ fn confine_if_leaked(
   firms = delivery_firms.among(state, recent)
   burst = alias.find_burst(firms, tx.now) else return false
   prove every base in burst { recent.has(base) and not firms.has(base) }
-  prove every base in burst { not delivery_firms.is_firm(state, base) }
   alias.confine(names.random_for(alias.shop))
   save(edit state, name, alias)
   state.notices.add_leaked(edit tx, here, name, alias, burst)
