@@ -14,9 +14,6 @@ senders have moved. It keeps notices of what happened, for the mail server to se
 It listens on `HOST` and `PORT` (127.0.0.1:8080), and keeps its data in the folder `DATA` (data).
 If it's reached by a name, list that in `HOSTS`. `GET /healthz` says whether it's up.
 
-The aliases are kept in memory. One with 100 of the longest pins takes 60 KB, so a member can use
-600 MB, and about 200 MB more for notices. When memory or the disk is full, a request that has something to save gets 507.
-
 Log in, make an alias, and ask about a mail as the mail server would:
 
     TOKEN=$(curl -s 127.0.0.1:8080/login --json '{"name":"admin","password":"a long password"}' |
@@ -27,6 +24,38 @@ Log in, make an alias, and ask about a mail as the mail server would:
       --json '{"sender":"news@boots.example","recipient":"boots@alias.example"}'
 
 The last prints `{"accept":true,"reason":"known","deliver_to":"ann@home.example"}`.
+
+### Looking after it
+
+**The admin's password.** `ADMIN_PASSWORD` is used only when that admin is first made, and a new one
+is ignored at a restart. A new `ADMIN_NAME` adds an admin, who can't remove the old one or reset its
+password.
+- If it's lost, restart with an `ADMIN_NAME` that has never been used, and a new password. The old
+  admin's aliases still take mail, but nobody can change them.
+- If it has leaked, log in and change it with `POST /password` at once, which ends that admin's
+  other sessions. Then check the blocks, and reset the members' passwords. Adding an admin doesn't
+  shut out a thief. If they've changed it first, restore a backup from before the leak, and change
+  it before they can reach the server again.
+
+**Memory.** Allow at least 128 MB, which is plenty for 10,000 ordinary aliases. The limit is
+`STET_MEMORY`, as in `STET_MEMORY=256M`, or else the container's or the machine's. The aliases are
+kept in memory, and should fit in half of it. One with 100 of the longest pins takes 60 KB, so a
+member can use 600 MB, and about 200 MB more for notices. When memory or the disk is full, a request
+that has something to save gets 507. Below 112 MB, a full server answers logins with 503, even the
+admin's, so then restart it with more.
+
+**Backups.** Stop the server, copy the whole `DATA` folder with `cp -a`, and start it again. Keep
+the copy private, and on another machine. To restore, stop the server, put the copy in that folder's
+place, and start it with `DATA_THERE=1`, so that it won't start empty by mistake. Every later change
+is undone, so retire aliases, remove members and change passwords again as needed.
+
+A data file that's cut short loses its later changes, so a retired alias may take mail again. After
+a clean stop the server notices, and won't start. After a crash, it logs a line at most, and starts
+without them. So don't copy the folder while the server is running, and try out each backup.
+
+**The clock must be right** before the server starts, so have it wait for the time to be set. If the
+clock is set back into an old alias's first 14 days, that alias learns again, and keeps any spammer
+that it learns until its owner forgets them. A wrong clock can also make a false burst.
 
 ## An alias's life
 
