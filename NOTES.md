@@ -1,10 +1,5 @@
 # Notes
 
-## Open questions
-- Should a block override a pin? The ticket for blocks refuses a blocked domain's mail and doesn't
-  mention pins, but rule 1 says that a pinned sender gets through. Rule 1 is kept, so a member who
-  pins a blocked sender still gets its mail at that alias, and the admin can't stop that.
-
 ## Rules that must always hold
 1. A sender that I pinned gets through, until I unpin it or retire the alias myself.
 2. A domain that merely looks like one that I trust gains nothing: only whole labels match.

@@ -1,5 +1,8 @@
 # Reviews
 
+These describe the program as it was. The bug below has been fixed, and the owner has settled all 17
+questions. README.md and NOTES.md say what holds today.
+
 ## 2027-01-09, at e4f56a3
 
 **No bug found.**
