@@ -217,6 +217,29 @@ def run_with_a_long_outbox():
     assert server.wait(30) == 0
 
 
+def run_with_the_most_strangers():
+    """All that an alias keeps are recent, and each has to be looked up, and found to be a firm."""
+    start(DATA="strangers")
+    admin = log_in("admin")
+    create(admin, "boots", "me@home.example")
+    for i in range(9):
+        assert check(f"a@{longest_domain(100 + i)}", "boots")["reason"] == "learned"
+    for i in range(20):
+        assert check(f"a@{longest_domain(i)}", "boots")["reason"] == "stranger"
+        for shop in ["a.example", "b.example", "c.example"]:
+            alias = {"shop": shop, "forward_to": "me@home.example"}
+            check(f"a@{longest_domain(i)}", call(admin, "POST", "/aliases", alias, 201)["name"])
+    spammers = ["s1.example", "s2.example", "s3.example"]
+    reasons = [check(f"a@{spammer}", "boots")["reason"] for spammer in spammers]
+    assert reasons == ["stranger", "stranger", "confined"]
+    assert [notice["domains"] for notice in outbox()] == [spammers]
+
+    for local, status in [("*" * 254, 200), ("*" * 65_000, 400)]:
+        call(admin, "POST", "/aliases/boots/pin", {"sender": f'"{local}"@h.example'}, status)
+    server.terminate()
+    assert server.wait(30) == 0
+
+
 def run_with_a_full_block_list():
     start(DATA="blocks")
     admin = log_in("admin")
@@ -280,6 +303,7 @@ def remove_members_from_a_full_server(memory, pins):
 try:
     run_at_the_limits()
     run_with_a_long_outbox()
+    run_with_the_most_strangers()
     run_with_a_full_block_list()
     for memory, pins in [("64M", 20), ("64M", MAX_PINS), ("128M", MAX_PINS)]:
         remove_members_from_a_full_server(memory, pins)
