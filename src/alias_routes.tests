@@ -1,7 +1,7 @@
 import tasks
 import server/scenarios { anonymous, checkpoint, kill, start, wait }
 import ./addresses
-import ./scene { join, with_server }
+import ./scene { ann_with_boots, join, with_server }
 
 with scenarios
 
@@ -211,8 +211,7 @@ test "only the admin can have postmaster" {
 
 test "a pin that's a pattern, a link or a list is refused, and an odd address isn't" {
   with_server(() => {
-    ann = join("ann")
-    _ = scene.create(ann, "boots", "ann@home.example")
+    ann = ann_with_boots()
     _ = ann.post("/aliases/boots/confine", "")
     bad = [
       "*@bank.example",

@@ -3,7 +3,8 @@ import server/scenarios {
   TestClient, anonymous, day, kill, move_clock, power_loss, set_disk_fault, start, wait,
 }
 import ./scene {
-  admin, block, create, join, mail, mail_server, replace_alias, status_of, unblock, with_server,
+  admin, ann_with_boots, block, create, join, letters, mail, mail_server, replace_alias, status_of,
+  unblock, with_server,
 }
 
 with scenarios
@@ -104,17 +105,9 @@ test "the list holds 1,000 domains" {
 
 // ## Mail
 
-fn ann_with_boots() -> TestClient {
-  ann = join("ann")
-  expect create(ann, "boots", "ann@home.example").status() == 201
-  ann
-}
-
 fn admin_blocks(domain: Str) { expect block(admin(), domain).status() == 204 }
 
 fn admin_unblocks(domain: Str) { expect unblock(admin(), domain).status() == 204 }
-
-fn outbox_size() -> Int { mail_server().get("/outbox").int_at("notices.size") }
 
 test "a blocked domain and its subdomains are refused, and a look-alike isn't" {
   with_server(() => {
@@ -162,27 +155,25 @@ test "blocked domains aren't strangers, and make no burst" {
     expect mail("x@d.example", "boots") == "accept stranger"
     boots = ann.get("/aliases/boots")
     expect boots.text_at("status") == "open" and boots.int_at("strangers.size") == 1
-    expect boots.text_at("strangers.0.domain") == "d.example" and outbox_size() == 0
+    expect boots.text_at("strangers.0.domain") == "d.example" and letters().is_empty()
   })
 }
 
 test "a blocked delivery firm is refused without a notice" {
   with_server(() => {
-    (ann, bo) = (ann_with_boots(), join("bo"))
-    for name in ["hats", "socks", "coats"] {
-      _ = create(bo, name)
-      expect mail("x@parcels.example", name) == "accept learned"
-    }
-
+    ann = ann_with_boots()
+    witnesses = scene.make_firms([join("bo")], ["parcels.example"])
     _ = ann.post("/aliases/boots/confine", "")
     admin_blocks("parcels.example")
-    for name in ["boots", "hats"] { expect mail("x@parcels.example", name) == "refuse blocked" }
-    expect outbox_size() == 0
+    for name in ["boots", witnesses[0]] {
+      expect mail("x@parcels.example", name) == "refuse blocked"
+    }
+
+    expect letters().is_empty()
 
     admin_unblocks("parcels.example")
     expect mail("x@parcels.example", "boots") == "refuse confined"
-    expect outbox_size() == 1
-    expect mail_server().get("/outbox").text_at("notices.0.kind") == "turned_away"
+    expect letters().map(letter => letter.kind) == ["turned_away"]
 
     // A notice that's been made stays.
     outbox = mail_server().get("/outbox").body
@@ -227,7 +218,7 @@ test "blocked mail to an old alias doesn't undo a move" {
 
     // It's still known, which would otherwise call for `turned_away`.
     expect mail("x@spam.example", "boots") == "refuse blocked"
-    expect outbox_size() == 1
+    expect letters().size == 1
   })
 }
 
@@ -258,8 +249,8 @@ test "a pinned sender gets through a block, at just the alias that pinned it" {
 
     expect status_of(ann, "boots") == status
     admin_blocks("spam.example")
-    _ = ann.post("/aliases/boots/pin", `{"sender":"gran@spam.example"}`)
-    _ = ann.post("/aliases/boots/pin", `{"sender":"bank.example"}`)
+    _ = scene.pin(ann, "boots", "gran@spam.example")
+    _ = scene.pin(ann, "boots", "bank.example")
     admin_blocks("ads.bank.example")
     for sender in ["gran@spam.example", "x@ads.bank.example"] {
       expect mail(sender, "boots") == "accept pinned"
@@ -267,7 +258,7 @@ test "a pinned sender gets through a block, at just the alias that pinned it" {
     }
 
     expect mail("x@spam.example", "boots") == "refuse blocked"
-    _ = ann.post("/aliases/boots/unpin", `{"sender":"gran@spam.example"}`)
+    _ = scene.unpin(ann, "boots", "gran@spam.example")
     expect mail("gran@spam.example", "boots") == "refuse blocked"
   })
 }

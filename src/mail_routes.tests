@@ -3,7 +3,9 @@ import server/scenarios {
   TestClient, anonymous, becomes_true, day, kill, move_clock, power_loss, set_disk_fault, start,
   stored_rows,
 }
-import ./scene { create, join, mail, mail_server, replace_alias, status_of, with_server }
+import ./scene {
+  ann_with_boots, create, join, mail, mail_server, replace_alias, status_of, with_server,
+}
 
 with scenarios
 
@@ -101,36 +103,32 @@ test "only the owner's own act shuts out a pinned sender" {
   with_server(() => {
     ann = join("ann")
     _ = create(ann, "boots")
-    gran = `{"sender":"Gran@mail.example"}`
-    expect ann.post("/aliases/boots/pin", gran).json_at("pins") == `["gran@mail.example"]`
-    expect ann.post("/aliases/boots/pin", `{"sender":"gran"}`).text_at("field") == "sender"
+    gran = "Gran@mail.example"
+    expect scene.pin(ann, "boots", gran).json_at("pins") == `["gran@mail.example"]`
+    expect scene.pin(ann, "boots", "gran").text_at("field") == "sender"
     _ = ann.post("/aliases/boots/confine", "")
     expect mail("gran@mail.example", "boots") == "accept pinned"
-    expect ann.post("/aliases/boots/unpin", gran).json_at("pins") == "[]"
+    expect scene.unpin(ann, "boots", gran).json_at("pins") == "[]"
     expect mail("gran@mail.example", "boots") == "refuse confined"
 
-    _ = ann.post("/aliases/boots/pin", gran)
+    _ = scene.pin(ann, "boots", gran)
     _ = ann.post("/aliases/boots/retire", "")
     expect mail("gran@mail.example", "boots") == "refuse retired"
-    expect ann.post("/aliases/boots/pin", gran).text_at("error") == "retired"
+    expect scene.pin(ann, "boots", gran).text_at("error") == "retired"
   })
 }
 
 test "delivery firms set off no alarm, but don't get into an alias that has leaked" {
   with_server(() => {
     (ann, bo) = (join("ann"), join("bo"))
-    firms = ["a@parcels.example", "a@mailer.example", "a@payments.example"]
+    firms: List<Text> = ["parcels.example", "mailer.example", "payments.example"]
     _ = create(ann, "boots")
-    for (member, name) in [(ann, "hats"), (bo, "socks"), (bo, "books")] {
-      _ = create(member, name)
-      for firm in firms { expect mail(firm, name) == "accept learned" }
-    }
-
+    _ = scene.make_firms([ann, bo, bo], firms)
     move_clock(day * 14)
-    for firm in firms { expect mail(firm, "boots") == "accept delivery_firm" }
+    for firm in firms { expect mail("a@{firm}", "boots") == "accept delivery_firm" }
     expect ann.get("/aliases/boots").text_at("status") == "open"
     _ = ann.post("/aliases/boots/confine", "")
-    expect mail(firms[0], "boots") == "refuse confined"
+    expect mail("a@{firms[0]}", "boots") == "refuse confined"
   })
 }
 
@@ -197,7 +195,7 @@ test "a move, a straggler's mail and a pin at once lose none of the three" {
     answers = simulate(only: [], () => tasks.map_index(3, i => match i {
       0 => mail("a@boots.example", "boots")
       1 => mail("a@mailer.example", second)
-      else => ann.post("/aliases/boots/pin", `{"sender":"gran@mail.example"}`).text_at("pins.0")
+      else => scene.pin(ann, "boots", "gran@mail.example").text_at("pins.0")
     }))
 
     // Either the shop wrote in time and is waited for, or the alias had already closed.
@@ -244,7 +242,7 @@ test "a pinned sender gets through when the envelope puts it in quotes" {
   with_server(() => {
     ann = join("ann")
     _ = create(ann, "boots")
-    _ = ann.post("/aliases/boots/pin", `{"sender":"gran.@mail.example"}`)
+    _ = scene.pin(ann, "boots", "gran.@mail.example")
     _ = ann.post("/aliases/boots/confine", "")
 
     // SMTP needs the quotes, for the dot at the end.
@@ -279,7 +277,7 @@ test "on a full disk, mail that needs nothing saved is answered, and the rest is
   with_server(() => {
     ann = join("ann")
     _ = create(ann, "boots")
-    _ = ann.post("/aliases/boots/pin", `{"sender":"gran@mail.example"}`)
+    _ = scene.pin(ann, "boots", "gran@mail.example")
     _ = mail("a@boots.example", "boots")
     set_disk_fault(:full)
     expect scene.check("a@mailer.example", "boots@alias.example").status() == 507
@@ -330,8 +328,8 @@ test "a pin takes just the domain that was given, and not its base" {
     ann = join("ann")
     _ = create(ann, "boots")
     _ = ann.post("/aliases/boots/confine", "")
-    _ = ann.post("/aliases/boots/pin", `{"sender":"a.mailer.example"}`)
-    _ = ann.post("/aliases/boots/pin", `{"sender":"gov.uk"}`)
+    _ = scene.pin(ann, "boots", "a.mailer.example")
+    _ = scene.pin(ann, "boots", "gov.uk")
     for sender in ["x@a.mailer.example", "x@tax.gov.uk"] {
       expect mail(sender, "boots") == "accept pinned"
     }
@@ -359,8 +357,7 @@ test "one early mail from an ending doesn't let in everyone under it" {
 
 test "an owner's test mail teaches nothing, and doesn't close an alias to its shop" {
   with_server(() => {
-    ann = join("ann")
-    _ = create(ann, "boots", "ann@home.example")
+    ann = ann_with_boots()
     first_test = mail("Ann@home.example", "boots")
     (known, strangers) = (domains_in(ann, "boots", "known"), domains_in(ann, "boots", "strangers"))
     second = replace_alias(ann, "boots")
@@ -392,15 +389,14 @@ test "an alias's own mailbox is the one at the end of its chain, however it's wr
       expect mail(sender, "boots") == "accept stranger"
     }
 
-    _ = ann.post("/aliases/boots/pin", `{"sender":"ann@home.example"}`)
+    _ = scene.pin(ann, "boots", "ann@home.example")
     expect mail("ann@home.example", "boots") == "accept pinned"
   })
 }
 
 test "an owner's test of a replacement isn't a move by others at their provider" {
   with_server(() => {
-    ann = join("ann")
-    _ = create(ann, "boots", "ann@home.example")
+    ann = ann_with_boots()
     expect mail("bo@home.example", "boots") == "accept learned"
     second = replace_alias(ann, "boots")
     _ = ann.post("/aliases/{second}/forget", `{"domain":"home.example"}`)
@@ -411,8 +407,7 @@ test "an owner's test of a replacement isn't a move by others at their provider"
 
 test "an owner's test of a replacement is a move if their provider is known" {
   with_server(() => {
-    ann = join("ann")
-    _ = create(ann, "boots", "ann@home.example")
+    ann = ann_with_boots()
     expect mail("bo@home.example", "boots") == "accept learned"
     expect mail("ann@home.example", replace_alias(ann, "boots")) == "accept known"
     expect status_of(ann, "boots") == "closed"
@@ -436,11 +431,8 @@ fn close_without_shop(ann: TestClient) {
 
 test "a second move waits for a shop that first wrote while the alias was closed" {
   with_server(() => {
-    (ann, is_pinned) = (join("ann"), each(true, false))
-    _ = create(ann, "boots", "ann@home.example")
-    if is_pinned {
-      _ = ann.post("/aliases/boots/pin", `{"sender":"orders@boots.example"}`)
-    }
+    (ann, is_pinned) = (ann_with_boots(), each(true, false))
+    if is_pinned { _ = scene.pin(ann, "boots", "orders@boots.example") }
 
     close_without_shop(ann)
     expect mail("orders@boots.example", "boots")
@@ -466,8 +458,7 @@ test "a second move waits for a shop that first wrote while the alias was closed
 
 test "a second move doesn't wait for a shop whose only mail was blocked" {
   with_server(() => {
-    ann = join("ann")
-    _ = create(ann, "boots", "ann@home.example")
+    ann = ann_with_boots()
     close_without_shop(ann)
     _ = scene.block(scene.admin(), "boots.example")
     expect mail("orders@boots.example", "boots") == "refuse blocked"

@@ -19,10 +19,8 @@ fn set_up_member(name: Str) -> Customer {
   expect scene.forward(owner, name, "{name}@home.example").status() == 200
   _ = scene.mail("news@{name}.example", name)
   _ = owner.post("/aliases/{name}/forget", `{"domain":"mailer.example"}`)
-  for action in ["unpin", "pin"] {
-    _ = owner.post("/aliases/{name}/{action}", `{"sender":"bank.example"}`)
-  }
-
+  _ = scene.unpin(owner, name, "bank.example")
+  _ = scene.pin(owner, name, "bank.example")
   _ = owner.post("/aliases/{name}/confine", "")
 
   // Endings are never learned, so these are a burst even for a new alias, which makes a notice.
@@ -123,17 +121,10 @@ fn compare_lists(plain: Service, family: [TestClient]) {
 data SeenNotice { kind: Text, address: Text, domains: List<Text>, sent: Bool }
 data SeenNotices is Json { notices: List<SeenNotice> }
 
-data SeenLetter { id: Text, kind: Text, address: Text, deliver_to: Text, subject: Text, text: Text }
-data SeenOutbox is Json { notices: List<SeenLetter> }
-
-fn outbox() -> List<SeenLetter> {
-  json.decode<SeenOutbox>(scene.mail_server().get("/outbox").body).notices
-}
-
 // This goes alias by alias, since moves that stall together may be told of in any order.
 fn compare_notices(plain: Service, family: [TestClient]) {
   lists = family.map(client => json.decode<SeenNotices>(client.get("/notices?limit=200").body))
-  all_letters = outbox()
+  all_letters = scene.letters()
   for name, alias in plain.aliases {
     address = "{name}@alias.example"
     expected = alias.notices.reversed().map(told => {
@@ -157,9 +148,9 @@ fn compare_notices(plain: Service, family: [TestClient]) {
 }
 
 fn send_oldest_notice(edit plain: Service, name: Str) {
-  letters = outbox()
+  letters = scene.letters()
   letter = letters.first_where(letter => letter.address == "{name}@alias.example") else return
-  expect scene.mail_server().post("/outbox/{letter.id}/sent", "").status() == 204
+  expect scene.post_sent(letter.id) == 204
   edit told = plain.aliases[name].notices.first_where(told => not told.is_sent) else return
   told.is_sent = true
 }
@@ -183,7 +174,13 @@ fn compare_mail(edit plain: Service, edit rng: random.Rng, sender: Str, name: St
 
 fn one_of(edit rng: random.Rng, choices: [Text]) -> Text { choices[rng.below(choices.size)] }
 
-fn compare_action(edit plain: Service, edit rng: random.Rng, family: [TestClient], name: Str) {
+// Has a member, who is usually its owner, do something at random to an alias, in both versions.
+fn compare_random_request(
+  edit plain: Service,
+  edit rng: random.Rng,
+  family: [TestClient],
+  name: Str,
+) {
   owner = plain.aliases[name].owner
   member = if rng.below(10) == 0 { 1 - owner } else { owner }
   client = family[member]
@@ -211,7 +208,8 @@ fn compare_action(edit plain: Service, edit rng: random.Rng, family: [TestClient
   (sent_name, sent_value) = (in_any_case(edit rng, name), in_any_case(edit rng, value))
   path = "/aliases/{sent_name}/{action}"
   reply = match action {
-    "pin" | "unpin" => client.post(path, json.object().put("sender", sent_value).finish())
+    "pin" => scene.pin(client, sent_name, sent_value)
+    "unpin" => scene.unpin(client, sent_name, sent_value)
     "forget" => client.post(path, json.object().put("domain", sent_value).finish())
     // A mailbox keeps its capitals, which may matter to its own server.
     "forward" if mailboxes.has(value) => scene.forward(client, sent_name, value)
@@ -264,7 +262,7 @@ test "the server agrees with a plain version, through mail, owners' acts and pow
           plain.pass(gap)
           family = [log_in("ann"), log_in("bo")]  // A session lasts 30 days.
         }
-        4..=14 => compare_action(edit plain, edit rng, family, name)
+        4..=14 => compare_random_request(edit plain, edit rng, family, name)
         15 => compare_mail(edit plain, edit rng, "", name)
         16..=18 => compare_mail(edit plain, edit rng, one_of(edit rng, mailboxes), name)
         else => for _ in 0..=rng.below(3) {
@@ -291,8 +289,14 @@ test "the server agrees with a plain version, through mail, owners' acts and pow
   })
 }
 
-// Has Ann do something to an alias, in both versions.
-fn compare_act(edit plain: Service, ann: TestClient, name: Str, action: Str, domain: Str = "") {
+// Has Ann do the given thing to an alias, in both versions.
+fn compare_anns_request(
+  edit plain: Service,
+  ann: TestClient,
+  name: Str,
+  action: Str,
+  domain: Str = "",
+) {
   body = if domain == "" { "" } else { json.object().put("domain", domain).finish() }
   expect ann.post("/aliases/{name}/{action}", body).status() == plain.act(0, name, action, domain)
 }
@@ -336,16 +340,18 @@ test "the two agree on bursts, as strangers are learned, forgotten, blocked or f
           _ = plain.set_blocked(true, stranger, is_blocked)
         }
         2 => for name in witnesses { compare_mail(edit plain, edit rng, "x@{stranger}", name) }
-        3 | 4 => compare_act(edit plain, ann, "hats", "forget", stranger)
+        3 | 4 => compare_anns_request(edit plain, ann, "hats", "forget", stranger)
         5 | 6 => {
-          compare_act(edit plain, ann, "boots", "forget", one_of(edit rng, known))
+          compare_anns_request(edit plain, ann, "boots", "forget", one_of(edit rng, known))
           compare_mail(edit plain, edit rng, "x@{stranger}", "boots")
         }
         else => compare_mail(edit plain, edit rng, "x@mail.{base}", "boots")
       }
 
       compare_notices(plain, [ann])
-      if plain.aliases["boots"].status != "open" { compare_act(edit plain, ann, "boots", "reopen") }
+      if plain.aliases["boots"].status != "open" {
+        compare_anns_request(edit plain, ann, "boots", "reopen")
+      }
     }
   })
 }

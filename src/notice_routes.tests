@@ -4,32 +4,29 @@ import server/scenarios {
   TestClient, anonymous, becomes_true, set_disk_fault, wait, consistently, day, kill, move_clock,
   start, stored_rows,
 }
-import ./scene { create, join, mail, mail_server, replace_alias, status_of, with_server }
+import ./scene {
+  ann_with_boots, create, join, letters, mail, mail_server, make_firms, post_sent, replace_alias,
+  status_of, with_server,
+}
 
 with scenarios
 
 data Listed { kind: Text, address: Text, domains: List<Text> }
 data Listing is Json { notices: List<Listed> }
 
-// Each notice in words, as in "leaked boots a.example b.example c.example".
-fn in_words(body: Str) -> List<Text> {
-  json.decode<Listing>(body).notices.map(notice => {
-    ([notice.kind, Text(notice.address.trim_suffix("@alias.example"))] + notice.domains).join(" ")
-  })
+// A notice in words, as in "leaked boots a.example b.example c.example".
+fn in_words(kind: Text, address: Str, domains: List<Text>) -> Text {
+  ([kind, Text(address.trim_suffix("@alias.example"))] + domains).join(" ")
 }
 
-fn notices_of(member: TestClient) -> List<Text> { in_words(member.get("/notices").body) }
+fn notices_in(body: Str) -> List<Text> {
+  json.decode<Listing>(body).notices.map(it => in_words(it.kind, it.address, it.domains))
+}
 
-fn outbox() -> List<Text> { in_words(mail_server().get("/outbox").body) }
+fn notices_of(member: TestClient) -> List<Text> { notices_in(member.get("/notices").body) }
 
-fn oldest_unsent(field: Str) -> Text { mail_server().get("/outbox").text_at("notices.0.{field}") }
-
-fn post_sent(id: Str) -> Int { mail_server().post("/outbox/{id}/sent", "").status() }
-
-fn ann_with_boots() -> TestClient {
-  ann = join("ann")
-  expect create(ann, "boots", "ann@home.example").status() == 201
-  ann
+fn outbox() -> List<Text> {
+  letters().map(it => in_words(it.kind, it.address, it.domains))
 }
 
 const leak = "leaked boots a.example b.example c.example"
@@ -64,7 +61,7 @@ test "a notice doesn't change, even with the alias domain" {
   with_server(() => {
     ann = ann_with_a_leak()
     listed = ann.get("/notices").body
-    _ = ann.post("/aliases/boots/pin", `{"sender":"a.example"}`)
+    _ = scene.pin(ann, "boots", "a.example")
     _ = ann.post("/aliases/boots/replace", "")
     kill()
     start(["ALIAS_DOMAIN=other.example"])
@@ -81,13 +78,13 @@ test "a member pages through their own notices, newest first" {
     for (_, name) in leaks { send_burst(name) }
 
     first = ann.get("/notices?limit=2")
-    expect in_words(first.body) == [leak.replace("boots", "socks"), leak]
+    expect notices_in(first.body) == [leak.replace("boots", "socks"), leak]
     second = ann.get("/notices?limit=2&from={first.text_at("next")}")
-    expect in_words(second.body) == [leak.replace("boots", "hats")]
+    expect notices_in(second.body) == [leak.replace("boots", "hats")]
     expect second.json_at("next") == "null"
 
     // Ann's cursor shows Bo nothing of hers.
-    expect in_words(bo.get("/notices?from={first.text_at("next")}").body)
+    expect notices_in(bo.get("/notices?from={first.text_at("next")}").body)
       == [leak.replace("boots", "toys"), leak.replace("boots", "books")]
     expect scene.admin().get("/notices").body == `{"notices":[],"next":null}`
     for limit in [0, 201] { expect ann.get("/notices?limit={limit}").status() == 400 }
@@ -118,7 +115,7 @@ test "a leak puts one notice in the outbox, which outlasts a kill" {
     for sender in ["x@c.example", "x@mail.a.example"] { _ = mail(sender, "boots") }
     expect mail_server().get("/outbox").body == `{"notices":[]}`
     _ = mail("x@b.example", "boots")
-    expect outbox() == [leak] and oldest_unsent("deliver_to") == "ann@home.example"
+    expect outbox() == [leak] and letters()[0].deliver_to == "ann@home.example"
 
     shown = mail_server().get("/outbox").body
     for i in 0..100 {
@@ -134,7 +131,7 @@ test "a leak puts one notice in the outbox, which outlasts a kill" {
 test "only the mail server empties the outbox, and only the owner sees what was sent" {
   with_server(() => {
     (ann, bo, admin) = (ann_with_a_leak(), join("bo"), scene.admin())
-    id = oldest_unsent("id")
+    id = letters()[0].id
     for client in [ann, admin, anonymous()] {
       expect client.get("/outbox").status() == 401
       expect client.post("/outbox/{id}/sent", "").status() == 401
@@ -154,15 +151,15 @@ test "only the mail server empties the outbox, and only the owner sees what was 
 test "a notice follows its alias's forwards, until that's reopened or retired" {
   with_server(() => {
     ann = ann_with_a_leak()
-    old_id = oldest_unsent("id")
+    old_id = letters()[0].id
     _ = create(ann, "hub", "ann@work.example")
     _ = scene.forward(ann, "boots", "hub@alias.example")
-    expect oldest_unsent("deliver_to") == "ann@work.example"
+    expect letters()[0].deliver_to == "ann@work.example"
 
     _ = ann.post("/aliases/boots/reopen", "")
     expect outbox().is_empty() and notices_of(ann).is_empty()
     send_burst("boots")
-    expect oldest_unsent("id") != old_id
+    expect letters()[0].id != old_id
     expect post_sent(old_id) == 204 and outbox() == [leak]
 
     _ = ann.post("/aliases/boots/retire", "")
@@ -173,7 +170,7 @@ test "a notice follows its alias's forwards, until that's reopened or retired" {
 test "marking an id that never existed changes nothing" {
   with_server(() => {
     _ = ann_with_a_leak()
-    id = oldest_unsent("id")
+    id = letters()[0].id
     for other in [Text(id[..31]), "{id}0", "boots", "%C3%A9", "a".repeat(4000)] {
       expect post_sent(other) == 204
     }
@@ -197,7 +194,7 @@ test "the outbox has the family's 100 oldest unsent notices, even if the clock g
 
     leaks = names.map(name => leak.replace("boots", name))
     expect outbox() == leaks[..100]
-    _ = post_sent(oldest_unsent("id"))
+    _ = post_sent(letters()[0].id)
     expect outbox() == leaks[1..101]
   })
 }
@@ -211,8 +208,8 @@ test "a letter names the alias, its shop and the domains, and nothing else of a 
     }
 
     expect not mail_server().get("/outbox").contains("secret")
-    expect oldest_unsent("subject") == "Your address boots@alias.example seems to have leaked"
-    expect oldest_unsent("text").starts_with("""
+    expect letters()[0].subject == "Your address boots@alias.example seems to have leaked"
+    expect letters()[0].text.starts_with("""
       This is about boots@alias.example,
       your email address for the shop boots.example.
 
@@ -239,20 +236,10 @@ test "on a full disk, a leak is deferred along with its notice, and the outbox c
   })
 }
 
-// Has three of Bo's aliases learn each of these, nine at a time.
-fn make_firms(bo: TestClient, firms: [Text]) {
-  for some_firms in firms.chunks(9) {
-    for shop in ["hats", "socks", "books"] {
-      name = scene.create_unnamed(bo, "{shop}.example").text_at("name")
-      for firm in some_firms { expect mail("x@{firm}", name) == "accept learned" }
-    }
-  }
-}
-
 test "a delivery firm that's turned away gets one notice, whichever host writes" {
   with_server(() => {
     ann = ann_with_boots()
-    make_firms(join("bo"), ["parcels.example"])
+    _ = make_firms([join("bo")], ["parcels.example"])
     _ = ann.post("/aliases/boots/confine", "")
     expect outbox().is_empty()
     for domain in ["eu.parcels.example", "us.parcels.example", "spam.example"] {
@@ -260,7 +247,7 @@ test "a delivery firm that's turned away gets one notice, whichever host writes"
     }
 
     expect outbox() == ["turned_away boots parcels.example"]
-    _ = post_sent(oldest_unsent("id"))
+    _ = post_sent(letters()[0].id)
     expect mail("x@parcels.example", "boots") == "refuse confined"
     expect outbox().is_empty() and notices_of(ann).size == 1
 
@@ -290,7 +277,7 @@ test "a stranger that has since become a delivery firm is no part of a leak" {
     ann = ann_with_boots()
     move_clock(day * 15)
     expect mail("x@parcels.example", "boots") == "accept stranger"
-    make_firms(join("bo"), ["parcels.example"])
+    _ = make_firms([join("bo")], ["parcels.example"])
     if each(false, true) {
       expect mail("x@parcels.example", "boots") == "accept delivery_firm"
     }
@@ -325,8 +312,8 @@ test "a stranger that has since been blocked is still part of a leak" {
 test "a firm that's pinned, or that writes to a retired alias, makes no notice" {
   with_server(() => {
     ann = ann_with_boots()
-    make_firms(join("bo"), ["parcels.example"])
-    _ = ann.post("/aliases/boots/pin", `{"sender":"parcels.example"}`)
+    _ = make_firms([join("bo")], ["parcels.example"])
+    _ = scene.pin(ann, "boots", "parcels.example")
     _ = ann.post("/aliases/boots/confine", "")
     expect mail("x@parcels.example", "boots") == "accept pinned" and outbox().is_empty()
     _ = ann.post("/aliases/boots/retire", "")
@@ -345,8 +332,8 @@ test "an owner hears that an alias has closed, and then that it turned its shop 
 
     expect outbox() == ["closed boots boots.example", "turned_away boots boots.example"]
     first = ann.get("/notices?limit=1")
-    expect in_words(first.body) == ["turned_away boots boots.example"]
-    expect in_words(ann.get("/notices?limit=1&from={first.text_at("next")}").body)
+    expect notices_in(first.body) == ["turned_away boots boots.example"]
+    expect notices_in(ann.get("/notices?limit=1&from={first.text_at("next")}").body)
       == ["closed boots boots.example"]
   })
 }
@@ -368,7 +355,7 @@ test "just ten firms get a notice, and a removal empties the outbox" {
   with_server(() => {
     ann = ann_with_boots()
     firms = List.filled_by(11, i => "firm{i}.example")
-    make_firms(join("bo"), firms)
+    _ = make_firms([join("bo")], firms)
     _ = ann.post("/aliases/boots/confine", "")
     for firm in firms { expect mail("x@{firm}", "boots") == "refuse confined" }
     expect outbox() == firms[..10].map(firm => "turned_away boots {firm}")
@@ -409,7 +396,7 @@ test "a stalled move's notice warns of what forgetting its sender then does" {
     _ = replace_alias(ann, "boots")
     pass(day * 15)
     expect outbox() == ["stalled boots boots.example"]
-    text = oldest_unsent("text").words().list().join(" ")
+    text = letters()[0].text.words().list().join(" ")
     expect text.is_ascii()
     for warning in [
       "The old address will refuse a forgotten sender, unless that sender is pinned",
@@ -432,7 +419,7 @@ test "a move stalls while the server is down, though it's waiting for nobody" {
     move_clock(day * 14)
     start([])
     expect becomes_true(10s, () => outbox() == ["stalled boots"])
-    _ = post_sent(oldest_unsent("id"))
+    _ = post_sent(letters()[0].id)
     kill()
     start([])
     expect consistently(10s, () => outbox().is_empty())
@@ -499,7 +486,7 @@ test "many mails at once make one notice of each thing that happened" {
 test "marking an old notice sent, during a reopening and a new leak, never hides the new one" {
   with_server(() => {
     ann = ann_with_a_leak()
-    old_id = oldest_unsent("id")
+    old_id = letters()[0].id
     simulate(only: [], () => {
       _ = tasks.all(
         () => post_sent(old_id),

@@ -1,5 +1,5 @@
 // Helpers for the tests that run the real server on a simulated network, disk and clock.
-import json
+import json { Json }
 import server/scenarios { Reply, TestClient, anonymous, as_user }
 import ./main
 
@@ -14,6 +14,8 @@ pub fn with_server(scene: fn()) {
   ]
   scenarios.run(main.main, settings: settings, scene)
 }
+
+// ## Members and their aliases
 
 pub fn admin() -> TestClient { log_in("admin") }
 
@@ -34,6 +36,13 @@ pub fn create(member: TestClient, name: Str, forward_to: Str = "me@home.example"
   member.post("/aliases", body.finish())
 }
 
+// Ann joins, and makes `boots` for boots.example.
+pub fn ann_with_boots() -> TestClient {
+  ann = join("ann")
+  expect create(ann, "boots", "ann@home.example").status() == 201
+  ann
+}
+
 pub fn create_unnamed(member: TestClient, shop: Str) -> Reply {
   member.post(
     "/aliases",
@@ -48,6 +57,22 @@ pub fn forward(member: TestClient, name: Str, to: Str) -> Reply {
 pub fn pin(member: TestClient, name: Str, sender: Str) -> Reply {
   member.post("/aliases/{name}/pin", json.object().put("sender", sender).finish())
 }
+
+pub fn unpin(member: TestClient, name: Str, sender: Str) -> Reply {
+  member.post("/aliases/{name}/unpin", json.object().put("sender", sender).finish())
+}
+
+// Confines and replaces an alias, and returns the new one's name.
+pub fn replace_alias(member: TestClient, name: Str) -> Text {
+  _ = member.post("/aliases/{name}/confine", "")
+  member.post("/aliases/{name}/replace", "").text_at("name")
+}
+
+pub fn status_of(member: TestClient, name: Str) -> Text {
+  member.get("/aliases/{name}").text_at("status")
+}
+
+// ## The mail server
 
 pub fn mail_server() -> TestClient {
   as_user("mail server").with_header("authorization", "Bearer {mail_token}")
@@ -64,15 +89,41 @@ pub fn mail(sender: Str, name: Str) -> Text {
   "{if answer.json_at("accept") == "true" { "accept" } else { "refuse" }} {answer.text_at("reason")}"
 }
 
-// Confines and replaces an alias, and returns the new one's name.
-pub fn replace_alias(member: TestClient, name: Str) -> Text {
-  _ = member.post("/aliases/{name}/confine", "")
-  member.post("/aliases/{name}/replace", "").text_at("name")
+// Has aliases for three shops learn each of these, nine at a time, and returns their names. The
+// owners take turns to have a shop.
+pub fn make_firms(owners: [TestClient], firms: [Text]) -> List<Text> {
+  var witnesses = List<Text>()
+  for some_firms in firms.chunks(9) {
+    for i, shop in ["hats", "socks", "books"] {
+      name = create_unnamed(owners[i % owners.size], "{shop}.example").text_at("name")
+      for firm in some_firms { expect mail("x@{firm}", name) == "accept learned" }
+      witnesses.push(name)
+    }
+  }
+
+  witnesses
 }
 
-pub fn status_of(member: TestClient, name: Str) -> Text {
-  member.get("/aliases/{name}").text_at("status")
+pub data SeenLetter {
+  id: Text,
+  kind: Text,
+  address: Text,
+  domains: List<Text>,
+  deliver_to: Text,
+  subject: Text,
+  text: Text,
 }
+
+data SeenOutbox is Json { notices: List<SeenLetter> }
+
+// What's in the outbox, oldest first.
+pub fn letters() -> List<SeenLetter> {
+  json.decode<SeenOutbox>(mail_server().get("/outbox").body).notices
+}
+
+pub fn post_sent(id: Str) -> Int { mail_server().post("/outbox/{id}/sent", "").status() }
+
+// ## Blocks
 
 pub fn block(client: TestClient, domain: Str) -> Reply {
   client.post("/blocks", json.object().put("domain", domain).finish())
