@@ -5,6 +5,7 @@ import ./domains { Domain }
 import ./notices { Kind }
 import ./site { Site }
 
+const member_role = 0
 const boots = Name("boots")
 const pinned = Name("pinned")
 const retired = Name("retired")
@@ -23,6 +24,14 @@ fn retire(edit state: State, name: Name) {
   expect state.aliases.update(name, alias => alias.retire())
 }
 
+// Returns whether the rules let `user_id`, who has this role, make this edit to `before`.
+fn passes_rules(before: State, user_id: Str, role: Int, make_edit: fn(edit State)) -> Bool {
+  var after = copy before, tx = saved_state.fake_tx(user_id, Moment.epoch(), role)
+  make_edit(edit after)
+  saved_state.run_rules(before, after, edit tx)
+  tx.broken_rule is none
+}
+
 // Returns whether the rules let `user_id` make this edit to a State in which Ann has three aliases.
 fn is_allowed(user_id: Str, make_edit: fn(edit State)) -> Bool {
   var before = State {}
@@ -30,10 +39,7 @@ fn is_allowed(user_id: Str, make_edit: fn(edit State)) -> Bool {
   before.aliases.insert(pinned, with_two_pins())
   before.aliases.insert(retired, alias_of("ann"))
   retire(edit before, retired)
-  var after = copy before, tx = saved_state.fake_tx(user_id, Moment.epoch())
-  make_edit(edit after)
-  saved_state.run_rules(before, after, edit tx)
-  tx.broken_rule is none
+  passes_rules(before, user_id, member_role, make_edit)
 }
 
 test "an alias belongs for ever to the member who made it" {
@@ -122,13 +128,11 @@ test "no new alias has a name that's still on offer" {
 
 test "only the admin makes an alias with a reserved name, and a member keeps one that they have" {
   name = Name(each("abuse", "admin", "administrator", "hostmaster", "postmaster", "webmaster"))
-  (role, was_stored) = (each(0, accounts.admin_role), each(false, true))
-  var before = State {}, tx = saved_state.fake_tx("ann", Moment.epoch(), role)
+  (role, was_stored) = (each(member_role, accounts.admin_role), each(false, true))
+  var before = State {}
   if was_stored { before.aliases.insert(name, alias_of("ann")) }
-  var after = copy before
-  after.aliases.put(name, with_two_pins())
-  saved_state.run_rules(before, after, edit tx)
-  expect (tx.broken_rule is none) == (role == accounts.admin_role or was_stored)
+  expect passes_rules(before, "ann", role, state => state.aliases.put(name, with_two_pins()))
+    == (role == accounts.admin_role or was_stored)
 }
 
 fn alias_at(owner: Str, status: Status) -> Alias {
@@ -196,11 +200,10 @@ fn with_boots_at(status: Status) -> State {
 
 // Returns whether the rules let `user_id` give `boots` this status, and make this edit.
 fn may_become(before: State, user_id: Str, status: Status, make_edit: fn(edit State)) -> Bool {
-  var after = copy before, tx = saved_state.fake_tx(user_id, Moment.epoch())
-  after.aliases.put(boots, alias_at("ann", status))
-  make_edit(edit after)
-  saved_state.run_rules(before, after, edit tx)
-  tx.broken_rule is none
+  passes_rules(before, user_id, member_role, state => {
+    state.aliases.put(boots, alias_at("ann", status))
+    make_edit(edit state)
+  })
 }
 
 test "a new notice tells an alias's owner what happened" {
@@ -252,10 +255,11 @@ test "an alias's notices go just when its owner reopens or retires it" {
 
 test "only the admin changes the list of blocked domains" {
   (user_id, role) = each(("ann", 0), (mail_server_id, 0), ("", 0), ("boss", accounts.admin_role))
-  var before = State {}, tx = saved_state.fake_tx(user_id, Moment.epoch(), role)
+  var before = State {}
   before.blocks.block(bank)
-  var after = copy before
-  if each(false, true) { after.blocks.block(school) } else { after.blocks.unblock(bank) }
-  saved_state.run_rules(before, after, edit tx)
-  expect (tx.broken_rule is none) == (user_id == "boss")
+  is_changed = passes_rules(before, user_id, role, state => {
+    if each(false, true) { state.blocks.block(school) } else { state.blocks.unblock(bank) }
+  })
+
+  expect is_changed == (user_id == "boss")
 }
