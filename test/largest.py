@@ -4,60 +4,21 @@
 REPLACEMENTS and LEAKS can be raised for a longer run, as slow/largest.sh does.
 """
 import contextlib
-import http.client
-import json
 import os
-import subprocess
 import time
+
+import server
+from server import MAIL_TOKEN, PASSWORD, Full, call, check, log_in
 
 MAX_ALIASES = 10_000
 MAX_PINS = 100
 MAX_BLOCKS = 1000
 REPLACEMENTS = int(os.environ.get("REPLACEMENTS", 100))
 LEAKS = int(os.environ.get("LEAKS", 500))
-MAIL_TOKEN = "the-mail-server-s-long-token"
-PASSWORD = "a long password"
-SETTINGS = {
-    "ALIAS_DOMAIN": "alias.example",
-    "MAIL_TOKEN": MAIL_TOKEN,
-    "ADMIN_NAME": "admin",
-    "ADMIN_PASSWORD": PASSWORD,
-}
-
-
-class Full(Exception):
-    """The server has no room for a change."""
 
 
 def start(**settings):
-    global server, connection
-    server = subprocess.Popen(
-        [os.environ["PROGRAM"]], env=os.environ | SETTINGS | settings,
-        stdout=subprocess.PIPE, stderr=open("server.log", "a"))
-    assert server.stdout.readline(), open("server.log").read()
-    connection = http.client.HTTPConnection("127.0.0.1", int(os.environ["PORT"]), timeout=60)
-
-
-def call(token, method, path, body=None, status=200):
-    headers = {"content-type": "application/json"}
-    if token:
-        headers["authorization"] = f"Bearer {token}"
-    connection.request(method, path, None if body is None else json.dumps(body), headers)
-    response = connection.getresponse()
-    text = response.read()
-    if response.status == 507:
-        raise Full(method, path, text)
-    assert response.status == status, (method, path, response.status, text)
-    return json.loads(text) if text else None
-
-
-def log_in(name):
-    return call(None, "POST", "/login", {"name": name, "password": PASSWORD})["token"]
-
-
-def check(sender, name):
-    envelope = {"sender": sender, "recipient": f"{name}@alias.example"}
-    return call(MAIL_TOKEN, "POST", "/check", envelope)
+    server.start(ADMIN_NAME="admin", ADMIN_PASSWORD=PASSWORD, **settings)
 
 
 def create(token, name, forward_to, status=201):
@@ -137,7 +98,6 @@ def run_at_the_limits():
         leak(name)
 
     server.kill()
-    server.wait()
     start()
     assert check("a@shop.example", links[0])["deliver_to"] == "ann@home.example"
 
@@ -152,8 +112,7 @@ def run_at_the_limits():
     wait_until(lambda: not outbox(), "a removed member's notices are still in the outbox")
     assert create(admin, "first", "admin@home.example", 409)["error"] == "name_taken"
 
-    server.terminate()
-    assert server.wait(30) == 0
+    server.stop()
 
 
 def seconds_per_check(sender, name):
@@ -213,8 +172,7 @@ def run_with_a_long_outbox():
 
     call(admin, "DELETE", "/members/ann", status=204)
     wait_until(lambda: not outbox(), "a removed member's notices are still in the outbox")
-    server.terminate()
-    assert server.wait(30) == 0
+    server.stop()
 
 
 def run_with_the_most_strangers():
@@ -236,8 +194,7 @@ def run_with_the_most_strangers():
 
     for local, status in [("*" * 254, 200), ("*" * 65_000, 400)]:
         call(admin, "POST", "/aliases/boots/pin", {"sender": f'"{local}"@h.example'}, status)
-    server.terminate()
-    assert server.wait(30) == 0
+    server.stop()
 
 
 def run_with_a_full_block_list():
@@ -258,15 +215,13 @@ def run_with_a_full_block_list():
     assert call(admin, "POST", "/blocks", extra, 409)["error"] == "too_many_blocks"
 
     server.kill()
-    server.wait()
     start(DATA="blocks")
     assert call(admin, "GET", "/blocks")["domains"] == blocked
     for domain in blocked:
         assert check(f"a@{domain}", "boots")["reason"] == "blocked"
         call(admin, "DELETE", f"/blocks/{domain}", status=204)
     assert call(admin, "GET", "/blocks")["domains"] == []
-    server.terminate()
-    assert server.wait(30) == 0
+    server.stop()
 
 
 def fill_memory(token, name, pins):
@@ -296,16 +251,12 @@ def remove_members_from_a_full_server(memory, pins):
     wait_until(lambda: not outbox(), "a removed member's notices are still in the outbox")
     wait_until(lambda: make_line_of_replacements(admin, f"t{time.time_ns()}", replacements=50),
                "the server is still full")
-    server.terminate()
-    assert server.wait(30) == 0
+    server.stop()
 
 
-try:
-    run_at_the_limits()
-    run_with_a_long_outbox()
-    run_with_the_most_strangers()
-    run_with_a_full_block_list()
-    for memory, pins in [("64M", 20), ("64M", MAX_PINS), ("128M", MAX_PINS)]:
-        remove_members_from_a_full_server(memory, pins)
-finally:
-    server.kill()
+run_at_the_limits()
+run_with_a_long_outbox()
+run_with_the_most_strangers()
+run_with_a_full_block_list()
+for memory, pins in [("64M", 20), ("64M", MAX_PINS), ("128M", MAX_PINS)]:
+    remove_members_from_a_full_server(memory, pins)
