@@ -250,6 +250,50 @@ test "a pin that's a pattern, a link or a list is refused, and an odd address is
   })
 }
 
+test "pinning refuses more than unpinning does, and says why before it looks for the alias" {
+  with_server(() => {
+    (ann, bo) = (ann_with_boots(), join("bo"))
+    list = "a@b.example, c@d.example"
+    refused = scene.pin(ann, "boots", list)
+    expect refused.status() == 400
+    expect refused.text_at("message")
+      == "sender: give one address, or just the domain for everyone there"
+    for reply in [scene.unpin(ann, "boots", list), scene.pin(ann, "boots", "gran @h.example")] {
+      expect reply.status() == 400
+      expect reply.text_at("message") == "sender: must be a domain name or an email address"
+    }
+
+    expect scene.unpin(ann, "boots", "*@bank.example").status() == 200
+    expect scene.pin(bo, "boots", "*@bank.example").status() == 400
+    expect scene.unpin(bo, "boots", "*@bank.example").status() == 404
+  })
+}
+
+test "a retired alias can't be pinned, reopened or replaced, and the rest changes nothing" {
+  with_server(() => {
+    ann = ann_with_boots()
+    retired = ann.post("/aliases/boots/retire", "")
+    expect retired.text_at("status") == "retired" and not retired.contains("offer")
+    expect scene.pin(ann, "boots", "*@bank.example").status() == 400
+    for (reply, code) in [
+      (scene.pin(ann, "boots", "bank.example"), "retired"),
+      (ann.post("/aliases/boots/reopen", ""), "retired"),
+      (ann.post("/aliases/boots/replace", ""), "not_confined"),
+    ] {
+      expect reply.status() == 409 and reply.text_at("error") == code
+    }
+
+    for reply in [
+      scene.unpin(ann, "boots", "bank.example"),
+      ann.post("/aliases/boots/forget", `{"domain":"boots.example"}`),
+      ann.post("/aliases/boots/confine", ""),
+      ann.post("/aliases/boots/retire", ""),
+    ] {
+      expect reply.status() == 200 and reply.body == retired.body
+    }
+  })
+}
+
 // Pieces of what a member may paste before an address's last @. Only some belong in a bare mailbox.
 table Piece | text: Str     | is_plain: Bool {
   word      | "gran"        | true

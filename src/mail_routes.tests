@@ -472,3 +472,36 @@ test "a second move doesn't wait for a shop whose only mail was blocked" {
     expect status_of(ann, "boots") == "closed"
   })
 }
+
+test "reopening a closed alias shows just who wrote to it, before or after it closed" {
+  with_server(() => {
+    ann = ann_with_boots()
+    for sender in ["x@a.example", "x@b.example", "x@c.example"] {
+      expect mail(sender, "boots") == "accept learned"
+    }
+
+    second = replace_alias(ann, "boots")
+    expect mail("x@a.example", second) == "accept known"
+    third = replace_alias(ann, second)
+    for sender in ["x@b.example", "x@c.example", "x@a.example"] {
+      expect status_of(ann, second) == "moving"
+      expect mail(sender, third) == "accept known"
+    }
+
+    expect status_of(ann, second) == "closed"
+    for sender in ["x@b.example", "x@boots.example"] {
+      expect mail(sender, second) == "refuse closed"
+    }
+
+    expect habits_of(ann, second)
+      == ["boots.example expected", "a.example moved", "b.example moved", "c.example moved"]
+
+    _ = ann.post("/aliases/{second}/reopen", "")
+    expect habits_of(ann, second) == [
+      "boots.example writes_here",
+      "a.example writes_here",
+      "b.example writes_here",
+      "c.example expected",
+    ]
+  })
+}

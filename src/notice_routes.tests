@@ -286,12 +286,17 @@ test "a stranger that has since become a delivery firm is no part of a leak" {
   })
 }
 
+// Has a new alias learn d1.example to d9.example, after which it has room for no more.
+fn fill(name: Str) {
+  for i in 1..=9 { expect mail("x@d{i}.example", name) == "accept learned" }
+}
+
 test "a stranger that has since been learned is no part of a leak" {
   with_server(() => {
     ann = ann_with_boots()
-    for i in 0..9 { expect mail("x@d{i}.example", "boots") == "accept learned" }
+    fill("boots")
     expect mail("x@parcels.example", "boots") == "accept stranger"
-    _ = ann.post("/aliases/boots/forget", `{"domain":"d0.example"}`)
+    _ = ann.post("/aliases/boots/forget", `{"domain":"d1.example"}`)
     expect mail("x@parcels.example", "boots") == "accept learned"
     expect_a_burst_without_parcels(ann)
   })
@@ -306,6 +311,67 @@ test "a stranger that has since been blocked is still part of a leak" {
     expect mail("x@s1.example", "boots") == "accept stranger"
     expect mail("x@s2.example", "boots") == "refuse confined"
     expect outbox() == ["leaked boots s1.example s2.example spam.example"]
+  })
+}
+
+test "a stranger that was learned counts again once it's forgotten" {
+  with_server(() => {
+    ann = ann_with_boots()
+    fill("boots")
+    expect mail("x@parcels.example", "boots") == "accept stranger"
+    _ = ann.post("/aliases/boots/forget", `{"domain":"d1.example"}`)
+    expect mail("x@parcels.example", "boots") == "accept learned"
+    for sender in ["x@s1.example", "x@s2.example"] {
+      expect mail(sender, "boots") == "accept stranger"
+    }
+
+    _ = ann.post("/aliases/boots/forget", `{"domain":"parcels.example"}`)
+    expect mail("x@d1.example", "boots") == "accept learned"
+    expect status_of(ann, "boots") == "open"
+    expect mail("x@s1.example", "boots") == "refuse confined"
+    expect outbox() == ["leaked boots parcels.example s1.example s2.example"]
+  })
+}
+
+test "a blocked stranger is left out of a burst just while it's a delivery firm" {
+  with_server(() => {
+    (ann, bo) = (ann_with_boots(), join("bo"))
+    fill("boots")
+    expect mail("x@parcels.example", "boots") == "accept stranger"
+    witnesses = make_firms([bo], ["parcels.example"])
+    expect scene.block(scene.admin(), "parcels.example").status() == 204
+    for sender in ["x@s1.example", "x@s2.example"] {
+      expect mail(sender, "boots") == "accept stranger"
+    }
+
+    _ = bo.post("/aliases/{witnesses[0]}/confine", "")
+    expect status_of(ann, "boots") == "open"
+    expect mail("x@s2.example", "boots") == "refuse confined"
+    expect outbox() == ["leaked boots parcels.example s1.example s2.example"]
+  })
+}
+
+// The names of the first notice's fields, in order.
+fn fields_in(body: Str) -> List<Text> {
+  json.parse(body).at("notices").item(0).entries().map(member => Text(member.name))
+}
+
+test "knowing one host doesn't leave its base out of a burst, whose notice has just its fields" {
+  with_server(() => {
+    ann = ann_with_boots()
+    toys = `{"name":"toys","shop":"shop.toys.example","forward_to":"ann@home.example"}`
+    expect ann.post("/aliases", toys).status() == 201
+    fill("toys")
+    expect mail("x@toys.example", "toys") == "accept stranger"
+    expect mail("x@shop.toys.example", "toys") == "accept known"
+    expect mail("x@s1.example", "toys") == "accept stranger"
+    expect mail("x@s2.example", "toys") == "refuse confined"
+    expect outbox() == ["leaked toys s1.example s2.example toys.example"]
+
+    in_both: List<Text> = ["id", "kind", "address", "at", "domains"]
+    expect fields_in(ann.get("/notices").body) == in_both + ["sent"]
+    expect fields_in(mail_server().get("/outbox").body)
+      == in_both + ["deliver_to", "subject", "text"]
   })
 }
 
