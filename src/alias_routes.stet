@@ -9,6 +9,7 @@ import ./addresses
 import ./alias { Alias, Status, Refusal }
 import ./domains
 import ./forwarding { Target }
+import ./inputs { PageSize }
 import ./names { Name }
 import ./pins { Pin }
 import ./site { Site }
@@ -32,7 +33,6 @@ pub fn add_routes(edit router: http.Router<Text>) {
   router.write("POST /aliases/:name/retire", retire)
 }
 
-pub type PageSize = Int where 1 <= it <= 200
 data Wanted is http.Query { status: Status?, from: Text = "", limit: PageSize = 50 }
 
 data AliasPage { aliases: List<AliasView>, next: Text? }
@@ -68,7 +68,7 @@ data NewAlias is Json { shop: Text, forward_to: Text, name: Text? }
 
 fn create(caller: SignedIn<Text>, request: Request, new: NewAlias) -> Response {
   here = site.current()
-  shop = error.check_field("shop", domains.parse(new.shop), "must be a domain name")
+  shop = inputs.domain_in("shop", new.shop)
   target = chosen_target(here, new.forward_to)
   name = if new.name is some(text) { chosen_name(text) } else { names.random_for(shop) }
   database.write(request, caller, (state, tx) => {
@@ -165,7 +165,7 @@ data KnownDomain is Json { domain: Text }
 fn forget(caller: SignedIn<Text>, request: Request, name: Str, known: KnownDomain) -> Response {
   claim before Alias.forget(_, given) { domains.parse(known.domain) == given }
 
-  domain = error.check_field("domain", domains.parse(known.domain), "must be a domain name")
+  domain = inputs.domain_in("domain", known.domain)
   change_alias(caller, request, name, alias => alias.forget(domain))
 }
 

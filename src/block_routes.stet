@@ -3,9 +3,10 @@ import error
 import json { Json }
 import server/http { Request, Response, SignedIn, Staff, WithSlashes }
 import server/verbs { Verbs }
-import ./accounts
+import ./access
 import ./blocks { Blocks, Refusal }
-import ./domains { Domain }
+import ./domains
+import ./inputs
 import ./state { database, State }
 
 pub fn add_routes(edit router: http.Router<Text>) {
@@ -29,11 +30,11 @@ data NewBlock is Json { domain: Text }
 fn add_block(admin: Staff<Text>, request: Request, new: NewBlock) -> Response {
   claim before Blocks.block(_, given) { domains.parse(new.domain) == given }
 
-  domain = chosen_domain(new.domain)
+  domain = inputs.domain_in("domain", new.domain)
   database.write(request, admin, (state, tx) => {
     claim identical(state, State { ..old state, blocks: state.blocks })
 
-    require_admin(tx.role)
+    access.require_admin(tx.role)
     state.blocks.block(domain) catch refusal { fail error_for(refusal) }
     http.empty(204)
   })
@@ -42,23 +43,14 @@ fn add_block(admin: Staff<Text>, request: Request, new: NewBlock) -> Response {
 fn remove_block(admin: Staff<Text>, request: Request, domain: WithSlashes) -> Response {
   claim before Blocks.unblock(_, given) { domains.parse(domain.text) == given }
 
-  entry = chosen_domain(domain.text)
+  entry = inputs.domain_in("domain", domain.text)
   database.write(request, admin, (state, tx) => {
     claim identical(state, State { ..old state, blocks: state.blocks })
 
-    require_admin(tx.role)
+    access.require_admin(tx.role)
     state.blocks.unblock(entry)
     http.empty(204)
   })
-}
-
-// Only the admin can sign in to these routes. The proof of `State.rules` can't see that.
-fn require_admin(role: Int) {
-  if role < accounts.admin_role { fail error.forbidden() }
-}
-
-fn chosen_domain(text: Str) -> Domain {
-  error.check_field("domain", domains.parse(text), "must be a domain name")
 }
 
 fn error_for(refusal: Refusal) -> error.Error {

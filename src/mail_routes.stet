@@ -1,9 +1,9 @@
 // The one question that the mail server asks: should it take this sender's mail for this recipient?
-import error
 import json { Json }
 import server/http { Request, Response, SignedIn }
 import server/saved_state { Tx }
 import server/verbs { Verbs }
+import ./access
 import ./addresses { Address }
 import ./alias { Alias, has_three }
 import ./delivery_firms
@@ -11,7 +11,7 @@ import ./domains { Domain }
 import ./names { Name }
 import ./notices { Slot, closed_slot, leaked_slot }
 import ./site { Site }
-import ./state { database, mail_server_id, tells_of, State }
+import ./state { database, tells_of, State }
 import ./verdicts { Verdict }
 
 // How many replacements back one mail is counted. This bounds the work of a check, and an alias
@@ -49,8 +49,7 @@ fn check(caller: SignedIn<Text>, request: Request, envelope: Envelope) -> Respon
       last answer returned given and identical(result, http.json_of(200, given))
     }
 
-    // Only the mail server can sign in to this route. The proof of `State.rules` can't see that.
-    if tx.user_id != mail_server_id { fail error.forbidden() }
+    access.require_mail_server(tx.user_id)
     http.json_of(200, answer(edit state, edit tx, here, envelope))
   })
 }
@@ -333,7 +332,7 @@ fn note_moved(edit state: State, edit tx: Tx, here: Site, name: Name, domain: Do
     }
 
     some(some(older)) = state.aliases.read(newer, alias => alias.replaces) else return
-    alias = state.aliases.get(older) else panic("an alias is never removed")
+    alias = state.alias_named(older)
     if alias.replaced_by != newer { return }  // Its owner has called that move off.
     note_one_moved(edit state, edit tx, here, older, alias, domain)
     newer = older

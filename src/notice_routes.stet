@@ -3,10 +3,11 @@ import error
 import json { Json }
 import server/http { Request, Response, SignedIn }
 import server/verbs { Verbs }
-import ./alias_routes { PageSize }
+import ./access
+import ./inputs { PageSize }
 import ./names { Name }
 import ./notices { Kind, Notice, Notices, Slot }
-import ./state { database, mail_server_id, State }
+import ./state { database, State }
 import ./wording
 
 const max_letters = 100
@@ -103,7 +104,7 @@ fn outbox_of(state: State) -> Outbox {
 }
 
 fn letter_for(state: State, name: Name, notice: Notice) -> Letter {
-  shop = state.aliases.read(name, alias => alias.shop) else panic("an alias is never removed")
+  shop = state.shop_of(name)
   Letter {
     id: notice.id,
     kind: notice.kind,
@@ -120,8 +121,7 @@ fn mark_sent(caller: SignedIn<Text>, request: Request, id: Str) -> Response {
   claim before Notices.mark_sent(_, given) { given == id }
 
   database.write(request, caller, (state, tx) => {
-    // Only the mail server can sign in to this route. The proof of `State.rules` can't see that.
-    if tx.user_id != mail_server_id { fail error.forbidden() }
+    access.require_mail_server(tx.user_id)
 
     // Otherwise a full server would have the same notices mailed again and again.
     tx.allow_when_full()

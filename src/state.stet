@@ -43,6 +43,16 @@ pub State is store.Tables
 
 pub const database = saved_state.Database<State>.new()
 
+// These two are for a name that came from the stored data, and not from a request.
+pub fn State.alias_named(self, name: Name) -> Alias { never_removed(@aliases.get(name)) }
+
+// This doesn't copy the alias, which may be large.
+pub fn State.shop_of(self, name: Name) -> Domain {
+  never_removed(@aliases.read(name, alias => alias.shop))
+}
+
+fn never_removed<T>(take found: T?) -> T { found else panic("an alias is never removed") }
+
 // A removal has to work on a server that's full, where one change gets little memory. An alias may
 // take 60 KB, and a forward a few hundred bytes.
 const aliases_per_batch = 10
