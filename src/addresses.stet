@@ -1,7 +1,7 @@
 // Email addresses, as they appear in an SMTP envelope.
 import ./domains { Domain }
 
-// `local` is as it was written. Compare it through `unquoted`.
+// `local` is as it was written. Compare it through `is_same_mailbox`.
 pub data Address { local: Text, domain: Domain }
 
 // Accepts any local part, so that an odd one can't hide which domain it's at. Angle brackets around
@@ -13,37 +13,41 @@ pub fn parse(text: Str) -> Address? {
 
 pub fn Address.spelled(self) -> Text { "{@local}@{@domain}" }
 
-// Returns false for what's likely a pattern, a link or a list, such as "*@bank.example",
-// "mailto:gran@home.example" or "a@b.example,c@d.example".
-pub fn Address.is_one_mailbox(self) -> Bool {
-  written = without_route(@local)
-  written.find_in(ascii_set("*:,;@")) is none or is_one_quoted_string(written)
+// Capitals, quotes and source routes make no difference.
+pub fn Address.is_same_mailbox(self, other: Address) -> Bool {
+  claim result
+    == (@domain == other.domain
+      and unquoted(@local.lower_ascii()) == unquoted(other.local.lower_ascii()))
+
+  @domain == other.domain and @mailbox_name() == other.mailbox_name()
+}
+
+// The local part, in the one spelling by which it's compared.
+pub fn Address.mailbox_name(self) -> Text { unquoted(@local.lower_ascii()) }
+
+// Returns the mailbox that a local part names.
+pub fn unquoted(local: Str) -> Text {
+  written = without_route(local)
+  quoted = read_quoted(written) else return written
+  quoted.text
 }
 
 // SMTP may put a source route, such as "@relay.example:", before a mailbox (RFC 5321, 4.1.2).
-fn without_route(local: Str) -> Str { local.strip_prefix("@")?.cut(':').1 else local }
+pub fn without_route(local: Str) -> Str { local.strip_prefix("@")?.cut(':').1 else local }
 
-fn is_one_quoted_string(text: Str) -> Bool {
-  inside = text.strip_prefix("\"")?.strip_suffix("\"") else return false
-  var is_escaped = false
+// It isn't one string if a quote inside it isn't escaped, as in `"a","b"`, or if the last one is.
+pub data Quoted { text: Text, is_one_string: Bool }
+
+// SMTP may put a mailbox in quotes, with a backslash before any character. Returns none unless this
+// begins and ends with a quote.
+pub fn read_quoted(written: Str) -> Quoted? {
+  inside = try written.strip_prefix("\"")?.strip_suffix("\"")
+  var text = "", is_escaped = false, has_bare_quote = false
   for char in inside.chars {
-    if char == '"' and not is_escaped { return false }
+    if char == '"' and not is_escaped { has_bare_quote = true }
     is_escaped = char == '\\' and not is_escaped
+    if not is_escaped { text.push_char(char) }
   }
 
-  not is_escaped
-}
-
-// Returns the mailbox that a local part names. SMTP may put one in quotes, with a backslash before
-// any character.
-pub fn unquoted(local: Str) -> Text {
-  written = without_route(local)
-  quoted = written.strip_prefix("\"")?.strip_suffix("\"") else return written
-  var mailbox = "", is_escaped = false
-  for char in quoted.chars {
-    is_escaped = char == '\\' and not is_escaped
-    if not is_escaped { mailbox.push_char(char) }
-  }
-
-  mailbox
+  Quoted { text, is_one_string: not has_bare_quote and not is_escaped }
 }

@@ -254,7 +254,7 @@ pub fn Alias.receive(
       and not ((old self).has_pinned(sender) or (old self).knows(sender))
       and sender is some(from)
       and mailbox is some(own)
-      and pins.of_address(own).covers(from))
+      and own.is_same_mailbox(from))
   claim if result == :own_mailbox { self == old self }
 
   claim if old @status != :open or now >= @learns_until { @knows_same_domains(old self) }
@@ -288,7 +288,7 @@ pub fn Alias.receive(
   // A pinned sender isn't learned, or one friend would vouch for all of their provider's users.
   if @is_pinned(address) { return :pinned }
   if known_at is not none and @status != :closed { return :known }
-  if @status == :open and mailbox is some(own) and pins.of_address(own).covers(address) {
+  if @status == :open and mailbox is some(own) and own.is_same_mailbox(address) {
     return :own_mailbox
   }
 

@@ -171,7 +171,7 @@ test "reopening starts the count again, and can't undo retiring" {
   expect alias.status == :retired
 }
 
-fn pin_of(text: Str) -> Pin { pins.parse(text) else panic("a bad pin") }
+fn pin_of(text: Str) -> Pin { pins.parse_stored(text) else panic("a bad pin") }
 
 test "a pinned sender gets through a confined alias, until it's unpinned" {
   var alias = leaked()

@@ -5,7 +5,6 @@ import server/http { Created, Request, Response, SignedIn }
 import server/verbs { Verbs }
 import ./access
 import ./accounts
-import ./addresses
 import ./alias { Alias, Status, Refusal }
 import ./domains
 import ./forwarding { Target }
@@ -136,28 +135,27 @@ fn forward(edit state: State, member_id: Str, name: Name, target: Target) {
 
 data PinnedSender is Json { sender: Text }
 
-fn PinnedSender.to_pin(self) -> Pin {
-  error.check_field("sender", pins.parse(@sender), "must be a domain name or an email address")
-}
-
 fn pin(caller: SignedIn<Text>, request: Request, name: Str, body: PinnedSender) -> Response {
-  claim before Alias.pin(_, given) { pins.parse(body.sender) == given }
+  claim before Alias.pin(_, given) { pins.parse_stored(body.sender) == given }
 
-  // An earlier release stored such pins, so `to_pin` still has to read them for `unpin`.
-  if addresses.parse(body.sender) is some(address) and not address.is_one_mailbox() {
+  parsed = pins.parse_new(body.sender) catch pins.NotOneMailbox(_) {
     refusal = error.bad_request("give one address, or just the domain for everyone there")
     fail error.with_field(refusal, "sender")
   }
 
-  sender = body.to_pin()
+  sender = readable_pin(parsed)
   change_alias(caller, request, name, alias => alias.pin(sender))
 }
 
 fn unpin(caller: SignedIn<Text>, request: Request, name: Str, body: PinnedSender) -> Response {
-  claim before Alias.unpin(_, given) { pins.parse(body.sender) == given }
+  claim before Alias.unpin(_, given) { pins.parse_stored(body.sender) == given }
 
-  sender = body.to_pin()
+  sender = readable_pin(pins.parse_stored(body.sender))
   change_alias(caller, request, name, alias => alias.unpin(sender))
+}
+
+fn readable_pin(take parsed: Pin?) -> Pin {
+  error.check_field("sender", parsed, "must be a domain name or an email address")
 }
 
 data KnownDomain is Json { domain: Text }

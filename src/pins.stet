@@ -1,5 +1,5 @@
 // A sender that an alias's owner vouches for: a whole domain, or one address at a domain that many
-// people share.
+// people share. This module alone decides what text can be pinned.
 import ./addresses { Address, unquoted }
 import ./domains { Domain }
 
@@ -9,22 +9,46 @@ pub type Pin = domain(Domain) | address(Address)
 // SMTP allows 64, but some bulk mailers go over that.
 const max_local_bytes = 256
 
+// Reads any pin that an alias may have, so that it can be unpinned.
+pub fn parse_stored(text: Str) -> Pin? {
+  pin = try as_written(text)
+  if pin.is_bad_paste() { none } else { pin }
+}
+
+pub data NotOneMailbox {}
+
+// Reads a pin that's to be added. This differs from `parse_stored` only in failing for a pattern, a
+// link or a list, which an earlier release took for one address and stored.
+pub fn parse_new(text: Str) -> Pin? {
+  claim if succeeds { result == parse_stored(text) }
+
+  pin = try as_written(text)
+
+  // This comes first, since it gives better advice for a list that has spaces.
+  if pin is :address(address) and not is_one_mailbox(address.local) { fail NotOneMailbox {} }
+  if pin.is_bad_paste() { none } else { pin }
+}
+
 // Reads "shop.com", "@shop.com" or "ann@shop.com".
-pub fn parse(text: Str) -> Pin? {
+fn as_written(text: Str) -> Pin? {
   if not text.has('@') { return :domain(try domains.parse(text)) }
   Address { local, domain } = try addresses.parse(text)
   if local.is_empty() { return :domain(domain) }
-
-  // A space or a bracket comes from a bad paste, and the pin would never match.
-  if local.size > max_local_bytes or local.find_in(ascii_set(" \t\r\n<>")) is not none {
-    return none
-  }
-
-  of_address(Address { local, domain })
+  :address(Address { local: local.lower_ascii(), domain })
 }
 
-pub fn of_address(address: Address) -> Pin {
-  :address(Address { ..address, local: address.local.lower_ascii() })
+// An address that's too long, or has a space or a bracket, would never match.
+fn Pin.is_bad_paste(self) -> Bool {
+  :address(Address { local, .. }) = self else return false
+  local.size > max_local_bytes or local.find_in(ascii_set(" \t\r\n<>")) is not none
+}
+
+// Returns false for the local part of what's likely a pattern, a link or a list, such as
+// "*@bank.example", "mailto:gran@home.example" or "a@b.example,c@d.example".
+fn is_one_mailbox(local: Str) -> Bool {
+  written = addresses.without_route(local)
+  written.find_in(ascii_set("*:,;@")) is none
+    or (addresses.read_quoted(written) is some(quoted) and quoted.is_one_string)
 }
 
 pub fn Pin.covers(self, sender: Address) -> Bool {
@@ -39,8 +63,8 @@ pub fn Pin.covers(self, sender: Address) -> Bool {
 
   match self {
     :domain(domain) => sender.domain.is_within(domain)
-    :address(address) => sender.domain == address.domain
-      and unquoted(sender.local.lower_ascii()) == unquoted(address.local)
+    :address(address) =>
+      sender.domain == address.domain and sender.mailbox_name() == unquoted(address.local)
   }
 }
 

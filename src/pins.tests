@@ -1,5 +1,7 @@
 fn covers(pin: Str, sender: Str) -> Bool {
-  (parse(pin) else panic("a bad pin")).covers(addresses.parse(sender) else panic("a bad sender"))
+  (parse_stored(pin) else panic("a bad pin")).covers(
+    addresses.parse(sender) else panic("a bad sender")
+  )
 }
 
 test "a pinned domain covers its subdomains, and no look-alikes" {
@@ -17,9 +19,10 @@ test "a pinned address covers nobody else at its domain" {
 }
 
 test "what could never match can't be pinned" {
-  expect parse(each("", "@", "com", "gran@", "Gran <gran@mail.example", " gran@mail.example"))
-    is none
-  expect parse("{"a".repeat(257)}@mail.example") is none
+  expect parse_stored(
+    each("", "@", "com", "gran@", "Gran <gran@mail.example", " gran@mail.example")
+  ) is none
+  expect parse_stored("{"a".repeat(257)}@mail.example") is none
 }
 
 table Letter | text: Str {
