@@ -4,6 +4,7 @@ import json { Json }
 import server/store
 import ./addresses { Address }
 import ./domains { Domain }
+import ./habits { Habit }
 import ./names { Name }
 import ./pins { Pin }
 import ./verdicts { Verdict }
@@ -29,22 +30,6 @@ const max_pins = 100
 // `closed`, which admits only pinned senders. `retired` admits nobody, so that's left to the owner.
 pub type Status = open | confined | moving | closed | retired
 pub Status is Json
-
-// `expected` is trusted, but hasn't written to this alias. `moved` has, and is no longer waited for
-// since it wrote to the replacement. `went_straight` has written only to the replacement.
-// `came_late` has written only since this alias closed.
-pub type Habit = expected | writes_here | moved | went_straight | came_late
-pub Habit is Json
-
-pub fn Habit.has_written(self) -> Bool { self is :writes_here | :moved | :came_late }
-
-// What a domain's habit becomes when it writes to an alias. A closed one's move is over, so that
-// just keeps the fact, in case it's reopened.
-table habit_after_mail(habit: Habit, is_closed: Bool) -> Habit {
-  _                        | false => :writes_here
-  :moved or :went_straight | true  => :moved
-  _                        | true  => :came_late
-}
 
 // A known domain covers its subdomains.
 pub data Known { domain: Domain, habit: Habit }
@@ -97,7 +82,7 @@ pub type Alias {
   // Only a move closes an alias, and only once someone has been seen to move.
   claim every method {
     if @status == :closed and old @status != :closed {
-      old @status == :moving and any known in @known { known.habit is :moved | :went_straight }
+      old @status == :moving and any known in @known { known.habit.has_moved }
     }
   }
 
@@ -106,15 +91,14 @@ pub type Alias {
     every i, was in old @known {
       @known.get(i) is some(now)
         and (was.habit != :writes_here or now.habit == :writes_here)
-        and (now.habit is not (:moved | :went_straight) or was.habit is :moved | :went_straight)
+        and (not now.habit.has_moved or was.habit.has_moved)
     }
   }
 
   // Only its own mail to this alias counts as a domain having written here.
   claim every method except [receive, forget, retire] {
     every i, was in old @known {
-      @known.get(i) is some(now)
-        and (now.habit is :expected | :went_straight) == (was.habit is :expected | :went_straight)
+      @known.get(i) is some(now) and now.habit.has_written == was.habit.has_written
     }
   }
 
@@ -205,8 +189,8 @@ pub spec fn Alias.has_noted_mail(self, was: Alias, sender: Address?) -> Bool {
     if is_its_mail and was.status == :closed {
       @known.get(i) is some(now)
         and now.domain == known.domain
-        and now.habit.has_written()
-        and (now.habit is :moved | :went_straight) == (known.habit is :moved | :went_straight)
+        and now.habit.has_written
+        and now.habit.has_moved == known.habit.has_moved
     } else {
       @known.get(i) == if is_its_mail { Known { ..known, habit: :writes_here } } else { known }
     }
@@ -282,7 +266,7 @@ pub fn Alias.receive(
   domain = address.domain
   known_at = @find_known(domain)
   if known_at is some(at) {
-    @known[at].habit = habit_after_mail(@known[at].habit, @status == :closed)
+    @known[at].habit = @known[at].habit.after_mail(is_closed: @status == :closed)
   }
 
   // A pinned sender isn't learned, or one friend would vouch for all of their provider's users.
@@ -366,18 +350,18 @@ pub fn Alias.note_moved(edit self, domain: Domain) {
 
   if @status != :moving { return }
   at = @find_known(domain) else return
-  @known[at].habit = if @known[at].habit.has_written() { :moved } else { :went_straight }
+  @known[at].habit = @known[at].habit.after_moving()
   @close_if_all_moved()
 }
 
 pub fn Alias.moved_domains(self) -> List<Domain> {
-  @known.filter(known => known.habit is :moved | :went_straight).map(known => known.domain)
+  @known.filter(known => known.habit.has_moved).map(known => known.domain)
 }
 
 // At least one has to have moved, as proof that the shop has the new address.
 fn Alias.close_if_all_moved(edit self) {
   is_awaited = @known.any(known => known.habit == :writes_here)
-  has_any_moved = @known.any(known => known.habit is :moved | :went_straight)
+  has_any_moved = @known.any(known => known.habit.has_moved)
   if @status == :moving and not is_awaited and has_any_moved { @status = :closed }
 }
 
@@ -574,16 +558,14 @@ pub fn Alias.reopen(edit self) {
 
   // A later move waits for just the domains that have written.
   claim if succeeds {
-    every i, was in old @known { (@known[i].habit == :writes_here) == was.habit.has_written() }
+    every i, was in old @known { (@known[i].habit == :writes_here) == was.habit.has_written }
   }
 
   if @status == :retired { fail Refusal.is_retired }
   @status = :open
   @offer = none
   @replaced_by = none
-  for edit known in @known {
-    known.habit = if known.habit.has_written() { :writes_here } else { :expected }
-  }
+  for edit known in @known { known.habit = known.habit.after_reopening() }
 
   @strangers = []
 }

@@ -20,7 +20,7 @@ pub fn witnessed_by(alias: Alias) -> List<Domain> {
 
   if alias.status != :open { return [] }
   alias.known
-    .filter(known => known.habit.has_written() and known.domain != alias.shop)
+    .filter(known => known.habit.has_written and known.domain != alias.shop)
     .map(known => known.domain)
 }
 

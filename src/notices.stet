@@ -78,9 +78,8 @@ pub fn Notices.add_stalled(edit self, edit tx: Tx, here: Site, name: Name, alias
 
 pub fn Notices.add_closed(edit self, edit tx: Tx, here: Site, name: Name, alias: Alias) {
   claim @rows.row((name, closed_slot)) is some(notice) and every domain: Domain {
-    notice.domains.has(domain) == any known in alias.known {
-      known.domain == domain and known.habit is :moved | :went_straight
-    }
+    notice.domains.has(domain)
+      == any known in alias.known { known.domain == domain and known.habit.has_moved }
   }
 
   moved = alias.moved_domains()

@@ -1,7 +1,8 @@
 // What a member is shown of an alias.
 import json { Json }
-import ./alias { Habit, Known, Status }
+import ./alias { Known, Status }
 import ./access
+import ./habits { Habit }
 import ./names { Name }
 import ./site { Site }
 import ./state { State }
