@@ -110,7 +110,7 @@ pub type Alias {
   claim every method except [replace, reopen] { @replaced_by == old @replaced_by }
 
   // Nothing puts off the notice that it has stalled, or has it given again in the same move.
-  claim every method except [replace, time_move, stall_if_due] { @stall == old @stall }
+  claim every method except [replace, time_old_move, stall_if_due] { @stall == old @stall }
 
   // A pinned sender stays pinned through everything else, and nothing else shuts it out.
   claim every method except [pin, unpin, retire] { @pins == old @pins }
@@ -118,17 +118,17 @@ pub type Alias {
 
 pub Alias is store.Row, Equal
 
-// `site` is the shop's domain as its owner gave it, which may have come from a browser.
-pub fn Alias.new(owner: Str, site: Domain, now: Moment) -> Alias {
+// `given` is the shop's domain as its owner wrote it, which may have come from a browser.
+pub fn Alias.new(owner: Str, given: Domain, now: Moment) -> Alias {
   claim result.learns_until == now + 24h * 14
   claim result.status == :open and result.known == [Known { domain: result.shop, habit: :expected }]
 
   // It knows what was given, and is never widened to an ending.
-  claim site.is_within(result.shop)
-  claim result.shop == site
-    or (Str(site).strip_prefix("www.") == Str(result.shop) and not result.shop.is_ending())
+  claim given.is_within(result.shop)
+  claim result.shop == given
+    or (Str(given).strip_prefix("www.") == Str(result.shop) and not result.shop.is_ending())
 
-  shop = site.without_www()
+  shop = given.without_www()
   Alias {
     owner,
     shop,
@@ -289,6 +289,12 @@ pub fn Alias.receive(
 
 fn Alias.is_pinned(self, sender: Address) -> Bool { @pins.any(pin => pin.covers(sender)) }
 
+// Finds the known domain that covers this one. If several do, the first is the narrowest,
+// since a domain is only learned when no earlier one covers it.
+fn Alias.find_known(self, domain: Domain) -> Size? {
+  @known.find_where(known => domain.is_within(known.domain))
+}
+
 // Returns whether it refuses this sender as `blocked`, if their domain is on the family's list. Its
 // owner's pin outranks the list, and a retired alias has its own reason.
 pub fn Alias.heeds_block_of(self, sender: Address) -> Bool {
@@ -300,7 +306,7 @@ pub fn Alias.would_miss(self, sender: Domain, is_firm: Bool) -> Bool {
   match @status {
     :open | :retired => false
     :confined | :moving => is_firm
-    :closed => is_firm or @known.any(known => sender.is_within(known.domain))
+    :closed => is_firm or @find_known(sender) is not none
   }
 }
 
@@ -312,6 +318,105 @@ fn Alias.if_open(self, verdict: Verdict) -> Verdict {
     :closed => :closed
     :retired => :retired
   }
+}
+
+// ## A burst of strangers
+
+// An earlier release stored strangers by host, so this and `recent_bases` take each one's base.
+fn Alias.note_stranger(edit self, base: Domain, now: Moment) {
+  @strangers.retain(stranger => stranger.domain.base() != base)
+  if @strangers.size >= max_strangers { _ = @strangers.remove(0) }
+  @strangers.push(Stranger { domain: base, last_seen: now })
+}
+
+pub spec fn Alias.is_recent(self, base: Domain, now: Moment) -> Bool {
+  any stranger in @strangers {
+    stranger.domain.base() == base and now - stranger.last_seen < 24h
+  }
+}
+
+pub spec fn has_three(bases: [Domain]) -> Bool {
+  opaque
+
+  any a in bases {
+    any b in bases {
+      any c in bases { a != b and b != c and a != c }
+    }
+  }
+}
+
+// The bases of the strangers that have written within a burst's time.
+pub fn Alias.recent_bases(self, now: Moment) -> Set<Domain> {
+  claim every base: Domain { result.has(base) == @is_recent(base, now) }
+
+  recent = @strangers.filter(stranger => now - stranger.last_seen < burst_window)
+  Set.of(recent.map(stranger => stranger.domain.base()))
+}
+
+// Returns the bases that make a burst, if there is one. Since it wrote, a stranger may have become
+// known, or be among `firms`, which are those of its `recent_bases` that are delivery firms now.
+pub fn Alias.find_burst(self, firms: Set<Domain>, now: Moment) -> List<Domain>? {
+  // However many hosts a stranger has, it takes three strangers.
+  claim if result is some(found) { has_three(found) }
+  claim if result is some(found) {
+    every base: Domain {
+      found.has(base) == (@is_recent(base, now) and not @knows_domain(base) and not firms.has(base))
+    }
+  }
+
+  bases = @recent_bases(now).filter(base => @find_known(base) is none and not firms.has(base))
+  prove every base: Domain {
+    bases.has(base) == (@is_recent(base, now) and not @knows_domain(base) and not firms.has(base))
+  }
+
+  if bases.size < burst_size { return none }
+  burst = bases.keys()
+  prove burst[0] != burst[1] and burst[1] != burst[2] and burst[0] != burst[2]
+  burst
+}
+
+// ## A move
+
+// A move begins with `replace`. It ends when the alias closes, or its owner reopens or retires it.
+
+// Takes up the offer, and returns the new alias with its name. `name` is this one's.
+pub fn Alias.replace(edit self, name: Name, now: Moment) -> (Name, Alias) {
+  claim succeeds == (old @status == :confined)
+  claim @known == old @known
+
+  // The replacement trusts the same senders, none of whom has written to it yet.
+  claim if succeeds {
+    (_, new) = result
+    new.shop == @shop
+      and new.pins == @pins
+      and new.knows_same_domains(self)
+      and every known in new.known { known.habit == :expected }
+  }
+
+  claim if succeeds { result.1.learns_until == now + 24h * 14 }
+  claim if succeeds { @next_stall_check() == now + 24h * 14 }
+
+  // Each names the other, which is how mail to the new one finds the old one.
+  claim if succeeds {
+    (new_name, new) = result
+    @status == :moving and @replaced_by == new_name and new.replaces == name
+  }
+
+  new_name = @offer else fail Refusal.not_confined
+  @status = :moving
+  @offer = none
+  @replaced_by = new_name
+  @stall = :due(now + stall_period)
+  replacement = Alias {
+    owner: @owner,
+    shop: @shop,
+    learns_until: now + opening_period,
+    known: @known.map(known => Known { domain: known.domain, habit: :expected }),
+    pins: @pins,
+    replaces: name,
+  }
+
+  (new_name, replacement)
 }
 
 // This is `was`, with `sender` counted as moved if it's moving, and closed if that was the last.
@@ -365,69 +470,6 @@ fn Alias.close_if_all_moved(edit self) {
   if @status == :moving and not is_awaited and has_any_moved { @status = :closed }
 }
 
-// An earlier release stored strangers by host, so this and `recent_bases` take each one's base.
-fn Alias.note_stranger(edit self, base: Domain, now: Moment) {
-  @strangers.retain(stranger => stranger.domain.base() != base)
-  if @strangers.size >= max_strangers { _ = @strangers.remove(0) }
-  @strangers.push(Stranger { domain: base, last_seen: now })
-}
-
-// Finds the known domain that covers this one. If several do, the first is the narrowest,
-// since a domain is only learned when no earlier one covers it.
-fn Alias.find_known(self, domain: Domain) -> Size? {
-  @known.find_where(known => domain.is_within(known.domain))
-}
-
-// ## A burst of strangers
-
-pub spec fn Alias.is_recent(self, base: Domain, now: Moment) -> Bool {
-  any stranger in @strangers {
-    stranger.domain.base() == base and now - stranger.last_seen < 24h
-  }
-}
-
-pub spec fn has_three(bases: [Domain]) -> Bool {
-  opaque
-
-  any a in bases {
-    any b in bases {
-      any c in bases { a != b and b != c and a != c }
-    }
-  }
-}
-
-// The bases of the strangers that have written within a burst's time.
-pub fn Alias.recent_bases(self, now: Moment) -> Set<Domain> {
-  claim every base: Domain { result.has(base) == @is_recent(base, now) }
-
-  recent = @strangers.filter(stranger => now - stranger.last_seen < burst_window)
-  Set.of(recent.map(stranger => stranger.domain.base()))
-}
-
-// Returns the bases that make a burst, if there is one. Since it wrote, a stranger may have become
-// known, or be among `firms`, which are those of its `recent_bases` that are delivery firms now.
-pub fn Alias.find_burst(self, firms: Set<Domain>, now: Moment) -> List<Domain>? {
-  // However many hosts a stranger has, it takes three strangers.
-  claim if result is some(found) { has_three(found) }
-  claim if result is some(found) {
-    every base: Domain {
-      found.has(base) == (@is_recent(base, now) and not @knows_domain(base) and not firms.has(base))
-    }
-  }
-
-  bases = @recent_bases(now).filter(base => @find_known(base) is none and not firms.has(base))
-  prove every base: Domain {
-    bases.has(base) == (@is_recent(base, now) and not @knows_domain(base) and not firms.has(base))
-  }
-
-  if bases.size < burst_size { return none }
-  burst = bases.keys()
-  prove burst[0] != burst[1] and burst[1] != burst[2] and burst[0] != burst[2]
-  burst
-}
-
-// ## A move that stalls
-
 pub fn Alias.awaited_domains(self) -> List<Domain> {
   @known.filter(known => known.habit == :writes_here).map(known => known.domain)
 }
@@ -442,11 +484,14 @@ pub fn Alias.next_stall_check(self) -> Moment? {
   }
 }
 
-// A move began when the replacement was made.
-pub fn Alias.time_move(edit self, replacement: Alias) {
+// This is only for old data: `replace` times a move, but an earlier release's didn't. The move
+// began when the replacement was made. That time isn't stored either, but it's `opening_period`
+// before the replacement stops learning.
+pub fn Alias.time_old_move(edit self, replacement: Alias) {
   claim @stall == :due(replacement.learns_until)
 
-  @stall = :due(replacement.learns_until + (stall_period - opening_period))
+  began = replacement.learns_until - opening_period
+  @stall = :due(began + stall_period)
 }
 
 // Returns true if its owner is to be told now, which happens once in a move.
@@ -459,7 +504,7 @@ pub fn Alias.stall_if_due(edit self, now: Moment) -> Bool {
   is_due
 }
 
-// ## What its owner can do
+// ## What else its owner can do
 
 pub fn Alias.pin(edit self, take pin: Pin) {
   claim fails == (@status == :retired or (not (old @pins).has(pin) and old @pins.size >= 100))
@@ -504,46 +549,6 @@ pub fn Alias.confine(edit self, spare_name: Name) {
   if @status != :open { return }
   @status = :confined
   @offer = spare_name
-}
-
-// Takes up the offer, and returns the new alias with its name. `name` is this one's.
-pub fn Alias.replace(edit self, name: Name, now: Moment) -> (Name, Alias) {
-  claim succeeds == (old @status == :confined)
-  claim @known == old @known
-
-  // The replacement trusts the same senders, none of whom has written to it yet.
-  claim if succeeds {
-    (_, new) = result
-    new.shop == @shop
-      and new.pins == @pins
-      and new.knows_same_domains(self)
-      and every known in new.known { known.habit == :expected }
-  }
-
-  claim if succeeds { result.1.learns_until == now + 24h * 14 }
-  claim if succeeds { @next_stall_check() == now + 24h * 14 }
-
-  // Each names the other, which is how mail to the new one finds the old one.
-  claim if succeeds {
-    (new_name, new) = result
-    @status == :moving and @replaced_by == new_name and new.replaces == name
-  }
-
-  new_name = @offer else fail Refusal.not_confined
-  @status = :moving
-  @offer = none
-  @replaced_by = new_name
-  @stall = :due(now + stall_period)
-  replacement = Alias {
-    owner: @owner,
-    shop: @shop,
-    learns_until: now + opening_period,
-    known: @known.map(known => Known { domain: known.domain, habit: :expected }),
-    pins: @pins,
-    replaces: name,
-  }
-
-  (new_name, replacement)
 }
 
 // Undoes a false alarm, and calls off any move. The strangers so far are dropped, or the next would

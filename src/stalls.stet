@@ -25,7 +25,7 @@ pub fn check_move(edit state: State, edit tx: Tx, here: Site, name: Name) {
   var alias = state.alias_named(name)
   if alias.stall == :untimed {
     newer = alias.replaced_by else panic("a moving alias has a replacement")
-    alias.time_move(state.alias_named(newer))
+    alias.time_old_move(state.alias_named(newer))
   }
 
   if alias.stall_if_due(tx.now) { state.notices.add_stalled(edit tx, here, name, alias) }
