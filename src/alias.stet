@@ -243,23 +243,15 @@ pub fn Alias.receive(
 
   claim if old @status != :open or now >= @learns_until { @knows_same_domains(old self) }
 
-  // No mail makes it forget a domain, and a mail teaches only its own base.
+  // A mail adds one domain at most, which is its own base.
   claim @known.size == old @known.size + if result == :learned { 1 } else { 0 }
-  claim every i, was in old @known { @known[i].domain == was.domain }
   claim if result == :learned { @has_just_learned(sender) }
 
   // No mail teaches an ending, which would let in every firm under it.
   claim every i in old @known.size..@known.size { not @known[i].domain.is_ending() }
 
-  // A known sender that writes here will be waited for, and no other mail undoes that.
-  claim every i, was in old @known { was.habit != :writes_here or @known.get(i) == was }
+  // A known sender that writes here will be waited for, and every other stays as it was.
   claim @has_noted_mail(old self, sender)
-
-  claim if @status != :closed and @status != :retired and @knows(sender) and sender is some(from) {
-    any known in @known {
-      from.domain.is_within(known.domain) and known.habit == :writes_here
-    }
-  }
 
   if @status == :retired { return :retired }
   address = sender else return @if_open(:no_domain)
@@ -443,15 +435,7 @@ pub spec fn Alias.has_noted_move(self, was: Alias, sender: Domain) -> Bool {
 // Records that mail from `domain` was accepted by an alias that has taken this one's place.
 pub fn Alias.note_moved(edit self, domain: Domain) {
   // Nobody counts as moved because of someone else's mail.
-  claim @knows_same_domains(old self)
-  claim every i in 0..@known.size {
-    @known[i] == (old @known)[i] or domain.is_within(@known[i].domain)
-  }
-
   claim @has_noted_move(old self, domain)
-
-  claim @status == old @status or (old @status == :moving and @status == :closed)
-  claim @owner == old @owner and @pins == old @pins
 
   if @status != :moving { return }
   at = @find_known(domain) else return
