@@ -5,18 +5,18 @@ import server/saved_state { Tx }
 import server/verbs { Verbs }
 import ./access
 import ./addresses { Address }
-import ./alias { Alias, has_three }
+import ./alias { has_three }
+import ./bursts
 import ./delivery_firms
-import ./domains { Domain }
+import ./mail_changes {
+  adds_only_true_notices, has_notice_of_each_change, is_untouched, keeps_owners_choices,
+}
+import ./moves { has_replaced, has_saved_move }
 import ./names { Name }
-import ./notices { Slot, closed_slot, leaked_slot }
+import ./notices { leaked_slot }
 import ./site { Site }
-import ./state { database, tells_of, State }
+import ./state { database, State }
 import ./verdicts { Verdict }
-
-// How many replacements back one mail is counted. This bounds the work of a check, and an alias
-// that's further back just stays confined.
-const max_generations = 20
 
 pub fn add_routes(edit router: http.Router<Text>) {
   router.with(
@@ -146,7 +146,7 @@ fn answer(edit state: State, edit tx: Tx, here: Site, envelope: Envelope) -> Ans
         and from is some(address)
         and to is some(name)
         and has_replaced(old state, name, other, 20) {
-      other == name or was_told(old state, state, other, address.domain)
+      other == name or has_saved_move(old state, state, other, address.domain)
     } else {
       other == to or is_untouched(old state, state, other)
     }
@@ -169,8 +169,8 @@ fn answer(edit state: State, edit tx: Tx, here: Site, envelope: Envelope) -> Ans
   }
 
   // `State.rules` needs these too.
-  claim adds_only_news(old state, state)
-  claim tells_every_change(old state, state)
+  claim adds_only_true_notices(old state, state)
+  claim has_notice_of_each_change(old state, state)
 
   recipient = addresses.parse(envelope.recipient) else return refusal(:other_domain)
   if recipient.domain != here.domain { return refusal(:other_domain) }
@@ -184,236 +184,43 @@ fn answer(edit state: State, edit tx: Tx, here: Site, envelope: Envelope) -> Ans
   }
 
   is_firm = sender is some(address) and delivery_firms.is_firm(state, address.domain)
+
+  // The chain of forwards may be long, and a removed member's aliases have none. So it's followed
+  // here only for an open alias, which has to tell its owner's test mail from a stranger's.
   mailbox = if alias.status == :open { state.forwards.mailbox_of(name) } else { none }
   verdict = alias.receive(sender, mailbox, is_firm, tx.now)
-  if verdict == :stranger and confine_if_leaked(edit state, edit tx, here, name, alias) {
+  if verdict == :stranger and bursts.confine_if_leaked(edit state, edit tx, here, name, alias) {
     return refusal(:confined)
   }
 
-  save(edit state, name, alias)
+  mail_changes.save(edit state, name, alias)
   prove every other: Name {
     has_replaced(state, name, other, 20) == has_replaced(old state, name, other, 20)
   } by {
-    same_links_same_line(old state, state, name, other, 20)
+    moves.same_links_same_line(old state, state, name, other, 20)
   }
 
   if not verdict.accepts {
     if sender is some(address) and alias.would_miss(address.domain, is_firm) {
       state.notices.add_turned_away(edit tx, here, name, alias, address.domain)
-      prove adds_only_news(old state, state)  // This is much quicker to prove a kind at a time.
+
+      // This is much quicker to prove a kind at a time.
+      prove adds_only_true_notices(old state, state)
     }
 
     return refusal(verdict)
   }
 
   if verdict != :own_mailbox and sender is some(address) {
-    note_moved(edit state, edit tx, here, name, address.domain)
+    moves.update_replaced_aliases(edit state, edit tx, here, name, address.domain)
   }
 
   // Mail that's accepted leaves its own alias's status as it was, so only moves can make notices.
-  proof closings_are_news(old state, state)
+  proof moves.closing_notices_are_true(old state, state)
 
+  // Any other alias needs its mailbox only now that it has accepted the mail.
   deliver_to = (mailbox else state.forwards.mailbox_of(name)).spelled()
   Answer { accept: true, reason: verdict, deliver_to }
-}
-
-// If the stranger that has just written to `alias` makes a burst, saves it as confined, with its
-// notice, and returns true.
-fn confine_if_leaked(
-  edit state: State,
-  edit tx: Tx,
-  here: Site,
-  name: Name,
-  take alias: Alias,
-) -> Bool {
-  proved require alias.status == :open
-  proved require state.aliases.row(name) is some(was)
-    and was.status == :open
-    and was.owner == alias.owner
-    and was.known == alias.known
-  claim if not result { identical(state, old state) }
-  claim state.aliases.differs_only_at(old state.aliases, name)
-  claim if result {
-    state.aliases.row(name) is some(saved)
-      and saved.status == :confined
-      and saved.known == (old alias).known
-      and saved.strangers == (old alias).strangers
-      and keeps_owners_choices(old alias, saved)
-  }
-
-  claim if result {
-    state.notices.rows.row((name, leaked_slot)) is some(notice)
-      and has_three(notice.domains)
-      and every base in notice.domains {
-        (old alias).is_recent(base, old tx.now)
-          and not (old alias).knows_domain(base)
-          and not delivery_firms.is_firm(old state, base)
-      }
-  }
-
-  claim adds_only_news(old state, state)
-  claim tells_every_change(old state, state)
-
-  recent = alias.recent_bases(tx.now)
-  firms = delivery_firms.among(state, recent)
-  burst = alias.find_burst(firms, tx.now) else return false
-  prove every base in burst { recent.has(base) and not firms.has(base) }
-  alias.confine(names.random_for(alias.shop))
-  save(edit state, name, alias)
-  state.notices.add_leaked(edit tx, here, name, alias, burst)
-  true
-}
-
-// Whether `newer` has taken the place of `older`, directly or through others. Each step needs both
-// aliases to name the other, so a move that was called off doesn't count.
-spec fn has_replaced(state: State, newer: Name, older: Name, steps: Int) -> Bool {
-  decreases steps
-
-  steps > 0
-    and state.aliases.row(newer)?.replaces is some(last)
-    and state.aliases.row(last)?.replaced_by == newer
-    and (last == older or has_replaced(state, last, older, steps - 1))
-}
-
-proof fn same_links_same_line(was: State, now: State, newer: Name, older: Name, steps: Int) {
-  require every name: Name {
-    (earlier, later) = (was.aliases.row(name), now.aliases.row(name))
-    earlier?.replaces == later?.replaces and earlier?.replaced_by == later?.replaced_by
-  }
-
-  claim has_replaced(now, newer, older, steps) == has_replaced(was, newer, older, steps)
-  decreases steps
-
-  if steps > 0 and was.aliases.row(newer)?.replaces is some(last) {
-    same_links_same_line(was, now, last, older, steps - 1)
-  }
-}
-
-spec fn was_told(was: State, now: State, name: Name, sender: Domain) -> Bool {
-  was.aliases.row(name) is some(earlier)
-    and now.aliases.row(name) is some(later)
-    and later.has_noted_move(earlier, sender)
-}
-
-spec fn is_untouched(was: State, now: State, name: Name) -> Bool {
-  now.aliases.row(name) == was.aliases.row(name)
-}
-
-// Tells the aliases that `name` has replaced that `domain` now writes to it. There may be several,
-// as when a replacement leaked before everyone had moved to it.
-fn note_moved(edit state: State, edit tx: Tx, here: Site, name: Name, domain: Domain) {
-  claim every other: Name {
-    if has_replaced(old state, name, other, 20) {
-      was_told(old state, state, other, domain)
-    } else {
-      is_untouched(old state, state, other)
-    }
-  }
-
-  claim only_closes(old state, state)
-
-  var newer = name
-  for done in 0..max_generations {
-    // Each step may close one alias, and then adds that one's notice.
-    invariant only_closes(old state, state)
-    invariant every other: Name {
-      is_due = has_replaced(old state, name, other, max_generations)
-      is_to_come = has_replaced(old state, newer, other, max_generations - done)
-      if is_due {
-        was_told(old state, state, other, domain)
-          or (is_to_come and is_untouched(old state, state, other))
-      } else {
-        not is_to_come and is_untouched(old state, state, other)
-      }
-    }
-
-    invariant every any_name: Name {
-      keeps_owners_choices((old state).aliases.row(any_name), state.aliases.row(any_name))
-    }
-
-    some(some(older)) = state.aliases.read(newer, alias => alias.replaces) else return
-    alias = state.alias_named(older)
-    if alias.replaced_by != newer { return }  // Its owner has called that move off.
-    note_one_moved(edit state, edit tx, here, older, alias, domain)
-    newer = older
-  }
-}
-
-fn note_one_moved(
-  edit state: State,
-  edit tx: Tx,
-  here: Site,
-  name: Name,
-  take alias: Alias,
-  domain: Domain,
-) {
-  proved require identical(state.aliases.row(name), some(alias))
-  claim was_told(old state, state, name, domain)
-  claim state.aliases.differs_only_at(old state.aliases, name)
-  claim only_closes(old state, state)
-
-  was_moving = alias.status == :moving
-  alias.note_moved(domain)
-  save(edit state, name, alias)
-  if was_moving and alias.status == :closed { state.notices.add_closed(edit tx, here, name, alias) }
-}
-
-// The only statuses that change are of moves that close, and the only new notices are of those.
-spec fn only_closes(was: State, now: State) -> Bool {
-  every key: (Name, Slot) {
-    (earlier, later) = (was.aliases.row(key.0), now.aliases.row(key.0))
-    has_closed = earlier?.status == :moving and later?.status == :closed
-    (has_closed or earlier?.status == later?.status)
-      and if has_closed and key.1 == closed_slot {
-        was.notices.rows.row(key) is none
-          and now.notices.rows.row(key) is some(notice)
-          and notice.kind == :closed
-          and notice.owner == earlier?.owner
-          and not notice.is_sent
-      } else {
-        identical(was.notices.rows.row(key), now.notices.rows.row(key))
-      }
-  }
-}
-
-spec fn keeps_owners_choices(was: Alias?, now: Alias?) -> Bool {
-  was?.owner == now?.owner
-    and was?.pins == now?.pins
-    and was?.replaces == now?.replaces
-    and (was?.status == :retired) == (now?.status == :retired)
-}
-
-// No notice is changed or dropped, and each new one tells of what happened to its alias.
-spec fn adds_only_news(was: State, now: State) -> Bool {
-  every key: (Name, Slot) {
-    identical(was.notices.rows.row(key), now.notices.rows.row(key))
-      or (was.notices.rows.row(key) is none
-        and now.notices.rows.row(key) is some(notice)
-        and tells_of(notice, key.1, was.aliases.row(key.0)?.status, now.aliases.row(key.0)?.status)
-        and notice.owner == now.aliases.row(key.0)?.owner)
-  }
-}
-
-// Each alias whose status has changed has a new notice of that.
-spec fn tells_every_change(was: State, now: State) -> Bool {
-  every name: Name {
-    (earlier, later) = (was.aliases.row(name)?.status, now.aliases.row(name)?.status)
-    slot = if later == :closed { closed_slot } else { leaked_slot }
-    earlier == later
-      or (was.notices.rows.row((name, slot)) is none
-        and now.notices.rows.row((name, slot)) is not none)
-  }
-}
-
-proof fn closings_are_news(was: State, now: State) {
-  require only_closes(was, now)
-  require every name: Name { was.aliases.row(name)?.owner == now.aliases.row(name)?.owner }
-  claim adds_only_news(was, now), tells_every_change(was, now)
-}
-
-// Most mail changes nothing, and then needn't wait for the disk.
-fn save(edit state: State, name: Name, alias: Alias) {
-  if state.aliases.get(name) != alias { state.aliases.put(name, alias) }
 }
 
 fn refusal(reason: Verdict) -> Answer { Answer { accept: false, reason } }
