@@ -474,8 +474,7 @@ pub fn Alias.next_stall_check(self) -> Moment? {
 pub fn Alias.time_old_move(edit self, replacement: Alias) {
   claim @stall == :due(replacement.learns_until)
 
-  began = replacement.learns_until - opening_period
-  @stall = :due(began + stall_period)
+  @stall = :due(replacement.learns_until + (stall_period - opening_period))
 }
 
 // Returns true if its owner is to be told now, which happens once in a move.
