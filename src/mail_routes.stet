@@ -1,4 +1,6 @@
 // The one question that the mail server asks: should it take this sender's mail for this recipient?
+part answer_claims
+
 import json { Json }
 import server/http { Request, Response, SignedIn }
 import server/saved_state { Tx }
@@ -54,121 +56,25 @@ fn check(caller: SignedIn<Text>, request: Request, envelope: Envelope) -> Respon
   })
 }
 
-// The name that a mail is for, if it's at our domain.
-spec fn addressee(here: Site, recipient: Address?) -> Name? {
-  if recipient is some(address) and address.domain == here.domain {
-    names.parse(addresses.unquoted(address.local))
-  } else {
-    none
-  }
-}
-
+// Judges a mail, and saves what it teaches. src/answer_claims.stet spells out the claims.
 fn answer(edit state: State, edit tx: Tx, here: Site, envelope: Envelope) -> Answer {
   spec from = addresses.parse(envelope.sender)
   spec to = addressee(here, addresses.parse(envelope.recipient))
 
-  spec is_listed = from is some(address) and (old state).blocks.lists(address.domain)
-
-  claim if to is some(name) and (old state).aliases.row(name) is some(was) {
-    is_trusted = was.has_pinned(from) or was.knows(from)
-    is_from_firm = from is some(address) and delivery_firms.is_firm(old state, address.domain)
-    match was.status {
-      _ if is_listed and not was.has_pinned(from) => not result.accept
-      :open if is_trusted or is_from_firm =>
-        result.accept and state.aliases.row(name)?.status == :open
-      :open => result.accept == (state.aliases.row(name)?.status == :open)
-      :confined | :moving => result.accept == is_trusted
-      :closed => result.accept == was.has_pinned(from)
-      :retired => not result.accept
-    }
-  } else {
-    not result.accept
-  }
-
-  // A block never shuts out a pinned sender, and mail that it refuses changes nothing at all.
-  claim (result.reason == :blocked)
-    == (is_listed
-      and to is some(name)
-      and (old state).aliases.row(name) is some(was)
-      and was.status != :retired
-      and not was.has_pinned(from))
-  claim if result.reason == :blocked { identical(state, old state) }
-
-  // Mail confines an alias only for three bases that it doesn't know and that aren't delivery
-  // firms, and its notice blames no others.
-  claim if to is some(name)
-      and (old state).aliases.row(name) is some(was)
-      and was.status == :open
-      and state.aliases.row(name) is some(saved)
-      and saved.status != :open {
-    state.notices.rows.row((name, leaked_slot)) is some(notice)
-      and has_three(notice.domains)
-      and every base in notice.domains {
-        saved.is_recent(base, old tx.now)
-          and not was.knows_domain(base)
-          and not delivery_firms.is_firm(old state, base)
-      }
-  }
-
-  // Nobody becomes known once the opening period is over, or while the alias isn't open.
-  claim if to is some(name)
-      and (old state).aliases.row(name) is some(was)
-      and (was.status != :open or old tx.now >= was.learns_until) {
-    state.aliases.row(name)?.known.size == was.known.size
-  }
-
-  // Its owner can test an open alias from the mailbox that it leads to, and no alias changes.
-  claim (result.reason == :own_mailbox)
-    == (to is some(name)
-      and (old state).aliases.row(name) is some(was)
-      and was.status == :open
-      and not (was.has_pinned(from) or was.knows(from) or is_listed)
-      and from is some(address)
-      and address.domain == state.forwards.mailbox_of(name).domain
-      and addresses.unquoted(address.local.lower_ascii())
-        == addresses.unquoted(state.forwards.mailbox_of(name).local.lower_ascii()))
-  claim if result.reason == :own_mailbox {
-    every other: Name { is_untouched(old state, state, other) }
-  }
-
+  claim accepts_by_status(old state, state, from, to, result)
   claim result.accept == result.reason.accepts
-  claim if result.accept and to is some(name) {
-    result.deliver_to == state.forwards.mailbox_of(name).spelled()
-  } else {
-    result.deliver_to is none
-  }
+  claim delivers_to_mailbox(state, to, result)
+  claim (result.reason == :blocked) == is_blocked_mail(old state, from, to)
+  claim if result.reason == :blocked { identical(state, old state) }
+  claim (result.reason == :own_mailbox) == is_test_mail(old state, state, from, to)
+  claim if result.reason == :own_mailbox { changes_no_alias(old state, state) }
+  claim confines_only_for_burst(old state, state, to, old tx.now)
+  claim learns_only_while_new(old state, state, to, old tx.now)
+  claim records_who_wrote(old state, state, from, to, result)
+  claim records_who_moved(old state, state, from, to, result)
 
-  // Any other mail that's accepted counts as a move for the aliases that its own has replaced, up
-  // to 20 back. No other alias changes.
-  claim every other: Name {
-    if result.accept
-        and result.reason != :own_mailbox
-        and from is some(address)
-        and to is some(name)
-        and has_replaced(old state, name, other, 20) {
-      other == name or has_saved_move(old state, state, other, address.domain)
-    } else {
-      other == to or is_untouched(old state, state, other)
-    }
-  }
-
-  // A known sender that still uses an alias is saved as doing so, and no other mark is undone.
-  // (`State.rules` sees to it that an alias never replaces itself.)
-  claim if result.reason != :blocked
-      and to is some(name)
-      and (old state).aliases.row(name) is some(was)
-      and not has_replaced(old state, name, name, 20) {
-    state.aliases.row(name) is some(saved)
-      and saved.has_noted_mail(was, from)
-      and (result.reason != :learned or saved.has_just_learned(from))
-  }
-
-  // No mail makes or removes an alias, or changes what its owner chose. `State.rules` needs this.
-  claim every name: Name {
-    keeps_owners_choices((old state).aliases.row(name), state.aliases.row(name))
-  }
-
-  // `State.rules` needs these too.
+  // `State.rules` needs these three.
+  claim keeps_every_owners_choices(old state, state)
   claim adds_only_true_notices(old state, state)
   claim has_notice_of_each_change(old state, state)
 
