@@ -2,7 +2,7 @@
 import ./alias { Alias }
 import ./names { Name }
 import ./notices { Slot, closed_slot, leaked_slot }
-import ./state { tells_of, State }
+import ./state { is_true_notice, State }
 
 // Most mail changes nothing, and then needn't wait for the disk.
 pub fn save(edit state: State, name: Name, alias: Alias) {
@@ -28,7 +28,12 @@ pub spec fn adds_only_true_notices(was: State, now: State) -> Bool {
     identical(was.notices.rows.row(key), now.notices.rows.row(key))
       or (was.notices.rows.row(key) is none
         and now.notices.rows.row(key) is some(notice)
-        and tells_of(notice, key.1, was.aliases.row(key.0)?.status, now.aliases.row(key.0)?.status)
+        and is_true_notice(
+          notice,
+          key.1,
+          was.aliases.row(key.0)?.status,
+          now.aliases.row(key.0)?.status,
+        )
         and notice.owner == now.aliases.row(key.0)?.owner)
   }
 }
