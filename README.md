@@ -1,29 +1,83 @@
 # Addresses Given to Strangers
 
-An HTTP service for a family's disposable email aliases. Each shop gets its own alias, and the mail
-server asks the service whether to take each mail. The service learns who normally writes to an
-alias, notices when it leaks, confines it, offers a replacement, and closes the old one once its
-senders have moved. It keeps notices of what happened, for the mail server to send to the owner.
+This is an HTTP service for a family's disposable email aliases. Each shop gets its own alias, and
+the mail server asks the service whether to take each mail. The service learns who normally writes
+to an alias, notices when it leaks, confines it, offers a replacement, and closes the old one once
+its senders have moved. It keeps notices of what happened, for the mail server to send to the owner.
+
+NOTES.md has the rules that must always hold, the finer points, and what to know about data from an
+earlier release.
 
 ## Running it
 
-    stet build
-    ALIAS_DOMAIN=alias.example MAIL_TOKEN=[REDACTED] \
-      ADMIN_NAME=admin ADMIN_PASSWORD='a long password' tmp/main
+This example follows one alias through its life. Run it in one shell, from the project's top, with
+no `data` folder there yet. Each comment shows what the command above it prints. First build the
+server, start it, and wait until it's up:
 
-It listens on `HOST` and `PORT` (127.0.0.1:8080), and keeps its data in the folder `DATA` (data).
-If it's reached by a name, list that in `HOSTS`. `GET /healthz` says whether it's up.
+```sh
+stet build
+ALIAS_DOMAIN=alias.example MAIL_TOKEN=[REDACTED] \
+  ADMIN_NAME=admin ADMIN_PASSWORD='a long password' tmp/main > server.log 2>&1 &
+curl -s --retry 10 --retry-connrefused 127.0.0.1:8080/healthz; echo
+# ok
+```
 
-Log in, make an alias, and ask about a mail as the mail server would:
+Then log in. Below, `member` makes a request as the admin, `check` asks about a mail as the mail
+server would, and `field` picks one text out of an answer.
 
-    TOKEN=$(curl -s 127.0.0.1:8080/login --json '{"name":"admin","password":"a long password"}' |
-      sed 's/.*"token":"\([^"]*\)".*/\1/')
-    curl 127.0.0.1:8080/aliases -H "Authorization: Bearer $TOKEN" \
-      --json '{"name":"boots","shop":"boots.example","forward_to":"ann@home.example"}'
-    curl 127.0.0.1:8080/check -H 'Authorization: Bearer [REDACTED]' \
-      --json '{"sender":"news@boots.example","recipient":"boots@alias.example"}'
+```sh
+field() { sed "s/.*\"$1\":\"\([^\"]*\)\".*/\1/"; echo; }
+TOKEN=$(curl -s 127.0.0.1:8080/login --json '{"name":"admin","password":"a long password"}' |
+  field token)
+member() { route=$1; shift; curl -s "127.0.0.1:8080$route" -H "Authorization: Bearer $TOKEN" "$@"; }
+check() {
+  curl -s 127.0.0.1:8080/check -H 'Authorization: Bearer [REDACTED]' \
+    --json "{\"sender\":\"$1\",\"recipient\":\"$2\"}"; echo
+}
+```
 
-The last prints `{"accept":true,"reason":"known","deliver_to":"ann@home.example"}`.
+Make an alias for a shop. It knows the shop from the start, and learns the shop's carrier.
+
+```sh
+member /aliases --json '{"name":"boots","shop":"boots.example","forward_to":"ann@home.example"}' |
+  field address
+# boots@alias.example
+check news@boots.example boots@alias.example
+# {"accept":true,"reason":"known","deliver_to":"ann@home.example"}
+check track@parcels.example boots@alias.example
+# {"accept":true,"reason":"learned","deliver_to":"ann@home.example"}
+```
+
+A burst of strangers would confine it, but a new alias would just learn the first few. So confine it
+by hand, and then take up the replacement that it offers:
+
+```sh
+member /aliases/boots/confine -X POST | field status
+# confined
+check win@spam.example boots@alias.example
+# {"accept":false,"reason":"confined"}
+NEW=$(member /aliases/boots/replace -X POST | field address)
+```
+
+You would now give the new address to the shop. The old alias closes once both of its senders have
+written there:
+
+```sh
+check news@boots.example "$NEW"
+# {"accept":true,"reason":"known","deliver_to":"ann@home.example"}
+member /aliases/boots | field status
+# moving
+check track@parcels.example "$NEW"
+# {"accept":true,"reason":"known","deliver_to":"ann@home.example"}
+member /aliases/boots | field status
+# closed
+check news@boots.example boots@alias.example
+# {"accept":false,"reason":"closed"}
+```
+
+Stop the server with `kill $!`. It listens on `HOST` and `PORT`, which are 127.0.0.1 and 8080 unless
+you set them, and keeps its data in the folder `DATA`, or else `data`. If it's reached by a name,
+list that in `HOSTS`.
 
 ### Looking after it
 
@@ -68,8 +122,8 @@ that it learns until its owner forgets them. A wrong clock can also make a false
 | `retired` | Nobody | Its owner retires it, or is removed. This is final |
 
 A known or pinned domain covers its subdomains. A *delivery firm* is a domain that open aliases for
-three different shops have learned. In every status, a sender that's blocked is refused unless it's
-pinned (see Blocked domains).
+three different shops have learned, and an open alias doesn't count its mail as a stranger's. In
+every status, a sender that's blocked is refused unless it's pinned (see Blocked domains).
 
 When a stranger writes, the burst leaves out any base that the alias now knows, or that's now a
 delivery firm, though that's still shown among its strangers. A stranger that has since been blocked
@@ -158,16 +212,16 @@ Bodies are JSON, and a token is sent as `Authorization: Bearer TOKEN`. An error 
 and, if it accepts, the mailbox to `deliver_to`. It should defer the mail on any status but 200. The
 service believes the sender that it's given, so ask after checking SPF.
 
-- Accepted: `pinned`, `known`, `own_mailbox`, `learned`, `delivery_firm`, `stranger`, or `no_domain`
-  as for a bounce.
-- Refused: `blocked`, `confined`, `closed`, `retired`, `no_such_alias`, or `other_domain` for a
-  recipient that isn't at `ALIAS_DOMAIN`.
+- Mail is accepted as `pinned`, `known`, `own_mailbox`, `learned`, `delivery_firm` or `stranger`, or
+  as `no_domain` if it's like a bounce.
+- It's refused as `blocked`, `confined`, `closed`, `retired` or `no_such_alias`, or as
+  `other_domain` if the recipient isn't at `ALIAS_DOMAIN`.
 
 A member can test an open alias from the mailbox that it delivers to. Unless that sender is pinned,
 known or blocked, the reason is `own_mailbox`, and it isn't learned or counted as a stranger. An
 alias that isn't open treats it as any other sender.
 
-It also has two routes for notices:
+The mail server also has two routes for notices:
 - `GET /outbox` answers `{"notices":[…]}` with the family's 100 oldest unsent ones, oldest first.
   Each also has a `subject` and a `text` in plain ASCII, and the mailbox to `deliver_to`, which is
   where its alias leads now.
@@ -195,10 +249,11 @@ doesn't cover tagged forms such as `gran+x@`. Pinning an address gets 400 if the
 last `@`, less any source route, holds `*`, `:`, `,`, `;` or `@`, unless that part is one quoted
 string. So for a whole bank, pin `bank.example` and not `*@bank.example`.
 
-**The admin** is a member who also has `POST /members` (`name`, `password`),
-`PUT /members/:name/password` (`password`) and `DELETE /members/:name`. Only the admin may make an
-alias named `abuse`, `admin`, `administrator`, `hostmaster`, `postmaster` or `webmaster`. Anyone
-else gets 403 `name_reserved`, even if the name is taken.
+**The admin** is a member who also makes accounts with `POST /members` (`name`, `password`), resets
+a password with `PUT /members/:name/password` (`password`), and removes a member with
+`DELETE /members/:name`. Only the admin may make an alias named `abuse`, `admin`, `administrator`,
+`hostmaster`, `postmaster` or `webmaster`. Anyone else gets 403 `name_reserved`, even if the name is
+taken.
 
 The admin blocks a domain with `POST /blocks` (`domain`), and unblocks just that entry with
 `DELETE /blocks/:domain`. Each answers 204, even if there's nothing to do. An unreadable domain gets
@@ -206,86 +261,23 @@ The admin blocks a domain with `POST /blocks` (`domain`), and unblocks just that
 
 ## What's proved, and what's tested
 
-**Proved of every route and job** (src/state.stet, src/main.stet). All but the forwarding loops are
-also checked as each change is saved.
-- An alias's name never passes to another member, and a retired alias stays retired.
-- Only its owner retires an alias or changes its pins. Removing a member counts as their own act.
-- A change that loses a pin either retires the alias, or drops that one pin and leaves the rest of
-  the alias as it was.
-- No member changes another's alias, or forwards through one.
-- An alias replaces only an older one with the same owner, and no new alias has a name that's still
-  on offer.
-- Only the admin makes an alias with a reserved name.
-- Only the admin changes the list of blocked domains.
-- The stored forwards never make a loop.
-- A change that confines or closes an alias, unless it's the owner's own, saves a new notice of
-  that. `leaked` and `closed` are made at no other time, and no member's request makes any notice.
-- A notice belongs to its alias's owner. It changes only by the mail server's marking it sent. It's
-  dropped only if its alias is open or retired, and reopening or retiring drops them all.
-- An alias has room for just 13 notices: ten of `turned_away`, and one of each other kind.
+`stet prove` proves the claims, and `stet prove --list-claims` lists them all. These are the main
+ones, with the files that state them.
 
-**Proved of forwards and blocks** (src/forwarding.stet, src/blocks.stet, src/block_routes.stet):
-- Setting a forward changes no other. It's refused as a loop only if it leads back to the alias.
-- Blocking adds just the named domain. The list refuses only an ending, or a new domain once there
-  are 1,000. Unblocking drops just that entry. Neither changes an alias, a forward or a notice.
-
-**Proved of one alias** (src/alias.stet), for each thing that can be done to it. Mail that's refused
-as `blocked` never reaches it.
-- Only pinning, unpinning and retiring change its pins. Pinning adds just the named sender, and
-  unpinning removes just that one. A replacement starts with the same shop, pins and known domains.
-- A new alias knows just its shop, which covers the domain that was given. At most a `www.` is
-  dropped from that, and never so as to leave an ending.
-- It loses a known domain only by being retired, or by forgetting that very domain. It learns only a
-  sender's own base, never an ending, and nothing after the opening period or while it's confined.
-- Its opening period ends 14 days after it's made, and nothing prolongs that.
-- Once it's confined, only reopening makes it open again.
-- A mail counts for the narrowest known domain that covers its sender. Once a domain has written, it
-  is waited for until it moves or is forgotten, or the alias is retired. If it wrote while the alias
-  was closed, that starts at the reopening, after which just those that have written are waited for.
-- Only a moving alias closes, once some domain has moved and none is waited for. The mail that
-  completes the move closes it.
-- It helps make a domain a delivery firm only while it's open, and only if that domain is known, has
-  written to it and isn't its shop's (src/delivery_firms.stet).
-- Its move stalls once at most, and only if it's still moving 14 days after it was replaced.
-- Each kind of notice lists just the domains in the table above. When a refusal calls for
-  `turned_away`, one is made unless that base has one already or the alias has ten
-  (src/notices.stet).
-
-The compiler checks that only `/pin` pins, only `/unpin` unpins, only `/forget` forgets, only
-`/reopen` reopens, only `/retire` and removing a member retire, only `/check` records a mail or a
-move, only `/sent` marks a notice, and only `/blocks` blocks or unblocks. `/pin`, `/unpin`,
-`/forget` and `/sent` are proved to act on no sender or notice but the one that the request names.
-
-**Proved of `POST /check`** (src/mail_routes.stet), for whatever is stored:
-- It accepts a pinned sender, blocked or not, unless the alias is retired.
-- It refuses mail as `blocked` just when the sender's domain is within one on the list, and the
-  alias isn't retired and hasn't pinned that sender. Then no alias, forward, notice or block
-  changes. The rest of this list is about other mail.
-- A confined or moving alias accepts just its known and pinned senders, a closed one just its pinned
-  senders, and a retired one nobody. An open one refuses only the mail that confines it.
-- Mail from a known sender, a pinned one or a delivery firm never confines an alias.
-- Mail confines an alias only if it has strangers of the last 24 hours from three different bases
-  that it doesn't know and that aren't delivery firms. Its `leaked` notice lists only such bases.
-- The recipient gains no known domain after its opening period, or while it isn't open.
-- One domain matches another only if it's the same, or ends with a dot and the other
-  (src/domains.stet).
-- Accepted mail goes to the mailbox at the end of the alias's forwards.
-- An open alias accepts mail from that mailbox. The reason is `own_mailbox` unless that sender is
-  pinned or known, and `own_mailbox` mail changes no alias.
-- An alias that isn't retired records that a known sender has written to it, even if it's closed.
-  The proof assumes that no alias replaces itself, which follows from its replacing only an older
-  one.
-- Accepted mail, unless it's `own_mailbox`, counts as a move for just the aliases that its recipient
-  has replaced, up to 20 back, and not for one whose move was called off. No other alias changes,
-  besides the recipient.
-- The route judges the envelope that it was sent, and responds with that answer.
-
-**Proved of privacy** (src/privacy.stet, src/notice_routes.stet):
-- The view of an alias that's made for a member, or the refusal, doesn't depend on anyone else's
-  aliases or forwards.
-- Each notice in the outbox is unsent, and is addressed to the mailbox that its own alias leads to.
-
-That a list of notices is all one member's is checked on every call.
+- **No route or job can break these** (src/rules.stet). An alias never passes to another member, and
+  a retired one stays retired. No member changes another's alias, though removing a member retires
+  theirs. Only the admin takes a reserved name or changes the blocks. The stored forwards never make
+  a loop. Mail never confines or closes an alias without saving a notice for its owner.
+- **`POST /check` takes the right senders** (src/answer_claims.stet). A retired alias takes nobody,
+  and any other takes its pinned senders. Other mail from a blocked domain is refused, and changes
+  nothing. Beyond that, each status takes the senders in the table above, except that an open alias
+  refuses the mail that confines it. That needs three bases in 24 hours, none of them known or a
+  delivery firm. Accepted mail goes to the mailbox at the end of the alias's forwards.
+- **An alias learns and closes only when it should** (src/alias.stet). It learns only while it's open
+  and in its first 14 days, and never learns an ending. It closes only in a move, once some known
+  domain has moved, and so has each one that had written to it.
+- **Domains match only on whole labels** (src/domains.stet).
+- **The view of an alias doesn't depend on other members' aliases** (src/privacy.stet).
 
 **Where the proofs stop.**
 - They're about requests that finish. That none panics or times out is only tested. On a full
@@ -293,29 +285,19 @@ That a list of notices is all one member's is checked on every call.
 - They trust the server library to sign callers in, read and write JSON, and store rows.
 - They start from addresses that have been read. A sender whose domain can't be read, such as
   `x@a+b.spam.example`, is never pinned, known or blocked.
+- They don't say that a route other than `/check` makes the change that it's asked for, on the alias
+  in its path. A route that did nothing would pass them.
 
-**Only tested:**
-- That a route other than `/check` does make and save the change that it's asked for, on the alias
-  in its path. A route that did nothing would pass the proofs.
-- That the alias or notices shown are the caller's own, and that only the mail server can read the
-  outbox.
-- Reading and spelling addresses, which spellings are the same mailbox, and which can be pinned.
-- Which names are reserved or on offer, which domains are endings, which labels make a base, and
-  that a shop does lose its `www.`. A base is only proved to cover its domain.
-- Recording strangers, that a burst is noticed, which newcomers are learned, recognizing a delivery
-  firm, and any `reason` but `own_mailbox` and `blocked`.
-- What the `/blocks` routes answer, the list's order, and that a full list doesn't slow `/check`.
-- That forgetting the last straggler closes an alias, and that removing a member retires all of
-  their aliases, even on a full server.
-- That a forward to `ALIAS_DOMAIN` is never stored as a mailbox, and that a member can't give one
-  that begins with `|`, `/` or `-`. Only the function that reads it is proved.
-- That lists and other refusals give away nothing of another member's, beyond what NOTES.md says.
-- Which refusals call for `turned_away`, that `stalled` comes on time, and that a notice is made
-  from the right alias, sender and strangers.
-- A notice's wording, that it does appear in the outbox and its owner's list, and the order and
-  length of both.
+**The rest is only tested.** That includes:
+- Reading addresses, and deciding what can be pinned or forwarded to, which names are reserved or on
+  offer, and what counts as an ending, a base or a delivery firm.
+- That newcomers are learned, that a burst is noticed, and that a removed member's aliases are all
+  retired.
+- That members are shown only their own aliases and notices, and that only the mail server can read
+  the outbox.
+- When `turned_away` and `stalled` are made, how notices are worded, and that they reach the outbox.
 - That what was acknowledged survives crashes and requests made at once.
 
-src/main.tests compares the whole server with a plain version, src/plain_service.tests, on random
-walks. test/largest.py and slow/largest.sh run the built server at its limits, and test/old_data.py
-runs it on data that an earlier release wrote.
+`stet test --scripts` runs the tests. src/main.tests compares the whole server with a plain version
+on random walks. test/largest.py runs the built server at its limits, as slow/largest.sh does at
+greater length, and test/old_data.py runs it on data that earlier releases wrote.
