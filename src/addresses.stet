@@ -28,26 +28,31 @@ pub fn Address.mailbox_name(self) -> Text { unquoted(@local.lower_ascii()) }
 // Returns the mailbox that a local part names.
 pub fn unquoted(local: Str) -> Text {
   written = without_route(local)
-  quoted = read_quoted(written) else return written
-  quoted.text
+  inside = inside_quotes(written) else return written
+  var mailbox = ""
+  _ = walk_quoted(inside, char => mailbox.push_char(char))
+  mailbox
 }
 
 // SMTP may put a source route, such as "@relay.example:", before a mailbox (RFC 5321, 4.1.2).
 pub fn without_route(local: Str) -> Str { local.strip_prefix("@")?.cut(':').1 else local }
 
-// It isn't one string if a quote inside it isn't escaped, as in `"a","b"`, or if the last one is.
-pub data Quoted { text: Text, is_one_string: Bool }
+pub fn is_one_quoted_string(written: Str) -> Bool {
+  inside_quotes(written) is some(inside) and walk_quoted(inside, _ => {})
+}
 
-// SMTP may put a mailbox in quotes, with a backslash before any character. Returns none unless this
-// begins and ends with a quote.
-pub fn read_quoted(written: Str) -> Quoted? {
-  inside = try written.strip_prefix("\"")?.strip_suffix("\"")
-  var text = "", is_escaped = false, has_bare_quote = false
+// SMTP may put a mailbox in quotes, with a backslash before any character.
+fn inside_quotes(written: Str) -> Str? { written.strip_prefix("\"")?.strip_suffix("\"") }
+
+// Visits each character but the backslashes that escape one. Returns false if this isn't the inside
+// of one string, because it has a bare quote, as `"a","b"` does, or it escapes the closing one.
+fn walk_quoted(inside: Str, visit: fn(Char)) -> Bool {
+  var is_escaped = false, has_bare_quote = false
   for char in inside.chars {
     if char == '"' and not is_escaped { has_bare_quote = true }
     is_escaped = char == '\\' and not is_escaped
-    if not is_escaped { text.push_char(char) }
+    if not is_escaped { visit(char) }
   }
 
-  Quoted { text, is_one_string: not has_bare_quote and not is_escaped }
+  not has_bare_quote and not is_escaped
 }

@@ -47,8 +47,7 @@ fn Pin.is_bad_paste(self) -> Bool {
 // "*@bank.example", "mailto:gran@home.example" or "a@b.example,c@d.example".
 fn is_one_mailbox(local: Str) -> Bool {
   written = addresses.without_route(local)
-  written.find_in(ascii_set("*:,;@")) is none
-    or (addresses.read_quoted(written) is some(quoted) and quoted.is_one_string)
+  written.find_in(ascii_set("*:,;@")) is none or addresses.is_one_quoted_string(written)
 }
 
 pub fn Pin.covers(self, sender: Address) -> Bool {
