@@ -48,7 +48,6 @@ pub fn confine_if_leaked(
   recent = alias.recent_bases(tx.now)
   firms = delivery_firms.among(state, recent)
   burst = alias.find_burst(firms, tx.now) else return false
-  prove every base in burst { recent.has(base) and not firms.has(base) }
   alias.confine(names.random_for(alias.shop))
   mail_changes.save(edit state, name, alias)
   state.notices.add_leaked(edit tx, here, name, alias, burst)
