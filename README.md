@@ -288,7 +288,7 @@ ones, with the files that state them.
 - They don't say that a route other than `/check` makes the change that it's asked for, on the alias
   in its path. A route that did nothing would pass them.
 
-**The rest is only tested.** That includes:
+**What has no claim is only tested.** That includes:
 - Reading addresses, and deciding what can be pinned or forwarded to, which names are reserved or on
   offer, and what counts as an ending, a base or a delivery firm.
 - That newcomers are learned, that a burst is noticed, and that a removed member's aliases are all
